@@ -1,0 +1,60 @@
+const max_age = 200ms
+
+fn names(presses: [Press]) -> Text {
+  presses.map(press => if press.key is some(key) { "{key}" } else { "?" }).join(" ")
+}
+
+// A keyboard whose queue was found empty at `time`.
+fn idle_at(time: Duration) -> Keyboard {
+  var keyboard = Keyboard.new()
+  _ = keyboard.receive_nothing(time, time)
+  keyboard
+}
+
+test "a key that follows an empty read is live" {
+  var keyboard = idle_at(1s)
+  presses = keyboard.receive("\u{1b}[D", 1005ms)
+  expect names(presses) == "left" and presses[0].is_live(max_age)
+}
+
+test "what was typed before the first look is late" {
+  var keyboard = Keyboard.new()
+  expect keyboard.receive("a", 0s)[0].is_late(max_age)
+}
+
+test "keys that queued up while the relay was frozen are late, however many reads they take" {
+  var keyboard = idle_at(1s)
+  _ = keyboard.receive_nothing(1005ms, 3s)
+  for time in [3001ms, 3034ms, 3067ms] { expect keyboard.receive("a", time)[0].is_late(max_age) }
+}
+
+test "a key is late only once it could be older than the limit" {
+  var keyboard = idle_at(1s)
+  expect not keyboard.receive("a", 1200ms)[0].is_late(max_age)
+  expect keyboard.receive("a", 1201ms)[0].is_late(max_age)
+}
+
+test "keys that come together aren't live" {
+  var keyboard = idle_at(1s)
+  presses = keyboard.receive("aa", 1005ms)
+  expect names(presses) == "a a" and not presses.any(press => press.is_live(max_age))
+}
+
+test "a key that's split over two reads is as old as its front" {
+  var keyboard = idle_at(1s)
+  expect keyboard.receive("\u{1b}[1;2", 1005ms).is_empty()
+  expect keyboard.receive_nothing(1400ms, 1405ms).is_empty()
+  presses = keyboard.receive("D", 1406ms)
+  expect names(presses) == "shift+left" and presses[0].is_late(max_age)
+}
+
+test "a lone Esc is a key once nothing has followed it" {
+  var keyboard = idle_at(1s)
+  expect keyboard.receive("\u{1b}", 1005ms).is_empty()
+  expect keyboard.receive_nothing(1060ms, 1065ms)[0].key?.key == :escape
+}
+
+test "a paste and a loss of focus aren't keys" {
+  var keyboard = idle_at(1s)
+  expect names(keyboard.receive("\u{1b}[200~aaaa\u{1b}[201~\u{1b}[O\u{1b}[I", 1s)) == "? ?"
+}
