@@ -3,6 +3,7 @@
 //
 // Here and in the other rules, a time is a Duration since the session began.
 import extra/tui
+import ./probes { Probes }
 
 pub data Press {
   // None for input that isn't a key, such as a paste or the window losing the focus.
@@ -27,6 +28,7 @@ pub fn Press.is_live(self, max_age: Duration) -> Bool { @is_alone and not @is_la
 const max_sequence_bytes = 4096
 
 pub type Keyboard {
+  pub readonly probes: Probes = Probes.new(),
   parser: tui.InputParser,
   last_arrival: Duration = 0s,
   // When the terminal's input queue was last known to be empty.
@@ -34,6 +36,9 @@ pub type Keyboard {
 }
 
 pub fn Keyboard.new() -> Keyboard { Keyboard { parser: tui.InputParser.new(max_sequence_bytes) } }
+
+// Returns a question to write to the terminal, if one is due.
+pub fn Keyboard.next_probe(edit self, now: Duration) -> Text? { @probes.ask(now) }
 
 // Takes the bytes of one read, which returned at `now`.
 pub fn Keyboard.receive(edit self, bytes: [u8], now: Duration) -> List<Press> {
@@ -56,12 +61,22 @@ pub fn Keyboard.receive_nothing(edit self, began: Duration, now: Duration) -> Li
   []
 }
 
+// With a terminal that never answers, only the wait in this machine's own queue can be seen.
+fn Keyboard.typed_after(self) -> Duration? {
+  if @probes.has_answered { @probes.confirmed } else { @empty_at }
+}
+
 fn Keyboard.take_presses(edit self, now: Duration) -> List<Press> {
   var presses = List<Press>()
   while @parser.next() is some(event) {
-    if event is :focus_gained { continue }
-    key = tui.Keystroke.from_event(event)
-    presses.push(Press { key, arrived: now, typed_after: @empty_at, is_alone: false })
+    match event {
+      :answer(column, row) => @probes.hear(column, row)
+      :focus_gained => {}
+      :key(_, _) | :mouse(_) | :paste(_) | :focus_lost | :unknown(_) => {
+        key = tui.Keystroke.from_event(event)
+        presses.push(Press { key, arrived: now, typed_after: @typed_after(), is_alone: false })
+      }
+    }
   }
 
   if presses.size == 1 { presses[0].is_alone = true }

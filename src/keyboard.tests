@@ -58,3 +58,27 @@ test "a paste and a loss of focus aren't keys" {
   var keyboard = idle_at(1s)
   expect names(keyboard.receive("\u{1b}[200~aaaa\u{1b}[201~\u{1b}[O\u{1b}[I", 1s)) == "? ?"
 }
+
+const answer = "\u{1b}[2;1R"
+
+test "a backlog in the link is late, though this machine's queue was empty all along" {
+  var keyboard = idle_at(1s)
+  _ = keyboard.next_probe(1s)
+  expect keyboard.receive(answer, 1002ms).is_empty()
+  _ = keyboard.next_probe(1025ms)
+  _ = keyboard.receive_nothing(3s, 3005ms)
+  expect keyboard.receive("a", 3006ms)[0].is_late(max_age)
+
+  // The answer that was stuck only dates the keys behind it to when the link stalled.
+  expect keyboard.receive("{answer}a", 3039ms)[0].is_late(max_age)
+
+  _ = keyboard.next_probe(3040ms)
+  presses = keyboard.receive("a{answer}a", 3072ms)
+  expect presses[0].is_late(max_age) and not presses[1].is_late(max_age)
+}
+
+test "a key is still alone if an answer comes with it" {
+  var keyboard = idle_at(1s)
+  _ = keyboard.next_probe(1s)
+  expect keyboard.receive("{answer}a", 1002ms)[0].is_live(max_age)
+}
