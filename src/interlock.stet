@@ -1,0 +1,164 @@
+// Decides what to do to the console, from the key that's held and what the console has said.
+//
+// Only `decide` gives orders. So whatever was read before a command was typed has been heard before
+// it too, and can't pass for its acknowledgment.
+import ./hold { Grip, Move }
+
+pub data Timeouts {
+  // For a new console to become ready, and again for it to acknowledge its first stop.
+  startup: Duration,
+  // For any other acknowledgment, and for each step of the escalation.
+  reply: Duration,
+}
+
+pub type Reply =
+  | ready
+  | moving(Move)
+  | stopped
+  | disconnected  // It has closed its terminal, but may still be running.
+  | ended         // All of its processes are gone.
+
+pub type StopReason =
+  | startup
+  | released
+  | start_unacknowledged
+  | console_stopped
+  | unexpected_motion
+  | reset
+  | quit
+
+pub type Order = launch | start(Move) | stop(StopReason) | interrupt | hang_up | kill
+
+// Why the movement keys are locked.
+pub type Fault = stop_unacknowledged | never_ready | console_lost
+
+pub type Phase =
+  | launch_due
+  | launching
+  | at_rest
+  | starting(Move)
+  | moving(Move)
+  | stop_due(StopReason)
+  | stopping
+  | interrupting
+  | hang_up_due
+  | hanging_up
+  | killing
+  | offline
+
+pub type Interlock {
+  timeouts: Timeouts,
+  pub readonly phase: Phase = :launch_due,
+  // When to give up on what the last order asked for.
+  pub readonly deadline: Duration = 0s,
+  pub readonly fault: Fault? = none,
+  // A movement that went wrong. It isn't tried again until its key has been let go.
+  pub readonly spent: Move? = none,
+  pub readonly is_quitting: Bool = false,
+}
+
+pub fn Interlock.new(timeouts: Timeouts) -> Interlock { Interlock { timeouts } }
+
+pub fn Interlock.hear(edit self, reply: Reply) {
+  match reply {
+    :ready => if @phase is :launching { @phase = :stop_due(:startup) }
+    :moving(reported) => match @phase {
+      :starting(move) | :moving(move) if move == reported => @phase = :moving(move)
+      :starting(move) | :moving(move) => @abandon(move, :unexpected_motion)
+      :at_rest => @phase = :stop_due(:unexpected_motion)
+      else => {}
+    }
+    :stopped => match @phase {
+      :stopping | :interrupting => @phase = :at_rest
+      :moving(move) => @abandon(move, :console_stopped)
+      else => {}
+    }
+    :disconnected => if @is_connected() {
+      @lock(:console_lost)
+      @phase = :hang_up_due
+    }
+    :ended => {
+      if @is_connected() { @lock(:console_lost) }
+      if @phase is not :launch_due { @phase = :offline }
+    }
+  }
+}
+
+// Returns the order to carry out now, if any. Call it often, since it also watches the deadlines.
+pub fn Interlock.decide(edit self, grip: Grip?, now: Duration) -> Order? {
+  if grip?.move != @spent { @spent = none }
+  order = try @next_order(grip, now)
+
+  if order is :stop(:start_unacknowledged) { @spent = grip?.move }
+  if order is :interrupt { @lock(:stop_unacknowledged) }
+  if @phase is :launching and not @is_quitting { @lock(:never_ready) }
+  @phase = phase_after(order)
+  @deadline = now
+    + if order is :launch | :stop(:startup) { @timeouts.startup } else { @timeouts.reply }
+  order
+}
+
+fn Interlock.next_order(self, grip: Grip?, now: Duration) -> Order? {
+  is_overdue = now >= @deadline
+  match @phase {
+    :launch_due => :launch
+    :launching => if is_overdue or @is_quitting { :hang_up } else { none }
+    :at_rest => {
+      if @is_quitting { return :hang_up }
+      held = try grip
+      if held.is_firm and @fault is none and @spent is none { :start(held.move) } else { none }
+    }
+    :starting(_) | :moving(_) if @is_quitting => :stop(:quit)
+    :starting(move) | :moving(move) if grip?.move != move => :stop(:released)
+    :starting(_) => if is_overdue { :stop(:start_unacknowledged) } else { none }
+    :stop_due(reason) => :stop(reason)
+    :stopping => if is_overdue { :interrupt } else { none }
+    :interrupting => if is_overdue { :hang_up } else { none }
+    :hang_up_due => :hang_up
+    :hanging_up => if is_overdue { :kill } else { none }
+    :moving(_) | :killing | :offline => none
+  }
+}
+
+table phase_after(order: Order) -> Phase {
+  :launch      => :launching
+  :start(move) => :starting(move)
+  :stop(_)     => :stopping
+  :interrupt   => :interrupting
+  :hang_up     => :hanging_up
+  :kill        => :killing
+}
+
+// A reset has to wait until the escalation is over, one way or the other.
+pub fn Interlock.can_reset(self) -> Bool {
+  @fault is not none and @phase is :at_rest | :offline and not @is_quitting
+}
+
+// Lifts the lock. The console is started again if it's gone, and in either case has to confirm
+// another stop before anything moves.
+pub fn Interlock.reset(edit self) {
+  proved require @can_reset()
+
+  @fault = none
+  @phase = if @phase is :offline { :launch_due } else { :stop_due(:reset) }
+}
+
+// Begins to end the session, by stopping the arm and then hanging up.
+pub fn Interlock.quit(edit self) {
+  @is_quitting = true
+  if @phase is :launch_due { @phase = :offline }
+}
+
+pub fn Interlock.is_finished(self) -> Bool { @is_quitting and @phase is :offline }
+
+fn Interlock.is_connected(self) -> Bool {
+  @phase is not :launch_due | :hang_up_due | :hanging_up | :killing | :offline
+}
+
+// The first fault is kept, since any others follow from it.
+fn Interlock.lock(edit self, fault: Fault) { @fault = @fault else fault }
+
+fn Interlock.abandon(edit self, move: Move, reason: StopReason) {
+  @spent = move
+  @phase = :stop_due(reason)
+}
