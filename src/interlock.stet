@@ -2,6 +2,7 @@
 //
 // Only `decide` gives orders. So whatever was read before a command was typed has been heard before
 // it too, and can't pass for its acknowledgment.
+import ./history { Entry, arm_after, is_reset_owed }
 import ./hold { Grip, Move }
 
 pub data Timeouts {
@@ -55,46 +56,106 @@ pub type Interlock {
   // A movement that went wrong. It isn't tried again until its key has been let go.
   pub readonly spent: Move? = none,
   pub readonly is_quitting: Bool = false,
+  // Every order, reply and reset so far.
+  history: ProofOnly<List<Entry>> = proof_only([]),
 }
+  claim if @phase is :at_rest { arm_after(@history) is :still }
+  claim if @phase is :stopping | :interrupting { arm_after(@history) is :told_to_stop }
+  claim if @phase is :offline | :launch_due { arm_after(@history) is :gone }
+  claim if is_reset_owed(@history) { @fault is not none }
 
 pub fn Interlock.new(timeouts: Timeouts) -> Interlock { Interlock { timeouts } }
 
 pub fn Interlock.hear(edit self, reply: Reply) {
+  claim @history == old @history + [Entry.heard(reply)]
+
+  // Nothing that the console says lifts the lock.
+  claim if old @fault is not none { @fault == old @fault }
+
+  // A stop's confirmation is always accepted, even after the interrupt key.
+  claim if reply is :stopped and old @phase is :stopping | :interrupting { @phase is :at_rest }
+
   match reply {
     :ready => if @phase is :launching { @phase = :stop_due(:startup) }
     :moving(reported) => match @phase {
       :starting(move) | :moving(move) if move == reported => @phase = :moving(move)
-      :starting(move) | :moving(move) => @abandon(move, :unexpected_motion)
+      :starting(move) | :moving(move) => {
+        @spent = move
+        @phase = :stop_due(:unexpected_motion)
+      }
       :at_rest => @phase = :stop_due(:unexpected_motion)
       else => {}
     }
     :stopped => match @phase {
       :stopping | :interrupting => @phase = :at_rest
-      :moving(move) => @abandon(move, :console_stopped)
+      :moving(move) => {
+        @spent = move
+        @phase = :stop_due(:console_stopped)
+      }
       else => {}
     }
     :disconnected => if @is_connected() {
-      @lock(:console_lost)
+      lock(edit @fault, :console_lost)
       @phase = :hang_up_due
     }
     :ended => {
-      if @is_connected() { @lock(:console_lost) }
+      if @is_connected() { lock(edit @fault, :console_lost) }
       if @phase is not :launch_due { @phase = :offline }
     }
   }
+
+  @history = proof_only(@history + [Entry.heard(reply)])
 }
 
 // Returns the order to carry out now, if any. Call it often, since it also watches the deadlines.
 pub fn Interlock.decide(edit self, grip: Grip?, now: Duration) -> Order? {
+  claim @history
+    == if result is some(order) { old @history + [Entry.ordered(order)] } else { old @history }
+
+  // A movement starts only for a firm grip on its key, with the arm confirmed to be still, and with
+  // no unacknowledged stop since the last reset.
+  claim if result is some(:start(move)) {
+    grip is some(held)
+      and held.is_firm
+      and held.move == move
+      and arm_after(old @history) is :still
+      and not is_reset_owed(old @history)
+  }
+
+  // A firm grip does start one, unless something stands in its way.
+  claim if grip is some(held) and held.is_firm and old @phase is :at_rest {
+    if @fault is none and old @spent != held.move and not @is_quitting {
+      result == :start(held.move)
+    }
+  }
+
+  // A movement is stopped as soon as its key isn't held, or the session is ending.
+  claim if old @phase is :starting(move) | :moving(move) {
+    if grip?.move != move or @is_quitting { result is some(:stop(_)) }
+  }
+
+  // Each step of the escalation follows the last, exactly when that one's time is up.
+  claim (result == :interrupt) == (old @phase is :stopping and now >= old @deadline)
+  claim if old @phase is :interrupting { (result == :hang_up) == (now >= old @deadline) }
+  claim if old @phase is :hanging_up { (result == :kill) == (now >= old @deadline) }
+  claim if result is some(:stop(_)) { @phase is :stopping }
+  claim if result == :interrupt { @phase is :interrupting }
+  claim if result == :hang_up { @phase is :hanging_up }
+  claim if result is none { @phase == old @phase and @deadline == old @deadline }
+  claim if result is some(order) and order is not :launch | :stop(:startup) {
+    @deadline == now + @timeouts.reply
+  }
+
   if grip?.move != @spent { @spent = none }
   order = try @next_order(grip, now)
 
   if order is :stop(:start_unacknowledged) { @spent = grip?.move }
-  if order is :interrupt { @lock(:stop_unacknowledged) }
-  if @phase is :launching and not @is_quitting { @lock(:never_ready) }
+  if order is :interrupt { lock(edit @fault, :stop_unacknowledged) }
+  if @phase is :launching and not @is_quitting { lock(edit @fault, :never_ready) }
   @phase = phase_after(order)
   @deadline = now
     + if order is :launch | :stop(:startup) { @timeouts.startup } else { @timeouts.reply }
+  @history = proof_only(@history + [Entry.ordered(order)])
   order
 }
 
@@ -141,6 +202,7 @@ pub fn Interlock.reset(edit self) {
 
   @fault = none
   @phase = if @phase is :offline { :launch_due } else { :stop_due(:reset) }
+  @history = proof_only(@history + [Entry.reset])
 }
 
 // Begins to end the session, by stopping the arm and then hanging up.
@@ -149,16 +211,16 @@ pub fn Interlock.quit(edit self) {
   if @phase is :launch_due { @phase = :offline }
 }
 
-pub fn Interlock.is_finished(self) -> Bool { @is_quitting and @phase is :offline }
+pub fn Interlock.is_finished(self) -> Bool {
+  // The session doesn't end while there's a console that could be moving the arm.
+  claim if result { arm_after(@history) is :gone }
+
+  @is_quitting and @phase is :offline
+}
 
 fn Interlock.is_connected(self) -> Bool {
   @phase is not :launch_due | :hang_up_due | :hanging_up | :killing | :offline
 }
 
 // The first fault is kept, since any others follow from it.
-fn Interlock.lock(edit self, fault: Fault) { @fault = @fault else fault }
-
-fn Interlock.abandon(edit self, move: Move, reason: StopReason) {
-  @spent = move
-  @phase = :stop_due(reason)
-}
+fn lock(edit first: Fault?, fault: Fault) { first = first else fault }

@@ -1,0 +1,32 @@
+// The terms in which the interlock's claims are stated. They look only at what was done to the
+// console and what it said, and know nothing of the interlock's phases.
+import ./interlock { Order, Reply }
+
+pub type Entry = ordered(Order) | heard(Reply) | reset
+
+pub type Arm = gone | maybe_moving | told_to_stop | still
+
+// The arm is known to be still only if it was told to stop, then said that it had, and hasn't been
+// started or reported any motion since.
+pub spec fn arm_after(history: [Entry]) -> Arm {
+  last = history.last() else return :gone
+  before = arm_after(history[..history.size - 1])
+  match last {
+    :ordered(:launch) | :ordered(:start(_)) => :maybe_moving
+    :ordered(:stop(_)) => :told_to_stop
+    :heard(:stopped) if before is :told_to_stop => :still
+    :heard(:moving(_)) if before is :still => :maybe_moving
+    :heard(:ended) => :gone
+    else => before
+  }
+}
+
+// Whether a stop has gone unacknowledged since the last reset. The interrupt key marks that moment.
+pub spec fn is_reset_owed(history: [Entry]) -> Bool {
+  last = history.last() else return false
+  match last {
+    :ordered(:interrupt) => true
+    :reset => false
+    else => is_reset_owed(history[..history.size - 1])
+  }
+}
