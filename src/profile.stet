@@ -1,0 +1,94 @@
+// A profile says which words a console takes and answers with, and which key is for each movement.
+import json { Json }
+import extra/tui { Keystroke }
+import ./hold { Move }
+
+// The relay's own keys.
+pub const measure_key = Keystroke { key: :char(' ') }
+pub const reset_key = Keystroke { key: :char('r'), mods: :ctrl }
+pub const confirm_key = Keystroke { key: :enter }
+pub const quit_key = Keystroke { key: :char('c'), mods: :ctrl }
+
+type Line = Text where is_line(it), "has to be one line of text"
+
+// A whole line of the console's output, or the front of one if it ends in *.
+type Pattern = Text
+  where is_line(stem(it)) and it == it.trim(), "has to be one line of text, with no space around it"
+
+type Speed = F64 where 0.0 < it <= 1e9, "has to be above 0, and at most 1e9"
+
+pub data Movement is Json {
+  name: Line,
+  key: Keystroke,
+  start: Line,
+  started: Pattern,
+  speed: Speed,  // units a second
+  unit: Line = "mm",
+}
+
+pub data Profile is Json {
+  moves: List<Movement>,
+  stop: Line,
+  stopped: Pattern,
+  // What a new console prints when it can take commands, if typing earlier would be lost.
+  ready: Line? = none,
+  // What the console prints before a command, which may end up in front of the acknowledgment.
+  prompt: Line? = none,
+}
+
+fn is_line(text: Str) -> Bool {
+  not text.is_blank() and not text.char_list().any(c => c.is_unsafe_to_print() or c < ' ')
+}
+
+fn stem(pattern: Str) -> Str { pattern.trim_suffix("*") }
+
+pub fn matches(pattern: Str, line: Str) -> Bool {
+  if pattern.ends_with("*") { line.starts_with(stem(pattern)) } else { line == pattern }
+}
+
+const standard_json: [u8] = embed "../demo/profile.json"
+
+pub fn standard() -> Profile {
+  parse(standard_json) catch e { panic("the standard profile: {e}") }
+}
+
+pub fn parse(bytes: [u8]) -> Profile {
+  profile = json.decode_strict<Profile>(bytes) catch e { fail Invalid { reason: "{e}" } }
+  if profile.problem() is some(reason) { fail Invalid { reason } }
+  profile
+}
+
+pub data Invalid { reason: Text }
+
+// Looks for anything that would take a key away, or let something else pass for an acknowledgment.
+fn Profile.problem(self) -> Text? {
+  if @moves.is_empty() { return "there are no moves" }
+  if @is_acknowledgment(@stop) { return "an echo of `stop` would pass for an acknowledgment" }
+
+  for at, move in @moves {
+    if [measure_key, reset_key, confirm_key, quit_key].has(move.key) {
+      return "{move.name}: the relay needs {move.key} for itself"
+    }
+
+    if @move_for(move.key) != at { return "{move.name}: another move has the key {move.key}" }
+    if move.start == @stop { return "{move.name}: `start` is the same as `stop`" }
+    if @is_acknowledgment(move.start) {
+      return "{move.name}: an echo of `start` would pass for an acknowledgment"
+    }
+
+    if matches(@stopped, stem(move.started)) or matches(move.started, stem(@stopped)) {
+      return "{move.name}: `started` can't be told from `stopped`"
+    }
+  }
+
+  none
+}
+
+fn Profile.is_acknowledgment(self, command: Str) -> Bool {
+  line = command.trim()
+  matches(@stopped, line) or @moves.any(move => matches(move.started, line))
+}
+
+pub fn Profile.move_for(self, key: Keystroke) -> Move? {
+  @moves.find_where(move => move.key == key)
+}
