@@ -190,6 +190,11 @@ table phase_after(order: Order) -> Phase {
   :kill        => :killing
 }
 
+// The movement that has been started, and that nothing has yet been done to stop.
+pub fn Interlock.current_move(self) -> Move? {
+  if @phase is :starting(move) | :moving(move) { move } else { none }
+}
+
 // A reset has to wait until the escalation is over, one way or the other.
 pub fn Interlock.can_reset(self) -> Bool {
   @fault is not none and @phase is :at_rest | :offline and not @is_quitting

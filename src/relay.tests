@@ -1,0 +1,77 @@
+import ./bench { Bench }
+
+test "a held key moves the arm until it's let go" {
+  var bench = Bench.ready()
+  bench.hold("left", 20)
+  bench.wait(90ms)
+  expect bench.orders == [:start(0)]
+  bench.wait(5ms)
+  expect bench.orders == [:start(0), :stop(:released)]
+}
+
+test "nothing moves until the rhythm has been measured on live repeats of the space bar" {
+  var bench = Bench.new(profile.standard())
+  bench.hold("left", 40)
+  bench.hold("space", 40, age: 1s)
+  bench.hold("left", 40)
+  expect bench.orders == [:launch, :stop(:startup)] and bench.relay.hold is none
+}
+
+test "holding the space bar again measures a new rhythm" {
+  var bench = Bench.ready()
+  for _ in 0..20 {
+    bench.press("space")
+    bench.wait(90ms)
+  }
+
+  expect bench.relay.hold?.rhythm.interval == 90ms
+}
+
+test "any other key stops the arm at once, even if it's late" {
+  var bench = Bench.ready()
+  bench.hold("left", 20)
+  bench.press(each("space", "x", "right"), age: each(0s, 1s))
+  bench.wait(5ms)
+  expect bench.orders == [:start(0), :stop(:released)]
+}
+
+test "a backlog moves nothing, whether it's late or in bunches" {
+  var bench = Bench.ready()
+  bench.hold("left", 50, age: 201ms)
+  for _ in 0..50 {
+    for _ in 0..3 { bench.press("left", is_alone: false) }
+    bench.wait(40ms)
+  }
+
+  expect bench.orders == []
+}
+
+test "the other direction starts only when the stop has been confirmed" {
+  var bench = Bench.ready()
+  bench.hold("left", 10)
+  bench.is_answering = false
+  bench.hold("right", 10)
+  expect bench.orders == [:start(0), :stop(:released)]
+  bench.print("STOPPED")
+  bench.hold("right", 1)
+  expect bench.orders == [:start(0), :stop(:released), :start(1)]
+}
+
+test "nothing is typed before the console says that it's ready" {
+  var bench = Bench.new(Profile { ..profile.standard(), ready: "arm>" })
+  bench.wait(1s)
+  bench.print("loading")
+  bench.wait(1s)
+  expect bench.orders == [:launch]
+  bench.relay.receive(each("arm> ", "welcome to arm>\n"))
+  bench.wait(5ms)
+  expect bench.orders == [:launch, :stop(:startup)]
+}
+
+test "Ctrl-C stops the arm and hangs up, even if it's late" {
+  var bench = Bench.ready()
+  bench.hold("left", 10)
+  bench.press("ctrl+c", age: 1s)
+  bench.hold("left", 10)
+  expect bench.orders == [:start(0), :stop(:quit), :hang_up]
+}
