@@ -27,6 +27,18 @@ pub fn Bench.ready() -> Bench {
   bench
 }
 
+// Returns a bench whose console confirmed a stop only after the interrupt key.
+pub fn Bench.locked() -> Bench {
+  var bench = Bench.ready()
+  bench.hold("left", 10)
+  bench.is_answering = false
+  bench.wait(700ms)
+  bench.print("STOPPED")
+  bench.is_answering = true
+  bench.wait(50ms)
+  bench
+}
+
 pub fn Bench.wait(edit self, time: Duration) {
   for _ in 0..time / 5ms {
     @now += 5ms

@@ -3,15 +3,20 @@
 import ./hold { Grip, Hold }
 import ./interlock { Interlock, Order, Reply, Timeouts }
 import ./keyboard { Press }
-import ./profile { Profile, measure_key, quit_key }
+import ./profile { Profile, confirm_key, measure_key, quit_key, reset_key }
 import ./replies { Lines }
 import ./rhythm { Meter }
+
+// A reset takes two keys. Each has to be typed after its step began, so that neither a backlog nor
+// a key that's leaned on can do it.
+pub type ResetStep = unavailable | offered(since: Duration) | asked(since: Duration)
 
 pub type Relay {
   pub readonly profile: Profile,
   pub readonly interlock: Interlock,
   // None until the rhythm has been measured.
   pub readonly hold: Hold? = none,
+  pub readonly reset_step: ResetStep = :unavailable,
   max_age: Duration,
   meter: Meter = Meter.new(),
   lines: Lines = Lines.new(),
@@ -22,6 +27,20 @@ pub fn Relay.new(take profile: Profile, timeouts: Timeouts, max_age: Duration) -
 }
 
 pub fn Relay.press(edit self, press: Press) {
+  // Only Enter lifts the lock, and only if it was typed after the trainee was asked to confirm.
+  claim if old @interlock.fault is not none and @interlock.fault is none {
+    press.key == confirm_key
+      and press.is_live(@max_age)
+      and old @reset_step is :asked(since)
+      and press.typed_after is some(typed)
+      and typed >= since
+  }
+
+  // Only Ctrl-R asks that, and the question lasts until the next key.
+  claim if @reset_step is :asked(since) { press.key == reset_key and since == press.arrived }
+
+  @step_reset(press)
+
   // Stopping is always safe, so a late key may still quit, or end a hold.
   if press.key == quit_key { @interlock.quit() }
 
@@ -40,8 +59,24 @@ pub fn Relay.press(edit self, press: Press) {
   }
 }
 
+fn Relay.step_reset(edit self, press: Press) {
+  :offered(since) | :asked(since) = @reset_step else return
+  is_deliberate = press.is_live(@max_age) and press.typed_after is some(typed) and typed >= since
+  is_asked = @reset_step is :asked(_)
+  if is_deliberate and press.key == reset_key {
+    @reset_step = :asked(press.arrived)
+  } else if is_deliberate and is_asked and press.key == confirm_key and @interlock.can_reset() {
+    @interlock.reset()
+    @reset_step = :unavailable
+  } else if is_asked {
+    @reset_step = :offered(since)
+  }
+}
+
 // Takes what the console has printed.
 pub fn Relay.receive(edit self, output: [u8]) {
+  claim if old @interlock.fault is not none { @interlock.fault is not none }
+
   for line in @lines.push(output) {
     @look_for_ready(line)
     if replies.acknowledgment(@profile, line, @interlock.current_move()) is some(reply) {
@@ -64,10 +99,29 @@ pub fn Relay.quit(edit self) { @interlock.quit() }
 pub fn Relay.grip(self, now: Duration) -> Grip? { (try @hold).grip(now) }
 
 pub fn Relay.decide(edit self, now: Duration) -> Order? {
+  claim if old @interlock.fault is not none {
+    @interlock.fault is not none and result is not some(:start(_))
+  }
+
+  // The arm starts only for a firm grip, and is told to stop as soon as there's none on its key.
+  claim if result is some(:start(move)) {
+    @grip(now) is some(grip) and grip.is_firm and grip.move == move
+  }
+
+  claim if (old @interlock).current_move() is some(move) and @grip(now)?.move != move {
+    result is some(:stop(_))
+  }
+
   order = @interlock.decide(@grip(now), now)
   if order is some(:launch) {
     @lines = Lines.new()
     if @profile.ready is none { @hear(:ready) }
+  }
+
+  if not @interlock.can_reset() {
+    @reset_step = :unavailable
+  } else if @reset_step is :unavailable {
+    @reset_step = :offered(now)
   }
 
   order

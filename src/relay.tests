@@ -75,3 +75,40 @@ test "Ctrl-C stops the arm and hangs up, even if it's late" {
   bench.hold("left", 10)
   expect bench.orders == [:start(0), :stop(:quit), :hang_up]
 }
+
+const escalation: List<Order> = [:start(0), :stop(:released), :interrupt]
+
+test "after an unacknowledged stop, movement keys are ignored until Ctrl-R and Enter" {
+  var bench = Bench.locked()
+  for move in profile.standard().moves { bench.hold("{move.key}", 20) }
+  bench.hold("ctrl+r", 1)
+  expect bench.orders == escalation
+  bench.hold("enter", 1)
+  bench.hold("right", 10)
+  expect bench.orders == escalation + [:stop(:reset), :start(1)]
+}
+
+test "other keys don't reset, nor does a key that's leaned on" {
+  var bench = Bench.locked()
+  keys = each("enter", "ctrl+r", "enter ctrl+r", "ctrl+r left enter", "ctrl+r space enter")
+  for key in keys.words() { bench.hold(key, 20) }
+  expect bench.relay.interlock.fault == :stop_unacknowledged
+}
+
+test "keys that could have been typed before their step don't reset" {
+  var bench = Bench.locked()
+  (reset_age, confirm_age) = each((100ms, 0s), (0s, 100ms), (1s, 1s))
+  bench.hold("ctrl+r", 1, reset_age)
+  bench.hold("enter", 1, confirm_age)
+  expect bench.relay.interlock.fault == :stop_unacknowledged
+}
+
+test "a reset can't cut the escalation short" {
+  var bench = Bench.ready()
+  bench.hold("left", 10)
+  bench.is_answering = false
+  bench.wait(700ms)
+  for key in ["ctrl+r", "enter"] { bench.hold(key, 1) }
+  bench.wait(500ms)
+  expect bench.orders == escalation + [:hang_up] and bench.relay.interlock.fault is not none
+}
