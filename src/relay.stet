@@ -2,6 +2,7 @@
 // gives orders. It uses no ports.
 import ./hold { Grip, Hold }
 import ./interlock { Interlock, Order, Reply, Timeouts }
+import ./journal { Journal }
 import ./keyboard { Press }
 import ./profile { Profile, confirm_key, measure_key, quit_key, reset_key }
 import ./replies { Lines }
@@ -17,6 +18,7 @@ pub type Relay {
   // None until the rhythm has been measured.
   pub readonly hold: Hold? = none,
   pub readonly reset_step: ResetStep = :unavailable,
+  pub readonly journal: Journal = Journal.new(),
   max_age: Duration,
   meter: Meter = Meter.new(),
   lines: Lines = Lines.new(),
@@ -47,6 +49,7 @@ pub fn Relay.press(edit self, press: Press) {
   if edit @hold is some(hold) {
     if press.key is some(key) and @profile.move_for(key) is some(move) {
       hold.press(move, press, @max_age)
+      @journal.count_if_discarded(press, @max_age)
     } else {
       hold.release()
     }
@@ -112,7 +115,10 @@ pub fn Relay.decide(edit self, now: Duration) -> Order? {
     result is some(:stop(_))
   }
 
-  order = @interlock.decide(@grip(now), now)
+  held = @grip(now)
+  @journal.observe(@interlock, held, now)
+  order = @interlock.decide(held, now)
+  if order is some(given) { @journal.record(given, now) }
   if order is some(:launch) {
     @lines = Lines.new()
     if @profile.ready is none { @hear(:ready) }

@@ -1,0 +1,87 @@
+// Keeps a record of each movement and of everything that went wrong, for the report.
+import ./hold { Grip, Move }
+import ./interlock { Fault, Interlock, Order, StopReason }
+import ./keyboard { Press }
+
+// A movement, from its start command on.
+pub data Travel {
+  move: Move,
+  started_at: Duration,
+  // The last time during the movement that its key was known to be down.
+  held_until: Duration,
+  // Why it was first told to stop. None if the console was lost before that.
+  stop_reason: StopReason? = none,
+  was_interrupted: Bool = false,
+}
+
+// A movement that's over, because its stop was confirmed or else because the console ended.
+pub data Finished { travel: Travel, ended_at: Duration, is_confirmed: Bool }
+
+// The key came up at some time after it was last seen down, so this is the most that it can be.
+pub fn Finished.overrun(self) -> Duration { @ended_at - @travel.held_until }
+
+pub type Incident = locked(Fault) | ordered(Order) | reset
+
+pub type Journal {
+  pub readonly movements: List<Finished> = [],
+  pub readonly incidents: List<(Duration, Incident)> = [],
+  pub readonly late_keys: Int = 0,
+  pub readonly bunched_keys: Int = 0,
+  current: Travel? = none,
+  is_locked: Bool = false,
+}
+
+pub fn Journal.new() -> Journal { Journal {} }
+
+pub fn Journal.count_if_discarded(edit self, press: Press, max_age: Duration) {
+  if press.is_late(max_age) { @late_keys += 1 } else if not press.is_alone { @bunched_keys += 1 }
+}
+
+// Catches up with what the interlock has heard. Call it before each decision.
+pub fn Journal.observe(edit self, interlock: Interlock, grip: Grip?, now: Duration) {
+  // A stop is recorded as confirmed exactly if the interlock has the arm at rest.
+  claim if old @current is not none and interlock.phase is :at_rest | :offline {
+    @movements.size == (old @movements).size + 1
+      and @movements.starts_with(old @movements)
+      and @movements.last()?.is_confirmed == (interlock.phase is :at_rest)
+  } else {
+    @movements == old @movements
+  }
+
+  if @is_locked != (interlock.fault is not none) {
+    @is_locked = not @is_locked
+    @incidents.push((now, if interlock.fault is some(fault) { :locked(fault) } else { :reset }))
+  }
+
+  var travel = @current.take() else return
+  if grip is some(held) and interlock.current_move() == held.move {
+    travel.held_until = max(travel.held_until, held.seen_at)
+  }
+
+  if interlock.phase is :at_rest | :offline {
+    @movements.push(Finished { travel, ended_at: now, is_confirmed: interlock.phase is :at_rest })
+  } else {
+    @current = travel
+  }
+}
+
+pub fn Journal.record(edit self, order: Order, now: Duration) {
+  if order is :start(move) { @current = Travel { move, started_at: now, held_until: now } }
+  if edit @current is some(travel) {
+    if order is :stop(reason) { travel.stop_reason = travel.stop_reason else reason }
+    if order is :interrupt { travel.was_interrupted = true }
+  }
+
+  is_routine = match order {
+    :launch | :start(_) => true
+    :stop(reason) => reason is not :unexpected_motion
+    :hang_up => not @is_locked  // Every session ends with one.
+    :interrupt | :kill => false
+  }
+
+  if not is_routine { @incidents.push((now, :ordered(order))) }
+}
+
+pub fn Journal.was_ever_locked(self) -> Bool {
+  @incidents.any(((_, incident)) => incident is :locked(_))
+}

@@ -1,0 +1,93 @@
+// Words the session's report.
+import unicode
+import ./interlock { Fault }
+import ./journal { Finished, Incident }
+import ./profile { Profile }
+import ./relay { Relay }
+
+pub fn text(relay: Relay) -> Text {
+  journal = relay.journal
+  var report = "{rhythm(relay)}\n{discards(relay)}\n\n"
+  if journal.movements.max_by(movement => movement.overrun()) is some(worst) {
+    report.add(table_of(journal.movements, relay.profile))
+    report.add("\nLongest overrun: {summary(worst, relay.profile)}\n")
+  } else {
+    report.add("The arm wasn't moved.\n")
+  }
+
+  if not journal.incidents.is_empty() { report.add("\nIncidents:\n") }
+  for (time, incident) in journal.incidents {
+    report.add("{seconds(time).pad_start(10)}  {describe(incident)}\n")
+  }
+
+  report
+}
+
+pub fn rhythm(relay: Relay) -> Text {
+  found = relay.hold?.rhythm else return "Keyboard: its rhythm hasn't been measured."
+  "Keyboard: a repeat every {millis(found.interval)}, "
+    + "so {millis(found.release_gap())} of silence is a release."
+}
+
+pub fn discards(relay: Relay) -> Text {
+  "Movement keys discarded: {relay.journal.late_keys} late, {relay.journal.bunched_keys} bunched."
+}
+
+pub fn summary(movement: Finished, profile: Profile) -> Text {
+  name = profile.moves[movement.travel.move].name
+  "{name}, by {millis(movement.overrun())} or {distance(movement, profile)} ({ending(movement)})."
+}
+
+fn table_of(movements: [Finished], profile: Profile) -> Text {
+  var rows: List<List<Text>> = [["Start", "Move", "Held", "Overrun", "Distance", "Stop"]]
+  for movement in movements {
+    travel = movement.travel
+    rows.push([
+      seconds(travel.started_at),
+      profile.moves[travel.move].name,
+      seconds(travel.held_until - travel.started_at),
+      millis(movement.overrun()),
+      distance(movement, profile),
+      ending(movement),
+    ])
+  }
+
+  unicode.format_table(rows, [:right, :left, :right, :right, :right])
+}
+
+fn distance(movement: Finished, profile: Profile) -> Text {
+  move = profile.moves[movement.travel.move]
+  "{(move.speed * movement.overrun().float_seconds()).to_fixed(1)} {move.unit}"
+}
+
+fn ending(movement: Finished) -> Text {
+  if not movement.is_confirmed { return "NOT CONFIRMED, console ended" }
+  if movement.travel.was_interrupted { return "confirmed after the interrupt key" }
+  match movement.travel.stop_reason {
+    some(:start_unacknowledged) => "confirmed, but the start wasn't"
+    some(:console_stopped) => "confirmed, arm stopped by itself"
+    some(:unexpected_motion) => "confirmed, arm went the wrong way"
+    some(:released | :quit | :startup | :reset) | none => "confirmed"
+  }
+}
+
+pub table explain(fault: Fault) -> Str {
+  :stop_unacknowledged => "a stop wasn't acknowledged"
+  :never_ready         => "the console never became ready"
+  :console_lost        => "the console went away"
+}
+
+fn describe(incident: Incident) -> Text {
+  match incident {
+    :locked(fault) => "locked, as {explain(fault)}"
+    :reset => "reset by the trainee"
+    :ordered(:stop(_)) => "stopped a movement that nobody asked for"
+    :ordered(:interrupt) => "typed the interrupt key"
+    :ordered(:hang_up) => "hung up"
+    :ordered(:kill) => "killed the console"
+    :ordered(:launch | :start(_)) => panic("a routine order isn't an incident")
+  }
+}
+
+fn seconds(time: Duration) -> Text { "{time.float_seconds().to_fixed(2)} s" }
+fn millis(time: Duration) -> Text { "{(time.float_seconds() * 1000.0).to_fixed(0)} ms" }
