@@ -9,11 +9,13 @@ import terminal
 import ./interlock { Timeouts }
 import ./profile { Profile }
 import ./relay { Relay }
+import ./report
 import ./session { Session }
 
 // Runs a simulator's console, and moves its arm only while a key is held.
 data Options {
   profile: cli.File?,            // the console's words and the movement keys, as JSON
+  report: cli.File?,             // also save the session's report in this file
   max_age: Limit = 200ms,        // discard a key that could be older than this
   reply_timeout: Limit = 500ms,  // how long an acknowledgment, or a step of escalation, may take
   startup_timeout: Limit = 5s,   // how long a new console may take to answer
@@ -50,14 +52,37 @@ fn main() -> u8 {
 
   // After a signal, there has to be time for the whole escalation.
   grace = timeouts.startup + timeouts.reply * 4 + 5s
-  (_, signal) = terminal.full_screen(grace, _ => session.run()) catch e {
-    return report_error(2, "{e}")
+  var save_error: io.Error? = none
+  (_, signal) = terminal.full_screen(grace, _ => {
+    session.run()
+
+    // This comes before the screen is left, which waits for a terminal that may be stalled.
+    if options.report is some(file) and session.has_launched {
+      as_cleanup(() => io.save(file.path(), report.text(session.relay))) catch e { save_error = e }
+    }
+  }) catch e {
+    if not session.has_launched { return report_error(2, "{e}") }
+    ((), none)  // The terminal has gone, but the exit code can still say how the session went.
   }
 
+  exit_code = conclude(session, save_error, options.program.text())
   if signal is some(received) { Signals.exit_with_signal(received) }
-  if session.start_failure is some(failure) {
-    return report_error(2, "can't run {options.program.text()}: {failure.reason}")
+  exit_code
+}
+
+// Prints the report and any errors, and returns the exit code.
+fn conclude(session: Session, save_error: io.Error?, program: Str) -> u8 {
+  var exit_code: u8 = if session.relay.journal.was_ever_locked() { 1 } else { 0 }
+  if session.has_launched {
+    io.write_stdout(report.text(session.relay)) catch e {
+      exit_code = report_error(3, "the report wasn't printed: {e}")
+    }
   }
 
-  0
+  if save_error is some(e) { exit_code = report_error(3, "the report wasn't saved: {e}") }
+  if session.start_failure is some(failure) {
+    exit_code = report_error(2, "can't run {program}: {failure.reason}")
+  }
+
+  exit_code
 }

@@ -2,7 +2,7 @@
 import exec { Script, ScriptStep }
 import tasks
 import unix
-import server/scenarios { HostProcess, run_command, start_command }
+import server/scenarios { HostProcess, read_file, run_command, start_command }
 
 with scenarios
 
@@ -78,10 +78,58 @@ test "a burst of repeats moves nothing" {
 test "a signal stops the arm before the session ends" {
   (signal, code) = each((unix.SignalKind.term, 143), (:hup, 129), (:int, 130))
   with_machine(() => {
-    app = start_session(starts_left() + confirms_stop())
+    app = start_session(starts_left() + confirms_stop(), "--report out")
     hold(app, left, 10)
     app.signal(signal)
     expect app.wait_for_exit(100ms) == code and typed() == "MOVE LEFT\rSTOP\r"
+    expect (read_file("out") else "").contains("mm  confirmed\n")
+  })
+}
+
+test "the report is printed and saved" {
+  with_machine(() => {
+    app = start_session(starts_left() + confirms_stop(), "--report out")
+    hold(app, left, 20)
+    _ = tasks.sleep(1s)
+    expect quit(app) == 0
+    saved = read_file("out") else ""
+    expect saved.contains("a repeat every 40 ms") and saved.contains("left, by 135 ms or 6.8 mm")
+    expect app.terminal_output().replace("\r\n", "\n").ends_with(saved)
+  })
+}
+
+test "a report that can't be saved is still printed, and ends it with 3" {
+  with_machine(() => {
+    app = start_session([], "--report no/such/folder")
+    expect quit(app) == 3 and app.terminal_output().contains("The arm wasn't moved.")
+    expect app.terminal_output().contains("held: the report wasn't saved")
+  })
+}
+
+test "a console that hangs is hung up, and a reset starts another" {
+  with_machine(() => {
+    app = start_session(starts_left())
+    hold(app, left, 10)
+    hold(app, right, 50)
+    expect typed() == "MOVE LEFT\rSTOP\r\u{3}STOP\r" and Exec.calls.size == 1
+
+    for key in ["\u{12}", "\r"] { hold(app, key, 1) }
+    hold(app, left, 10)
+    expect typed(1) == "MOVE LEFT\r"
+
+    // Quitting escalates too.
+    expect quit(app) == 1 and typed(1) == typed(0)
+    expect app.terminal_output().count("mm  NOT CONFIRMED") == 2
+  })
+}
+
+test "a console that exits in the middle of a movement locks the keys" {
+  with_machine(() => {
+    Exec.register_once("arm", Script { steps: confirms_stop() + starts_left(), code: 1 })
+    app = start_session([])
+    hold(app, left, 50)
+    expect quit(app) == 1 and Exec.calls.size == 1
+    expect app.terminal_output().contains("locked, as the console went away")
   })
 }
 

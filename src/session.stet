@@ -11,6 +11,7 @@ const tick = 5ms
 
 pub type Session {
   pub readonly relay: Relay,
+  pub readonly has_launched: Bool = false,
   // Set if the session ended because the console couldn't be started.
   pub readonly start_failure: CannotStart? = none,
   command: exec.Command,
@@ -110,4 +111,6 @@ fn Session.launch(edit self) {
     @relay.quit()
     return
   }
+
+  @has_launched = true
 }
