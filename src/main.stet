@@ -53,8 +53,8 @@ fn main() -> u8 {
   // After a signal, there has to be time for the whole escalation.
   grace = timeouts.startup + timeouts.reply * 4 + 5s
   var save_error: io.Error? = none
-  (_, signal) = terminal.full_screen(grace, _ => {
-    session.run()
+  (_, signal) = terminal.full_screen(grace, screen => {
+    session.run(screen)
 
     // This comes before the screen is left, which waits for a terminal that may be stalled.
     if options.report is some(file) and session.has_launched {

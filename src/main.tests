@@ -1,7 +1,9 @@
 // These tests run the real main on a simulated machine, with a console that plays a script.
 import exec { Script, ScriptStep }
+import sim
 import tasks
 import unix
+import extra/tui
 import server/scenarios { HostProcess, read_file, run_command, start_command }
 
 with scenarios
@@ -39,6 +41,12 @@ fn start_session(steps: List<ScriptStep>, options: Str = "") -> HostProcess {
 // What has been typed at a console since the stop that it began with.
 fn typed(console: Int = 0) -> Text { Exec.stdin_of(console).trim_prefix("STOP\r") }
 
+fn screen(app: HostProcess) -> Text {
+  var pane = tui.Pane.new(80, 24, 0)
+  _ = pane.push(app.terminal_output().bytes)
+  pane.frame(0).text()
+}
+
 fn quit(app: HostProcess) -> Int? {
   app.type_text("\u{3}")
   app.wait_for_exit(5s)
@@ -48,6 +56,7 @@ test "holding a key starts a movement, and letting go stops it" {
   with_machine(() => {
     app = start_session(starts_left() + confirms_stop())
     hold(app, left, 20)
+    expect screen(app).starts_with(" MOVING: left") and screen(app).contains("MOVING LEFT")
     _ = tasks.sleep(85ms)
     expect typed() == "MOVE LEFT\r"
     _ = tasks.sleep(15ms)
@@ -75,6 +84,16 @@ test "a burst of repeats moves nothing" {
   })
 }
 
+test "a window that loses the focus stops the arm at once" {
+  with_machine(() => {
+    app = start_session(starts_left() + confirms_stop())
+    hold(app, left, 10)
+    app.type_text("\u{1b}[O")
+    _ = tasks.sleep(5ms)
+    expect typed() == "MOVE LEFT\rSTOP\r"
+  })
+}
+
 test "a signal stops the arm before the session ends" {
   (signal, code) = each((unix.SignalKind.term, 143), (:hup, 129), (:int, 130))
   with_machine(() => {
@@ -87,6 +106,7 @@ test "a signal stops the arm before the session ends" {
 }
 
 test "the report is printed and saved" {
+  sim.set_max_delay(0ms)  // The figures are exact.
   with_machine(() => {
     app = start_session(starts_left() + confirms_stop(), "--report out")
     hold(app, left, 20)

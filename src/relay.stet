@@ -8,6 +8,8 @@ import ./profile { Profile, confirm_key, measure_key, quit_key, reset_key }
 import ./replies { Lines }
 import ./rhythm { Meter }
 
+const lines_kept = 100
+
 // A reset takes two keys. Each has to be typed after its step began, so that neither a backlog nor
 // a key that's leaned on can do it.
 pub type ResetStep = unavailable | offered(since: Duration) | asked(since: Duration)
@@ -19,6 +21,8 @@ pub type Relay {
   pub readonly hold: Hold? = none,
   pub readonly reset_step: ResetStep = :unavailable,
   pub readonly journal: Journal = Journal.new(),
+  // The latest lines that the console has printed, to show the trainee.
+  pub readonly recent_lines: List<Text> = [],
   max_age: Duration,
   meter: Meter = Meter.new(),
   lines: Lines = Lines.new(),
@@ -85,7 +89,11 @@ pub fn Relay.receive(edit self, output: [u8]) {
     if replies.acknowledgment(@profile, line, @interlock.current_move()) is some(reply) {
       @hear(reply)
     }
+
+    @recent_lines.push(line)
   }
+
+  @recent_lines.remove_range(0, max(@recent_lines.size - lines_kept, 0))
 
   // A prompt has no line break after it.
   @look_for_ready(@lines.unfinished_text())

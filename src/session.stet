@@ -1,13 +1,19 @@
 // The event loop, which connects the relay to the trainee's terminal and to the simulator.
 import exec
 import tasks
+import terminal
+import extra/tui
 import ./interlock { Order }
 import ./keyboard { Keyboard }
+import ./outbox { Outbox }
 import ./relay { Relay }
 import ./simulator { CannotStart, Simulator }
+import ./view
 
-// The longest wait in a round, which is about how late a deadline may be noticed.
+// The longest that the loop waits for anything, which is about how late a deadline may be noticed.
 const tick = 5ms
+
+const frame_period = 40ms
 
 pub type Session {
   pub readonly relay: Relay,
@@ -20,26 +26,32 @@ pub type Session {
   keyboard: Keyboard = Keyboard.new(),
   has_keyboard: Bool = true,
   simulator: Simulator? = none,
+  display: tui.Display,
+  outbox: Outbox = Outbox.new(),
+  next_frame_at: Duration = 0s,
 }
 
 pub fn Session.new(take relay: Relay, take command: exec.Command, grace: Duration) -> Session {
-  Session { relay, command, grace, began: Clock.monotonic() }
+  display = tui.Display.new(tui.Modes { focus: true, palette: terminal.palette(:output) })
+  Session { relay, command, grace, began: Clock.monotonic(), display }
 }
 
 // Runs until the trainee quits or the task is canceled. Either way, it then stops the arm and waits
 // for the console to end.
-pub fn Session.run(edit self) {
-  while not @relay.interlock.is_quitting and not tasks.is_canceled() { @round() }
+pub fn Session.run(edit self, screen: terminal.Screen) {
+  while not @relay.interlock.is_quitting and not tasks.is_canceled() { @round(screen) }
 
   @relay.quit()
   tasks.uncanceled(forever, () => {
-    while not @relay.interlock.is_finished() { @round() }
+    while not @relay.interlock.is_finished() { @round(screen) }
+    @outbox.add(@display.restore())
+    _ = @outbox.send(tick)
   })
 }
 
 fn Session.now(self) -> Duration { Clock.monotonic() - @began }
 
-fn Session.round(edit self) {
+fn Session.round(edit self, screen: terminal.Screen) {
   began = @now()
   var output = List<u8>()
 
@@ -60,6 +72,17 @@ fn Session.round(edit self) {
   }
 
   if @relay.decide(now) is some(order) { @carry_out(order) }
+  @draw(screen, now)
+}
+
+fn Session.draw(edit self, screen: terminal.Screen, now: Duration) {
+  // A terminal that's behind skips frames.
+  if now >= @next_frame_at and @outbox.is_empty() {
+    @next_frame_at = now + frame_period
+    @outbox.add(@display.draw(view.frame(@relay, screen.size())))
+  }
+
+  if not @outbox.send(tick) { @relay.quit() }
 }
 
 fn idle() -> Bool {

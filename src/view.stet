@@ -1,0 +1,96 @@
+// Lays out what the trainee sees.
+import extra/tui { Color, Frame, Style }
+import ./relay { Relay }
+import ./report
+
+data Status { headline: Text, advice: Text, color: Color }
+
+pub fn frame(relay: Relay, size: (Int, Int)) -> Frame {
+  var frame = Frame.new(size)
+  state = status(relay)
+  banner = Style { color: state.color, bold: true, reverse: true }
+  frame.put(0, 0, " ".repeat(frame.columns), banner)
+  frame.put(1, 0, state.headline, banner)
+  frame.put(1, 1, state.advice, Style { bold: true })
+
+  var lines = key_lines(relay, frame.columns - 2)
+  lines.extend(["Any other key stops the arm. Ctrl-C quits.", ""])
+  lines.push(report.rhythm(relay))
+  lines.push(report.discards(relay))
+  if relay.journal.movements.last() is some(last) {
+    lines.push("Last overrun: {report.summary(last, relay.profile)}")
+  }
+
+  for at, line in lines { frame.put(1, 3 + at, line, Style {}) }
+
+  top = lines.size + 4
+  frame.put(0, top, "── Console " + "─".repeat(frame.columns), Style { dim: true })
+  for at, line in relay.recent_lines.last_items(max(frame.rows - top - 1, 0)) {
+    frame.put(1, top + 1 + at, line, Style { dim: true })
+  }
+
+  frame
+}
+
+fn key_lines(relay: Relay, width: Int) -> List<Text> {
+  var lines = List<Text>(), line = ""
+  for move in relay.profile.moves {
+    label = "[{move.key}] {move.name}"
+    if not line.is_empty() and tui.display_width(line + label) > width {
+      lines.push(replace(edit line, ""))
+    }
+
+    line.add("{label}   ")
+  }
+
+  lines + [line]
+}
+
+fn status(relay: Relay) -> Status {
+  interlock = relay.interlock
+  if interlock.fault is some(fault) {
+    return Status {
+      headline: "LOCKED: {report.explain(fault)}",
+      advice: locked_advice(relay),
+      color: :red,
+    }
+  }
+
+  if interlock.is_quitting {
+    return Status { headline: "QUITTING", advice: "Waiting for the console.", color: :yellow }
+  }
+
+  match interlock.phase {
+    :starting(move) | :moving(move) => {
+      verb = if interlock.phase is :moving(_) { "MOVING" } else { "STARTING" }
+      name = relay.profile.moves[move].name
+      Status { headline: "{verb}: {name}", advice: "Let go to stop.", color: :green }
+    }
+    :at_rest => Status { headline: "AT REST", advice: rest_advice(relay), color: :cyan }
+    :stop_due(_) | :stopping => {
+      Status { headline: "STOPPING", advice: "Waiting for the console to confirm.", color: :yellow }
+    }
+    else => Status { headline: "CONNECTING", advice: "Waiting for the console.", color: :yellow }
+  }
+}
+
+fn rest_advice(relay: Relay) -> Str {
+  if relay.hold is none {
+    return "Hold down the space bar until its rhythm has been measured."
+  }
+
+  if relay.interlock.spent is not none { return "That movement was cut short. Let go of its key." }
+  "Hold a movement key to move."
+}
+
+fn locked_advice(relay: Relay) -> Str {
+  if relay.reset_step is :asked(_) { return "Press Enter to reset, or any other key to cancel." }
+  match relay.interlock.phase {
+    :at_rest => "The arm has now stopped. Press Ctrl-R to reset."
+    :offline => "The console has ended. Press Ctrl-R to reset, and start it again."
+    :interrupting => "The arm may be moving. Trying the interrupt key."
+    :hang_up_due | :hanging_up => "The arm may be moving. Hanging up."
+    :killing => "The arm may be moving. Killing the console."
+    else => "The arm may be moving. Waiting for the console to confirm a stop."
+  }
+}

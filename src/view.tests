@@ -1,0 +1,42 @@
+import ./bench { Bench }
+import ./profile
+
+fn top(bench: Bench) -> Text {
+  frame(bench.relay, (80, 2)).text().lines().map(line => line.trim()).join(" | ")
+}
+
+test "the top of the screen follows a movement" {
+  var bench = Bench.new(profile.standard())
+  expect top(bench) == "CONNECTING | Waiting for the console."
+  bench.wait(1s)
+  expect top(bench) == "AT REST | Hold down the space bar until its rhythm has been measured."
+  bench.hold("space", 20)
+  expect top(bench) == "AT REST | Hold a movement key to move."
+  bench.hold("w", 10)
+  expect top(bench) == "MOVING: raise | Let go to stop."
+  bench.is_answering = false
+  bench.wait(200ms)
+  expect top(bench) == "STOPPING | Waiting for the console to confirm."
+  bench.wait(500ms)
+  expect top(bench).ends_with("| The arm may be moving. Trying the interrupt key.")
+}
+
+test "a locked screen says how to reset" {
+  var bench = Bench.locked()
+  expect top(bench)
+    == "LOCKED: a stop wasn't acknowledged | The arm has now stopped. Press Ctrl-R to reset."
+  bench.press("ctrl+r")
+  expect top(bench).ends_with("| Press Enter to reset, or any other key to cancel.")
+}
+
+test "the console's latest line is shown" {
+  var bench = Bench.ready()
+  for number in 0..500 { bench.print("line {number}") }
+  expect frame(bench.relay, (80, 24)).text().trim().ends_with("line 498\n line 499")
+}
+
+test "any size of window and any output can be drawn" (columns: u8, rows: u8, output: List<u8>) {
+  var bench = Bench.ready()
+  bench.relay.receive(output + ['\n'])
+  _ = frame(bench.relay, (Int(columns) + 1, Int(rows) + 1))
+}
