@@ -9,7 +9,6 @@ import terminal
 import ./interlock { Timeouts }
 import ./profile { Profile }
 import ./relay { Relay }
-import ./report
 import ./session { Session }
 
 // Runs a simulator's console, and moves its arm only while a key is held.
@@ -58,7 +57,7 @@ fn main() -> u8 {
 
     // This comes before the screen is left, which waits for a terminal that may be stalled.
     if options.report is some(file) and session.has_launched {
-      as_cleanup(() => io.save(file.path(), report.text(session.relay))) catch e { save_error = e }
+      as_cleanup(() => io.save(file.path(), session.report())) catch e { save_error = e }
     }
   }) catch e {
     if not session.has_launched { return report_error(2, "{e}") }
@@ -74,7 +73,7 @@ fn main() -> u8 {
 fn conclude(session: Session, save_error: io.Error?, program: Str) -> u8 {
   var exit_code: u8 = if session.relay.journal.was_ever_locked() { 1 } else { 0 }
   if session.has_launched {
-    io.write_stdout(report.text(session.relay)) catch e {
+    io.write_stdout(session.report()) catch e {
       exit_code = report_error(3, "the report wasn't printed: {e}")
     }
   }

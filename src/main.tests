@@ -84,6 +84,57 @@ test "a burst of repeats moves nothing" {
   })
 }
 
+// A terminal that answers questions, at the far end of a link.
+data Link {
+  app: HostProcess,
+  pane: tui.Pane = tui.Pane.new(80, 24, 0),
+  shown: Size = 0,
+  // What the terminal has sent in each step of 5 ms, and the link hasn't delivered yet.
+  in_flight: List<Text> = [],
+}
+
+// Holds a key for `repeats` times 40 ms. A stalled link keeps what it's given, and afterward
+// delivers it at the original pace, so its rhythm is perfect.
+fn Link.hold(edit self, key: Str, repeats: Int, is_stalled: Bool = false) {
+  for step in 0..repeats * 8 {
+    output = @app.terminal_output()
+    answers = @pane.push(output.bytes[@shown..])
+    @shown = output.size
+    @in_flight.push(if step % 8 == 0 { answers + key } else { answers })
+    if not is_stalled { @app.type_text(@in_flight.remove(0)) }
+    _ = tasks.sleep(5ms)
+  }
+}
+
+test "a backlog that keeps perfect rhythm neither prolongs nor starts a movement" {
+  with_machine(() => {
+    var link = Link { app: start_session(starts_left() + confirms_stop() + starts_left()) }
+    link.hold(left, 15)
+    expect typed() == "MOVE LEFT\r" and screen(link.app).contains("Terminal: it answers")
+    expect screen(link.app).contains(" 1 late")  // It followed the answer to an old question.
+
+    link.hold(left, 25, is_stalled: true)
+    link.hold("", 30)
+    expect typed() == "MOVE LEFT\rSTOP\r" and screen(link.app).contains("26 late")
+
+    // Once the link has caught up, keys count again.
+    link.app.type_text(replace(edit link.in_flight, []).join(""))
+    link.hold(left, 10)
+    expect typed() == "MOVE LEFT\rSTOP\rMOVE LEFT\r"
+  })
+}
+
+test "a link's delay is borne up to --max-age" {
+  (options, expected) = each(("", ""), ("--max-age 600ms", "MOVE LEFT\r"))
+  with_machine(() => {
+    var link = Link { app: start_session(starts_left(), options) }
+    link.hold("", 5, is_stalled: true)
+    link.hold("", 10)
+    link.hold(left, 30)
+    expect typed() == expected
+  })
+}
+
 test "a window that loses the focus stops the arm at once" {
   with_machine(() => {
     app = start_session(starts_left() + confirms_stop())
@@ -113,6 +164,7 @@ test "the report is printed and saved" {
     _ = tasks.sleep(1s)
     expect quit(app) == 0
     saved = read_file("out") else ""
+    expect saved.contains("Terminal: it doesn't answer")
     expect saved.contains("a repeat every 40 ms") and saved.contains("left, by 135 ms or 6.8 mm")
     expect app.terminal_output().replace("\r\n", "\n").ends_with(saved)
   })

@@ -5,9 +5,9 @@ import ./journal { Finished, Incident }
 import ./profile { Profile }
 import ./relay { Relay }
 
-pub fn text(relay: Relay) -> Text {
+pub fn text(relay: Relay, has_answers: Bool) -> Text {
   journal = relay.journal
-  var report = "{rhythm(relay)}\n{discards(relay)}\n\n"
+  var report = "{rhythm(relay)}\n{dating(has_answers)}\n{discards(relay)}\n\n"
   if journal.movements.max_by(movement => movement.overrun()) is some(worst) {
     report.add(table_of(journal.movements, relay.profile))
     report.add("\nLongest overrun: {summary(worst, relay.profile)}\n")
@@ -27,6 +27,11 @@ pub fn rhythm(relay: Relay) -> Text {
   found = relay.hold?.rhythm else return "Keyboard: its rhythm hasn't been measured."
   "Keyboard: a repeat every {millis(found.interval)}, "
     + "so {millis(found.release_gap())} of silence is a release."
+}
+
+pub table dating(has_answers: Bool) -> Str {
+  true  => "Terminal: it answers, so every key's age is checked."
+  false => "Terminal: it doesn't answer, so delay in a link is only judged by rhythm."
 }
 
 pub fn discards(relay: Relay) -> Text {

@@ -7,6 +7,7 @@ import ./interlock { Order }
 import ./keyboard { Keyboard }
 import ./outbox { Outbox }
 import ./relay { Relay }
+import ./report
 import ./simulator { CannotStart, Simulator }
 import ./view
 
@@ -14,6 +15,9 @@ import ./view
 const tick = 5ms
 
 const frame_period = 40ms
+
+// How long to stay after the console has ended, for an answer that the terminal still owes.
+const last_answer_wait = 300ms
 
 pub type Session {
   pub readonly relay: Relay,
@@ -44,10 +48,20 @@ pub fn Session.run(edit self, screen: terminal.Screen) {
   @relay.quit()
   tasks.uncanceled(forever, () => {
     while not @relay.interlock.is_finished() { @round(screen) }
+
+    leave_at = @now() + last_answer_wait
+    while @has_keyboard and @keyboard.probes.expects_answer() and @now() < leave_at {
+      @round(screen)
+    }
+
     @outbox.add(@display.restore())
     _ = @outbox.send(tick)
   })
 }
+
+pub fn Session.report(self) -> Text { report.text(@relay, @has_answers()) }
+
+fn Session.has_answers(self) -> Bool { @keyboard.probes.has_answered }
 
 fn Session.now(self) -> Duration { Clock.monotonic() - @began }
 
@@ -79,7 +93,11 @@ fn Session.draw(edit self, screen: terminal.Screen, now: Duration) {
   // A terminal that's behind skips frames.
   if now >= @next_frame_at and @outbox.is_empty() {
     @next_frame_at = now + frame_period
-    @outbox.add(@display.draw(view.frame(@relay, screen.size())))
+    @outbox.add(@display.draw(view.frame(@relay, @has_answers(), screen.size())))
+  }
+
+  if not @relay.interlock.is_quitting and @keyboard.next_probe(now) is some(probe) {
+    @outbox.add(probe)
   }
 
   if not @outbox.send(tick) { @relay.quit() }
