@@ -4,6 +4,7 @@
 import cli
 import exec
 import io
+import sockets
 import system
 import terminal
 import ./interlock { Timeouts }
@@ -53,7 +54,8 @@ fn main() -> u8 {
   grace = timeouts.startup + timeouts.reply * 4 + 5s
   var save_error: io.Error? = none
   (_, signal) = terminal.full_screen(grace, screen => {
-    session.run(screen)
+    // Requests to suspend are dropped, since a suspended relay couldn't stop the arm.
+    sockets.receive_signals([:tstp], _ => session.run(screen))
 
     // This comes before the screen is left, which waits for a terminal that may be stalled.
     if options.report is some(file) and session.has_launched {

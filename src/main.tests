@@ -156,6 +156,16 @@ test "a signal stops the arm before the session ends" {
   })
 }
 
+test "a request to suspend doesn't keep the arm from being stopped" {
+  with_machine(() => {
+    app = start_session(starts_left() + confirms_stop())
+    hold(app, left, 10)
+    app.signal(:tstp)
+    _ = tasks.sleep(100ms)
+    expect typed() == "MOVE LEFT\rSTOP\r" and quit(app) == 0
+  })
+}
+
 test "the report is printed and saved" {
   sim.set_max_delay(0ms)  // The figures are exact.
   with_machine(() => {

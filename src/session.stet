@@ -70,9 +70,11 @@ fn Session.round(edit self, screen: terminal.Screen) {
   var output = List<u8>()
 
   // The sides start from the last, so the keyboard is looked at even if the console never pauses.
-  (is_connected, _, input) = tasks.race(
+  (is_connected, _, needs_redraw, input) = tasks.race(
     () => if @simulator is some(simulator) { simulator.read(edit output) } else { idle() },
     () => tasks.sleep(tick),
+    // This also puts the terminal back in raw mode after a freeze.
+    () => screen.wait_for_resize(),
     () => if @has_keyboard { Stdin.read(4096) } else { no_input() },
   )
 
@@ -86,6 +88,7 @@ fn Session.round(edit self, screen: terminal.Screen) {
   }
 
   if @relay.decide(now) is some(order) { @carry_out(order) }
+  if needs_redraw { @display.invalidate() }
   @draw(screen, now)
 }
 
