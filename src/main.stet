@@ -37,6 +37,12 @@ fn load_profile(file: cli.File?) -> Profile {
   profile.parse(io.read(named.path()))
 }
 
+fn would_replace_profile(options: Options) -> Bool {
+  options.profile is some(input)
+    and options.report is some(output)
+    and io.is_same_file(input.path(), output.path())
+}
+
 fn main() -> u8 {
   options = cli.read<Options>("held") catch e { return cli.report(e) }
   words = load_profile(options.profile) catch e {
@@ -44,6 +50,11 @@ fn main() -> u8 {
       io.Error(cause) => report_error(2, "{cause}")
       profile.Invalid(invalid) => report_error(2, "the profile is wrong: {invalid.reason}")
     }
+  }
+
+  is_clash = would_replace_profile(options) catch e { return report_error(2, "{e}") }
+  if is_clash {
+    return cli.report(cli.invalid("held", "--report is the profile"))
   }
 
   timeouts = Timeouts { startup: options.startup_timeout, reply: options.reply_timeout }

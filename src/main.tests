@@ -4,7 +4,7 @@ import sim
 import tasks
 import unix
 import extra/tui
-import server/scenarios { HostProcess, read_file, run_command, start_command }
+import server/scenarios { HostProcess, read_file, run_command, start_command, write_file }
 
 with scenarios
 
@@ -212,6 +212,39 @@ test "a console that exits in the middle of a movement locks the keys" {
     hold(app, left, 50)
     expect quit(app) == 1 and Exec.calls.size == 1
     expect app.terminal_output().contains("locked, as the console went away")
+  })
+}
+
+const crane = """
+  \{"stop": "halt", "stopped": "halted", "ready": "crane>", "prompt": "crane> ", "moves": [
+    \{"name": "slew", "key": "a", "start": "slew +", "started": "ok", "speed": 10, "unit": "deg"}]}
+  """
+
+test "a profile gives another console's words" {
+  with_machine(() => {
+    write_file("crane.json", crane)
+    banner: List<ScriptStep> = [:sleep(300ms), :stdout("crane> ")]
+    halts = answers("halt", "halted\r\ncrane> ")
+    steps = banner + halts + answers("slew +", "crane> ok") + halts + [:read_to_end]
+    Exec.register("crane", Script { steps })
+    app = start_command("--profile crane.json crane", has_terminal: true)
+    hold(app, " ", 5)
+    expect typed() == ""
+    hold(app, " ", 20)
+    hold(app, "a", 30)
+    expect quit(app) == 0 and typed() == "halt\rslew +\rhalt\r"
+    expect app.terminal_output().contains("deg  confirmed\r\n")
+  })
+}
+
+test "a profile is checked, and isn't replaced by the report" {
+  with_machine(() => {
+    write_file("crane.json", crane)
+    write_file("echoes.json", crane.replace("halted", "halt"))
+    expect run_command("--profile crane.json --report crane.json crane").stderr
+      .contains("--report is the profile")
+    expect run_command("--profile echoes.json crane").stderr
+      == "held: the profile is wrong: an echo of `stop` would pass for an acknowledgment\n"
   })
 }
 
