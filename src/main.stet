@@ -32,29 +32,24 @@ fn report_error(exit_code: u8, message: Str) -> u8 {
   io.report(exit_code, "held: {system.unquoted_line(message)}")
 }
 
-fn load_profile(file: cli.File?) -> Profile {
-  named = file else return profile.standard()
-  profile.parse(io.read(named.path()))
-}
+// Reads the profile, after checking that the report won't replace it.
+fn load_profile(file: Path?, report_file: Path?) -> Profile {
+  input = file else return profile.standard()
+  if report_file is some(output) and io.is_same_file(input, output) {
+    fail profile.Invalid { reason: "the report would replace it" }
+  }
 
-fn would_replace_profile(options: Options) -> Bool {
-  options.profile is some(input)
-    and options.report is some(output)
-    and io.is_same_file(input.path(), output.path())
+  profile.parse(io.read(input))
 }
 
 fn main() -> u8 {
   options = cli.read<Options>("held") catch e { return cli.report(e) }
-  words = load_profile(options.profile) catch e {
+  report_file = options.report?.path()
+  words = load_profile(options.profile?.path(), report_file) catch e {
     return match e {
       io.Error(cause) => report_error(2, "{cause}")
-      profile.Invalid(invalid) => report_error(2, "the profile is wrong: {invalid.reason}")
+      profile.Invalid(invalid) => report_error(2, "can't use the profile: {invalid.reason}")
     }
-  }
-
-  is_clash = would_replace_profile(options) catch e { return report_error(2, "{e}") }
-  if is_clash {
-    return cli.report(cli.invalid("held", "--report is the profile"))
   }
 
   timeouts = Timeouts { startup: options.startup_timeout, reply: options.reply_timeout }
@@ -69,8 +64,8 @@ fn main() -> u8 {
     sockets.receive_signals([:tstp], _ => session.run(screen))
 
     // This comes before the screen is left, which waits for a terminal that may be stalled.
-    if options.report is some(file) and session.has_launched {
-      as_cleanup(() => io.save(file.path(), session.report())) catch e { save_error = e }
+    if report_file is some(file) and session.has_launched {
+      as_cleanup(() => io.save(file, session.report())) catch e { save_error = e }
     }
   }) catch e {
     if not session.has_launched { return report_error(2, "{e}") }

@@ -242,9 +242,9 @@ test "a profile is checked, and isn't replaced by the report" {
     write_file("crane.json", crane)
     write_file("echoes.json", crane.replace("halted", "halt"))
     expect run_command("--profile crane.json --report crane.json crane").stderr
-      .contains("--report is the profile")
+      == "held: can't use the profile: the report would replace it\n"
     expect run_command("--profile echoes.json crane").stderr
-      == "held: the profile is wrong: an echo of `stop` would pass for an acknowledgment\n"
+      == "held: can't use the profile: an echo of `stop` would pass for an acknowledgment\n"
   })
 }
 
