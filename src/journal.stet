@@ -20,7 +20,7 @@ pub data Finished { travel: Travel, ended_at: Duration, is_confirmed: Bool }
 // The key came up at some time after it was last seen down, so this is the most that it can be.
 pub fn Finished.overrun(self) -> Duration { @ended_at - @travel.held_until }
 
-pub type Incident = locked(Fault) | ordered(Order) | reset
+pub type Incident = locked(Fault) | ordered(Order) | disconnected | reset
 
 pub type Journal {
   pub readonly movements: List<Finished> = [],
@@ -52,6 +52,8 @@ pub fn Journal.observe(edit self, interlock: Interlock, grip: Grip?, now: Durati
     @is_locked = not @is_locked
     @incidents.push((now, if interlock.fault is some(fault) { :locked(fault) } else { :reset }))
   }
+
+  if interlock.phase is :hang_up_due { @incidents.push((now, :disconnected)) }
 
   var travel = @current.take() else return
   if grip is some(held) and interlock.current_move() == held.move {

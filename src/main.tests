@@ -212,6 +212,7 @@ test "a console that exits in the middle of a movement locks the keys" {
     hold(app, left, 50)
     expect quit(app) == 1 and Exec.calls.size == 1
     expect app.terminal_output().contains("locked, as the console went away")
+    expect app.terminal_output().count("the console closed its terminal") == 1
   })
 }
 

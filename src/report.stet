@@ -85,6 +85,7 @@ pub table explain(fault: Fault) -> Str {
 fn describe(incident: Incident) -> Text {
   match incident {
     :locked(fault) => "locked, as {explain(fault)}"
+    :disconnected => "the console closed its terminal"
     :reset => "reset by the trainee"
     :ordered(:stop(_)) => "stopped a movement that nobody asked for"
     :ordered(:interrupt) => "typed the interrupt key"
