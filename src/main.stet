@@ -1,6 +1,8 @@
 // held [OPTIONS] PROGRAM [ARGUMENT...]
 //
 // Runs a simulator's console, and moves its arm only while a key is held.
+must only panic explicitly
+
 import cli
 import exec
 import io

@@ -92,3 +92,7 @@ fn Profile.is_acknowledgment(self, command: Str) -> Bool {
 pub fn Profile.move_for(self, key: Keystroke) -> Move? {
   @moves.find_where(move => move.key == key)
 }
+
+pub fn Profile.movement(self, move: Move) -> read Movement {
+  @moves.get(move) else panic("every Move comes from the session's profile")
+}

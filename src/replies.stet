@@ -54,7 +54,10 @@ fn sequence_after(sequence: Sequence, byte: u8) -> Sequence {
 pub fn acknowledgment(profile: Profile, line: Str, expected: Move?) -> Reply? {
   text = without_prompts(line, profile.prompt)
   if matches(profile.stopped, text) { return :stopped }
-  if expected is some(move) and matches(profile.moves[move].started, text) { return :moving(move) }
+  if expected is some(move) and matches(profile.movement(move).started, text) {
+    return :moving(move)
+  }
+
   :moving(try profile.moves.find_where(move => matches(move.started, text)))
 }
 

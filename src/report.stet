@@ -39,7 +39,7 @@ pub fn discards(relay: Relay) -> Text {
 }
 
 pub fn summary(movement: Finished, profile: Profile) -> Text {
-  name = profile.moves[movement.travel.move].name
+  name = profile.movement(movement.travel.move).name
   "{name}, by {millis(movement.overrun())} or {distance(movement, profile)} ({ending(movement)})."
 }
 
@@ -49,7 +49,7 @@ fn table_of(movements: [Finished], profile: Profile) -> Text {
     travel = movement.travel
     rows.push([
       seconds(travel.started_at),
-      profile.moves[travel.move].name,
+      profile.movement(travel.move).name,
       seconds(travel.held_until - travel.started_at),
       millis(movement.overrun()),
       distance(movement, profile),
@@ -61,7 +61,7 @@ fn table_of(movements: [Finished], profile: Profile) -> Text {
 }
 
 fn distance(movement: Finished, profile: Profile) -> Text {
-  move = profile.moves[movement.travel.move]
+  move = profile.movement(movement.travel.move)
   "{(move.speed * movement.overrun().float_seconds()).to_fixed(1)} {move.unit}"
 }
 

@@ -136,7 +136,7 @@ fn Session.carry_out(edit self, order: Order) {
   edit simulator = @simulator else panic("only a launch is ordered while there's no console")
   match order {
     :launch => {}
-    :start(move) => simulator.type_line(@relay.profile.moves[move].start)
+    :start(move) => simulator.type_line(@relay.profile.movement(move).start)
     :stop(_) => simulator.type_line(@relay.profile.stop)
     :interrupt => {
       // The interrupt key discards what the console hasn't read, which may include the stop.

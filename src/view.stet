@@ -64,7 +64,7 @@ fn status(relay: Relay) -> Status {
   match interlock.phase {
     :starting(move) | :moving(move) => {
       verb = if interlock.phase is :moving(_) { "MOVING" } else { "STARTING" }
-      name = relay.profile.moves[move].name
+      name = relay.profile.movement(move).name
       Status { headline: "{verb}: {name}", advice: "Let go to stop.", color: :green }
     }
     :at_rest => Status { headline: "AT REST", advice: rest_advice(relay), color: :cyan }
