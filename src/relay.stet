@@ -33,6 +33,18 @@ pub fn Relay.new(take profile: Profile, timeouts: Timeouts, max_age: Duration) -
 }
 
 pub fn Relay.press(edit self, press: Press) {
+  // Whichever key it is, one that's late or came in a bunch doesn't start or prolong a movement.
+  claim if not press.is_alone or press.is_late(@max_age) {
+    every now: Duration {
+      if @grip(now) is some(grip) {
+        not grip.is_firm
+          and (old self).grip(now) is some(before)
+          and grip.move == before.move
+          and grip.seen_at == before.seen_at
+      }
+    }
+  }
+
   // Only Enter lifts the lock, and only if it was typed after the trainee was asked to confirm.
   claim if old @interlock.fault is not none and @interlock.fault is none {
     press.key == confirm_key
