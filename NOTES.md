@@ -2,16 +2,22 @@
 
 ## Open questions about the spec
 - **What does the simulator's console speak?** The spec doesn't say. We assume one line for each
-  command, acknowledged by one line, in order. A profile gives the words.
+  command, acknowledged by one line, in order, and that a stop is acknowledged even at rest. A profile
+  gives the words. Acknowledgments aren't numbered, so any `stopped` line that's read after a stop was
+  typed confirms it.
+- **Does the arm stop when its console ends?** We assume so, since a hang-up is the spec's last
+  resort. The report still calls such a stop not confirmed.
 - **Should the first press move the arm?** We say no. One press looks just like the front of a
   backlog, and a tap would run on for the keyboard's whole delay before it repeats. So the arm
-  starts only once the key is repeating, which is about half a second after it goes down.
+  starts at the fourth repeat, which is about half a second after the key goes down.
+- **Should a terminal that can't date its keys be refused?** We let it be used, with a warning. Rule 2
+  is then weaker, as README.md says.
 - **Is "how far" a time or a distance?** The report gives both. The distance is the time at the
   speed that the profile states, since we can't count on a console to print positions.
 
 ## Rules that must always hold
-1. The arm moves only while I hold its key. When I let go, it's told to stop within two repeats and
-   50 ms.
+1. The arm moves only while I hold its key. It's told to stop once two repeats and 50 ms have gone by
+   without one.
 2. A backlog of old repeats never starts or prolongs a movement.
 3. The arm never starts in any direction, least of all the opposite one, until the console has
    confirmed that it stopped.
@@ -19,3 +25,25 @@
 5. After an unacknowledged stop, no movement key does anything until I deliberately reset.
 6. However the session ends, the arm isn't left moving.
 7. The report lists every movement, and never shows an unconfirmed stop as confirmed.
+
+## Other rules
+- Nothing moves until the rhythm has been measured, from 16 steady repeats of the space bar at 5 to
+  200 a second. Holding it again measures again.
+- One movement runs at a time. Any other key, a paste or the window losing the focus stops it at once,
+  even if that input is late.
+- A new console has to confirm a stop before anything moves, and so does any console after a reset.
+- The stop is typed again after the interrupt key, which may have discarded the first. A confirmation
+  then ends the escalation, but the keys stay locked.
+- The keys are also locked if the console exits, closes its terminal or never becomes ready.
+- A reset is possible only once the arm has been confirmed stopped or the console has ended, in which
+  case it's started again. Any key between Ctrl-R and Enter cancels it.
+- If a start isn't acknowledged, or the console reports that the arm has stopped by itself or is going
+  another way, a stop is typed. That key then does nothing until it has been let go.
+- If the console reports motion while the arm should be at rest, a stop is typed.
+- Ctrl-C, SIGINT, SIGTERM, SIGHUP and a closed terminal all stop the arm, with the usual escalation,
+  and then hang up. The report is still written. A request to suspend is ignored.
+- An overrun lasts from the last repeat that counted until the stop was confirmed, or else until the
+  console ended. The key came up at some time after that repeat, so it may be a repeat too long.
+- The count of discarded keys leaves out those that were only out of rhythm, as every hold's first are.
+- A profile is refused if it takes one of the relay's keys, or if an echoed command or a start's
+  acknowledgment could pass for another acknowledgment.
