@@ -95,6 +95,7 @@ fn Relay.step_reset(edit self, press: Press) {
 // Takes what the console has printed.
 pub fn Relay.receive(edit self, output: [u8]) {
   claim if old @interlock.fault is not none { @interlock.fault is not none }
+  claim @reset_step == old @reset_step
 
   for line in @lines.push(output) {
     @look_for_ready(line)
@@ -125,6 +126,8 @@ pub fn Relay.decide(edit self, now: Duration) -> Order? {
   claim if old @interlock.fault is not none {
     @interlock.fault is not none and result is not some(:start(_))
   }
+
+  claim if @reset_step is :asked(_) { @reset_step == old @reset_step }
 
   // The arm starts only for a firm grip, and is told to stop as soon as there's none on its key.
   claim if result is some(:start(move)) {
