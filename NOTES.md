@@ -32,6 +32,8 @@
 - One movement runs at a time. Any other key, a paste or the window losing the focus stops it at once,
   even if that input is late.
 - A new console has to confirm a stop before anything moves, and so does any console after a reset.
+- The interrupt key is the one that the console has set on its terminal. If it has turned that off,
+  that step only types the stop again.
 - The stop is typed again after the interrupt key, which may have discarded the first. A confirmation
   then ends the escalation, but the keys stay locked.
 - The keys are also locked if the console exits, closes its terminal or never becomes ready.

@@ -205,6 +205,19 @@ test "a console that hangs is hung up, and a reset starts another" {
   })
 }
 
+test "the interrupt key is the one that the console has set, if it has one" {
+  (character, key) = each((u8(7), "\u{7}"), (0, ""))
+  with_machine(() => {
+    app = start_session(starts_left())
+    hold(app, left, 10)
+    var modes = Exec.terminal else panic("the console has a terminal")
+    modes.set_character(:intr, character)
+    Exec.terminal = modes
+    _ = tasks.sleep(700ms)
+    expect typed() == "MOVE LEFT\rSTOP\r{key}STOP\r"
+  })
+}
+
 test "a console that exits in the middle of a movement locks the keys" {
   with_machine(() => {
     Exec.register_once("arm", Script { steps: confirms_stop() + starts_left(), code: 1 })

@@ -60,7 +60,10 @@ pub fn Simulator.type_line(self, line: Str) { @type_bytes("{line}\r") }
 pub fn Simulator.interrupt(self) {
   terminal = @terminal else return
   modes = if Exec.modes(terminal) is :ok(found) { found } else { exec.TerminalModes {} }
-  @type_bytes([modes.character(:intr)])
+  key = modes.character(:intr)
+
+  // A 0 means that it has none. Typing that would only spoil the next command.
+  if key != 0 { @type_bytes([key]) }
 }
 
 // Closes our side of the terminal, for which the kernel sends the console SIGHUP.

@@ -27,6 +27,13 @@ with Session(*ARM, "--ignore=stop") as session:
     code, report = session.quit()
     assert code == 1 and report.count("mm  confirmed after the interrupt key\n") == 2, report
 
+print("the interrupt key is the one that the console has set on its terminal")
+with Session("sh", "-c", 'stty intr ^G; exec "$@"', "sh", *ARM, "--ignore=stop") as session:
+    session.wait_for("MOVE LEFT", holding=LEFT)
+    code, report = session.quit()
+    assert "SIGINT" in session.log(), session.log()
+    assert code == 1 and "mm  confirmed after the interrupt key\n" in report, report
+
 print("a hang-up ends the console, and a reset starts another")
 with Session(*ARM, "--ignore=interrupt") as session:
     session.wait_for("MOVE LEFT", holding=LEFT)
