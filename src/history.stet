@@ -6,15 +6,25 @@ pub type Entry = ordered(Order) | heard(Reply) | reset
 
 pub type Arm = gone | maybe_moving | told_to_stop | still
 
-// The arm is known to be still only if it was told to stop, then said that it had, and hasn't been
-// started or reported any motion since.
+// Whether the console has been given a start that it may not have got to yet.
+pub spec fn is_start_pending(history: [Entry]) -> Bool {
+  last = history.last() else return false
+  match last {
+    :ordered(:start(_)) => true
+    :heard(:moving(_)) | :heard(:ended) => false
+    else => is_start_pending(history[..history.size - 1])
+  }
+}
+
+// The arm is known to be still only if it was told to stop, then said that it had with no start
+// pending, and hasn't been started or reported any motion since.
 pub spec fn arm_after(history: [Entry]) -> Arm {
   last = history.last() else return :gone
   before = arm_after(history[..history.size - 1])
   match last {
     :ordered(:launch) | :ordered(:start(_)) => :maybe_moving
     :ordered(:stop(_)) => :told_to_stop
-    :heard(:stopped) if before is :told_to_stop => :still
+    :heard(:stopped) if before is :told_to_stop and not is_start_pending(history) => :still
     :heard(:moving(_)) if before is :still => :maybe_moving
     :heard(:ended) => :gone
     else => before

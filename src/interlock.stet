@@ -2,7 +2,7 @@
 //
 // Only `decide` gives orders. So whatever was read before a command was typed has been heard before
 // it too, and can't pass for its acknowledgment.
-import ./history { Entry, arm_after, is_reset_owed }
+import ./history { Entry, arm_after, is_reset_owed, is_start_pending }
 import ./hold { Grip, Move }
 
 pub data Timeouts {
@@ -56,10 +56,14 @@ pub type Interlock {
   // A movement that went wrong. It isn't tried again until its key has been let go.
   pub readonly spent: Move? = none,
   pub readonly is_quitting: Bool = false,
+  // The console hasn't answered the last start. It takes its commands in order, so until it has, a
+  // stopped line is only its status from before, and the movement is still to come.
+  awaits_start: Bool = false,
   // Every order, reply and reset so far.
   history: ProofOnly<List<Entry>> = proof_only([]),
 }
-  claim if @phase is :at_rest { arm_after(@history) is :still }
+  claim @awaits_start == is_start_pending(@history)
+  claim if @phase is :at_rest { arm_after(@history) is :still and not @awaits_start }
   claim if @phase is :stopping | :interrupting { arm_after(@history) is :told_to_stop }
   claim if @phase is :offline | :launch_due { arm_after(@history) is :gone }
   claim if is_reset_owed(@history) { @fault is not none }
@@ -72,8 +76,11 @@ pub fn Interlock.hear(edit self, reply: Reply) {
   // Nothing that the console says lifts the lock.
   claim if old @fault is not none { @fault == old @fault }
 
-  // A stop's confirmation is always accepted, even after the interrupt key.
-  claim if reply is :stopped and old @phase is :stopping | :interrupting { @phase is :at_rest }
+  // Once the start has been answered, a stop's confirmation is accepted, even after the interrupt
+  // key.
+  claim if reply is :stopped and old @phase is :stopping | :interrupting {
+    (@phase is :at_rest) == not is_start_pending(old @history)
+  }
 
   match reply {
     :ready => if @phase is :launching { @phase = :stop_due(:startup) }
@@ -87,7 +94,7 @@ pub fn Interlock.hear(edit self, reply: Reply) {
       else => {}
     }
     :stopped => match @phase {
-      :stopping | :interrupting => @phase = :at_rest
+      :stopping | :interrupting if not @awaits_start => @phase = :at_rest
       :moving(move) => {
         @spent = move
         @phase = :stop_due(:console_stopped)
@@ -104,6 +111,7 @@ pub fn Interlock.hear(edit self, reply: Reply) {
     }
   }
 
+  if reply is :moving(_) | :ended { @awaits_start = false }
   @history = proof_only(@history + [Entry.heard(reply)])
 }
 
@@ -112,13 +120,14 @@ pub fn Interlock.decide(edit self, grip: Grip?, now: Duration) -> Order? {
   claim @history
     == if result is some(order) { old @history + [Entry.ordered(order)] } else { old @history }
 
-  // A movement starts only for a firm grip on its key, with the arm confirmed to be still, and with
-  // no unacknowledged stop since the last reset.
+  // A movement starts only for a firm grip on its key, with the arm confirmed to be still, with
+  // the start before it answered, and with no unacknowledged stop since the last reset.
   claim if result is some(:start(move)) {
     grip is some(held)
       and held.is_firm
       and held.move == move
       and arm_after(old @history) is :still
+      and not is_start_pending(old @history)
       and not is_reset_owed(old @history)
   }
 
@@ -149,6 +158,7 @@ pub fn Interlock.decide(edit self, grip: Grip?, now: Duration) -> Order? {
   if grip?.move != @spent { @spent = none }
   order = try @next_order(grip, now)
 
+  if order is :start(_) { @awaits_start = true }
   if order is :stop(:start_unacknowledged) { @spent = grip?.move }
   if order is :interrupt { lock(edit @fault, :stop_unacknowledged) }
   if @phase is :launching and not @is_quitting { lock(edit @fault, :never_ready) }

@@ -78,9 +78,40 @@ test "an unacknowledged start is stopped, and not tried again until the key is l
   var interlock = at_rest()
   _ = interlock.decide(left, 1s)
   expect interlock.decide(left, 1500ms) == :stop(:start_unacknowledged)
+  interlock.hear(:moving(0))
   interlock.hear(:stopped)
   expect interlock.decide(left, 2s) is none and interlock.decide(none, 3s) is none
   expect interlock.decide(left, 4s) == :start(0)
+}
+
+test "no stop is confirmed until the start before it has been answered" {
+  var interlock = at_rest()
+  _ = interlock.decide(left, 0s)
+  expect interlock.decide(right, 100ms) == :stop(:released)
+  interlock.hear(:stopped)
+  expect interlock.decide(right, 250ms) is none
+  interlock.hear(:moving(0))
+  expect interlock.decide(right, 450ms) is none
+  interlock.hear(:stopped)
+  expect interlock.decide(right, 550ms) == :start(1)
+}
+
+test "a console that only prints its status, and never gets to the start, is hung up" {
+  var interlock = at_rest()
+  _ = interlock.decide(left, 0s)
+  for i, order in [Order.stop(:start_unacknowledged), :interrupt, :hang_up] {
+    interlock.hear(:stopped)
+    expect interlock.decide(left, 500ms * (i + 1)) == order
+  }
+
+  // The next console owes no answer.
+  interlock.hear(:ended)
+  interlock.reset()
+  _ = interlock.decide(none, 2s)
+  interlock.hear(:ready)
+  _ = interlock.decide(none, 2s)
+  interlock.hear(:stopped)
+  expect interlock.decide(right, 2s) == :start(1)
 }
 
 test "an arm that stops by itself, or goes the wrong way, isn't started again by the same hold" {

@@ -76,6 +76,29 @@ test "reversing waits for a slow console" {
   })
 }
 
+// The console takes 450 ms over each command, and prints its status every 250 ms while at rest.
+test "a spare stopped line doesn't confirm a stop while the start is unanswered" {
+  sim.set_max_delay(0ms)  // The figures are exact.
+  with_machine(() => {
+    steps: List<ScriptStep> = [
+      :read_until("MOVE LEFT\r"),
+      :sleep(250ms),
+      :stdout("STOPPED\r\n"),
+      :sleep(200ms),
+      :stdout("MOVING LEFT\r\n"),
+      :sleep(450ms),
+    ]
+
+    app = start_session(steps + confirms_stop(), "--reply-timeout 1s")
+    hold(app, left, 4)
+    hold(app, right, 21)
+    expect typed() == "MOVE LEFT\rSTOP\r"
+    hold(app, right, 2)
+    expect typed() == "MOVE LEFT\rSTOP\rMOVE RIGHT\r"
+    expect screen(app).contains("left, by 900 ms or 45.0 mm (confirmed)")
+  })
+}
+
 test "a burst of repeats moves nothing" {
   with_machine(() => {
     app = start_session([])
