@@ -8,7 +8,8 @@
   last start was answered.
 - **What if a start is never answered?** A console that dropped it looks just like one that has yet to
   get to it, and rules 3 and 7 come first. So no stop counts as confirmed, the keys are locked, and the
-  console is interrupted and then hung up.
+  console is interrupted and then hung up. A console that turns starts down, as at a limit, avoids that
+  by naming its answer as `refused` in the profile.
 - **Does the arm stop when its console ends?** We assume so, since a hang-up is the spec's last
   resort. The report still calls such a stop not confirmed.
 - **Should the first press move the arm?** We say no. One press looks just like the front of a
@@ -43,8 +44,8 @@
 - The keys are also locked if the console exits, closes its terminal or never becomes ready.
 - A reset is possible only once the arm has been confirmed stopped or the console has ended, in which
   case it's started again. Any key between Ctrl-R and Enter cancels it.
-- If a start isn't acknowledged in time, or the console reports that the arm has stopped by itself or
-  is going another way, a stop is typed. That key then does nothing until it has been let go.
+- If a start is refused or isn't acknowledged in time, or the console reports that the arm has stopped
+  by itself or is going another way, a stop is typed. That key then does nothing until it's let go.
 - If the console reports motion while the arm should be at rest, a stop is typed.
 - Ctrl-C, SIGINT, SIGTERM, SIGHUP and a closed terminal all stop the arm, with the usual escalation,
   and then hang up. The report is still written. A request to suspend is ignored.

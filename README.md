@@ -29,10 +29,13 @@ Copy [demo/profile.json](demo/profile.json), which is the default, and pass it a
 |-|-|
 | `stop`, `stopped` | The stop command, and the line that acknowledges it |
 | `moves` | For each movement: its `name`, its `key` (such as `a` or `shift+left`), its `start` command, the `started` line that acknowledges that, and its `speed` in `unit`s a second (mm by default) |
+| `refused` | Optional. The line with which the console turns down a start. It mustn't be printed for anything else |
 | `ready` | Optional. Text to wait for before anything is typed at a new console |
 | `prompt` | Optional. The console's prompt, to skip at the front of a line |
 
-An acknowledgment has to match a whole line, or the front of one if it ends in `*`.
+An acknowledgment has to match a whole line, or the front of one if it ends in `*`. Every start has to
+get its `started` line or the `refused` one. Until it does, no stop is confirmed, so a console that
+passes over a start is interrupted and then hung up.
 
 ## How late keys are found
 Keys carry no time, so the relay keeps asking the terminal where its cursor is. A key that follows an

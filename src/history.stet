@@ -11,7 +11,7 @@ pub spec fn is_start_pending(history: [Entry]) -> Bool {
   last = history.last() else return false
   match last {
     :ordered(:start(_)) => true
-    :heard(:moving(_)) | :heard(:ended) => false
+    :heard(:moving(_) | :refused | :ended) => false
     else => is_start_pending(history[..history.size - 1])
   }
 }

@@ -15,6 +15,7 @@ pub data Timeouts {
 pub type Reply =
   | ready
   | moving(Move)
+  | refused  // It has turned down a start.
   | stopped
   | disconnected  // It has closed its terminal, but may still be running.
   | ended         // All of its processes are gone.
@@ -93,6 +94,10 @@ pub fn Interlock.hear(edit self, reply: Reply) {
       :at_rest => @phase = :stop_due(:unexpected_motion)
       else => {}
     }
+    :refused => if @phase is :starting(move) {
+      @spent = move
+      @phase = :stop_due(:start_unacknowledged)
+    }
     :stopped => match @phase {
       :stopping | :interrupting if not @awaits_start => @phase = :at_rest
       :moving(move) => {
@@ -111,7 +116,7 @@ pub fn Interlock.hear(edit self, reply: Reply) {
     }
   }
 
-  if reply is :moving(_) | :ended { @awaits_start = false }
+  if reply is :moving(_) | :refused | :ended { @awaits_start = false }
   @history = proof_only(@history + [Entry.heard(reply)])
 }
 

@@ -30,6 +30,8 @@ pub data Profile is Json {
   moves: List<Movement>,
   stop: Line,
   stopped: Pattern,
+  // How the console turns down a start, as it might at the end of the arm's travel.
+  refused: Pattern? = none,
   // What a new console prints when it can take commands, if typing earlier would be lost.
   ready: Line? = none,
   // What the console prints before a command, which may end up in front of the acknowledgment.
@@ -45,6 +47,9 @@ fn stem(pattern: Str) -> Str { pattern.trim_suffix("*") }
 pub fn matches(pattern: Str, line: Str) -> Bool {
   if pattern.ends_with("*") { line.starts_with(stem(pattern)) } else { line == pattern }
 }
+
+// Whether some line would match both patterns.
+fn overlap(a: Str, b: Str) -> Bool { matches(a, stem(b)) or matches(b, stem(a)) }
 
 const standard_json: [u8] = embed "../demo/profile.json"
 
@@ -64,6 +69,9 @@ pub data Invalid { reason: Text }
 fn Profile.problem(self) -> Text? {
   if @moves.is_empty() { return "there are no moves" }
   if @is_acknowledgment(@stop) { return "an echo of `stop` would pass for an acknowledgment" }
+  if @refused is some(refused) and overlap(refused, @stopped) {
+    return "`refused` can't be told from `stopped`"
+  }
 
   for at, move in @moves {
     if [measure_key, reset_key, confirm_key, quit_key].has(move.key) {
@@ -76,8 +84,12 @@ fn Profile.problem(self) -> Text? {
       return "{move.name}: an echo of `start` would pass for an acknowledgment"
     }
 
-    if matches(@stopped, stem(move.started)) or matches(move.started, stem(@stopped)) {
+    if overlap(move.started, @stopped) {
       return "{move.name}: `started` can't be told from `stopped`"
+    }
+
+    if @refused is some(refused) and overlap(move.started, refused) {
+      return "{move.name}: `started` can't be told from `refused`"
     }
   }
 
@@ -86,7 +98,11 @@ fn Profile.problem(self) -> Text? {
 
 fn Profile.is_acknowledgment(self, command: Str) -> Bool {
   line = command.trim()
-  matches(@stopped, line) or @moves.any(move => matches(move.started, line))
+  matches(@stopped, line) or @is_refusal(line) or @moves.any(move => matches(move.started, line))
+}
+
+pub fn Profile.is_refusal(self, line: Str) -> Bool {
+  @refused is some(refused) and matches(refused, line)
 }
 
 pub fn Profile.move_for(self, key: Keystroke) -> Move? {

@@ -23,6 +23,17 @@ test "acknowledgments that could be mistaken are refused" {
   expect refusal("STOPPED*", "*").contains("has to be one line")
 }
 
+test "a refusal that could be mistaken is refused" {
+  (refused, expected) = each(
+    ("AT LIMIT*", "accepted"),
+    ("STOPPED AT LIMIT", "`refused` can't be told from `stopped`"),
+    ("MOVING*", "left: `started` can't be told from `refused`"),
+    ("MOVE*", "left: an echo of `start` would pass for an acknowledgment"),
+  )
+
+  expect refusal(`"moves"`, "\"refused\": \"{refused}\", \"moves\"") == expected
+}
+
 test "keys that are taken are refused" {
   expect refusal(`"w"`, `"s"`) == "lower: another move has the key s"
   expect refusal(`"w"`, `"ctrl+c"`) == "raise: the relay needs ctrl+c for itself"

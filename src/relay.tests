@@ -57,6 +57,18 @@ test "the other direction starts only when the stop has been confirmed" {
   expect bench.orders == [:start(0), :stop(:released), :start(1)]
 }
 
+test "a start that's refused is stopped, and locks nothing" {
+  var bench = Bench.new(Profile { ..profile.standard(), refused: "AT LIMIT*" })
+  bench.hold("space", 20)
+  bench.is_answering = false
+  bench.hold("left", 5)
+  bench.is_answering = true
+  bench.print("AT LIMIT x=-500")
+  bench.hold("left", 30)
+  bench.hold("right", 5)
+  expect bench.orders[2..] == [:start(0), :stop(:start_unacknowledged), :start(1)]
+}
+
 test "nothing is typed before the console says that it's ready" {
   var bench = Bench.new(Profile { ..profile.standard(), ready: "arm>" })
   bench.wait(1s)

@@ -54,6 +54,7 @@ fn sequence_after(sequence: Sequence, byte: u8) -> Sequence {
 pub fn acknowledgment(profile: Profile, line: Str, expected: Move?) -> Reply? {
   text = without_prompts(line, profile.prompt)
   if matches(profile.stopped, text) { return :stopped }
+  if profile.is_refusal(text) { return :refused }
   if expected is some(move) and matches(profile.movement(move).started, text) {
     return :moving(move)
   }
