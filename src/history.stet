@@ -31,12 +31,15 @@ pub spec fn arm_after(history: [Entry]) -> Arm {
   }
 }
 
-// Whether a stop has gone unacknowledged since the last reset. The interrupt key marks that moment.
+// Whether a stop has gone unacknowledged since the last reset. Either its time ran out, which the
+// interrupt key marks, or the console went away before the arm was known to be still.
 pub spec fn is_reset_owed(history: [Entry]) -> Bool {
   last = history.last() else return false
+  before = history[..history.size - 1]
   match last {
     :ordered(:interrupt) => true
+    :heard(:disconnected | :ended) if arm_after(before) is :maybe_moving | :told_to_stop => true
     :reset => false
-    else => is_reset_owed(history[..history.size - 1])
+    else => is_reset_owed(before)
   }
 }

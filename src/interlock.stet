@@ -67,7 +67,11 @@ pub type Interlock {
   claim if @phase is :at_rest { arm_after(@history) is :still and not @awaits_start }
   claim if @phase is :stopping | :interrupting { arm_after(@history) is :told_to_stop }
   claim if @phase is :offline | :launch_due { arm_after(@history) is :gone }
-  claim if is_reset_owed(@history) { @fault is not none }
+  // The keys are locked whenever a reset is owed, unless the console was hung up in order to quit.
+  claim if is_reset_owed(@history)
+      or @phase is :interrupting | :hang_up_due | :hanging_up | :killing {
+        @fault is not none or (@is_quitting and @phase is :hanging_up | :killing | :offline)
+      }
 
 pub fn Interlock.new(timeouts: Timeouts) -> Interlock { Interlock { timeouts } }
 
@@ -76,6 +80,23 @@ pub fn Interlock.hear(edit self, reply: Reply) {
 
   // Nothing that the console says lifts the lock.
   claim if old @fault is not none { @fault == old @fault }
+
+  // A console that goes away before it's hung up locks the keys, whatever the arm was doing. If it
+  // may still be running, the hang-up comes next.
+  claim if reply is :disconnected | :ended
+      and old @phase is not :launch_due | :hanging_up | :killing | :offline {
+    @fault is not none and @phase == if reply is :ended { Phase.offline } else { :hang_up_due }
+  }
+
+  // Nothing else that it says puts off a stop or an escalation, except a confirmation.
+  claim @deadline == old @deadline
+  claim if reply is not :disconnected | :ended and @phase != old @phase {
+    old @phase is :launching | :at_rest | :starting(_) | :moving(_)
+      or (reply is :stopped and old @phase is :stopping | :interrupting)
+  }
+
+  // Nor does it change which key has to be held.
+  claim if @current_move() is some(move) { (old self).current_move() == move }
 
   // Once the start has been answered, a stop's confirmation is accepted, even after the interrupt
   // key.
@@ -148,10 +169,20 @@ pub fn Interlock.decide(edit self, grip: Grip?, now: Duration) -> Order? {
     if grip?.move != move or @is_quitting { result is some(:stop(_)) }
   }
 
+  // Whatever came before, no decision leaves an arm that may be moving without a stop, unless a key
+  // is held or the console can't take commands.
+  claim if arm_after(@history) is :maybe_moving {
+    @phase is :launching | :hanging_up | :killing
+      or (grip is some(held) and @current_move() == held.move and not @is_quitting)
+  }
+
+  claim if old @phase is :hang_up_due { result == :hang_up }
+
   // Each step of the escalation follows the last, exactly when that one's time is up.
   claim (result == :interrupt) == (old @phase is :stopping and now >= old @deadline)
   claim if old @phase is :interrupting { (result == :hang_up) == (now >= old @deadline) }
   claim if old @phase is :hanging_up { (result == :kill) == (now >= old @deadline) }
+  claim if result is some(:start(move)) { @current_move() == move }
   claim if result is some(:stop(_)) { @phase is :stopping }
   claim if result == :interrupt { @phase is :interrupting }
   claim if result == :hang_up { @phase is :hanging_up }
@@ -212,6 +243,8 @@ pub fn Interlock.current_move(self) -> Move? {
 
 // A reset has to wait until the escalation is over, one way or the other.
 pub fn Interlock.can_reset(self) -> Bool {
+  claim if result { arm_after(@history) is :still | :gone }
+
   @fault is not none and @phase is :at_rest | :offline and not @is_quitting
 }
 

@@ -139,6 +139,19 @@ test "a console that never gets ready, or that disconnects, is hung up" {
   expect lost.decide(left, 1s) == :hang_up and lost.fault == :console_lost
 }
 
+test "a console that goes away while the arm moves, or a stop waits, locks the keys" {
+  var interlock = moving_left()
+  if each(false, true) { expect interlock.decide(none, 1s) == :stop(:released) }
+  if each(false, true) {
+    interlock.hear(:disconnected)
+    interlock.hear(:stopped)  // Its last words confirm nothing.
+    expect interlock.decide(left, 1s) == :hang_up and not interlock.can_reset()
+  }
+
+  interlock.hear(:ended)
+  expect interlock.decide(left, 1h) is none and interlock.fault == :console_lost
+}
+
 test "quitting stops the arm before it hangs up" {
   var interlock = moving_left()
   interlock.quit()

@@ -252,6 +252,19 @@ test "a console that exits in the middle of a movement locks the keys" {
   })
 }
 
+test "a console that exits in place of confirming a stop locks the keys" {
+  with_machine(() => {
+    steps = confirms_stop() + starts_left() + [:read_until("STOP\r")]
+    Exec.register_once("arm", Script { steps })
+    app = start_session([])
+    hold(app, left, 10)
+    hold(app, right, 50)
+    expect screen(app).starts_with(" LOCKED: the console went away")
+    expect quit(app) == 1 and Exec.calls.size == 1 and typed() == "MOVE LEFT\rSTOP\r"
+    expect app.terminal_output().count("mm  NOT CONFIRMED") == 1
+  })
+}
+
 const crane = """
   \{"stop": "halt", "stopped": "halted", "ready": "crane>", "prompt": "crane> ", "moves": [
     \{"name": "slew", "key": "a", "start": "slew +", "started": "ok", "speed": 10, "unit": "deg"}]}
