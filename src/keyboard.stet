@@ -3,6 +3,7 @@
 //
 // Here and in the other rules, a time is a Duration since the session began.
 import extra/tui
+import ./link { could_answer, could_follow, is_safe_date }
 import ./probes { Probes }
 
 pub data Press {
@@ -67,8 +68,55 @@ fn Keyboard.typed_after(self) -> Duration? {
 }
 
 fn Keyboard.take_presses(edit self, now: Duration) -> List<Press> {
+  var events = List<tui.Event>()
+  while @parser.next() is some(event) { events.push(event) }
+  @date(events, now)
+}
+
+spec fn is_press(event: tui.Event) -> Bool { event is not :answer(_, _) | :focus_gained }
+spec fn is_answer(event: tui.Event) -> Bool { event is :answer(_, row) and row == probes.row }
+
+// Whether the press is dated no later than it was typed, if it came behind any answers.
+spec fn Keyboard.is_dated_safely(self, press: Press, answers_ahead: Int) -> Bool {
+  if answers_ahead > 0 and press.typed_after is some(date) {
+    is_safe_date(date, answers_ahead, @probes.answers, @probes.questions)
+  }
+}
+
+// Takes the events of one read, in the order that the terminal sent them.
+fn Keyboard.date(edit self, events: [tui.Event], now: Duration) -> List<Press> {
+  spec earlier = (old @probes).answers.size
+  claim result.size == events.count(is_press)
+  claim @probes.answers.size == earlier + events.count(is_answer)
+  claim every press in result {
+    press.arrived == now and press.is_alone == (result.size == 1)
+  }
+
+  // No key is taken for younger than it is. An answer that's behind it says nothing of its age.
+  claim every at, event in events {
+    if is_press(event) {
+      @is_dated_safely(
+        result[events[..at].count(is_press)],
+        earlier + events[..at].count(is_answer),
+      )
+    }
+  }
+
   var presses = List<Press>()
-  while @parser.next() is some(event) {
+  for done, event in events {
+    invariant presses.size == events[..done].count(is_press)
+    invariant @probes.answers.size == earlier + events[..done].count(is_answer)
+    invariant every press in presses { press.arrived == now and not press.is_alone }
+    invariant every at in 0..done {
+      if is_press(events[at]) {
+        events[..at].count(is_press) < presses.size
+          and @is_dated_safely(
+            presses[events[..at].count(is_press)],
+            earlier + events[..at].count(is_answer),
+          )
+      }
+    }
+
     match event {
       :answer(column, row) => @probes.hear(column, row)
       :focus_gained => {}
@@ -81,4 +129,23 @@ fn Keyboard.take_presses(edit self, now: Duration) -> List<Press> {
 
   if presses.size == 1 { presses[0].is_alone = true }
   presses
+}
+
+// So a key that was really typed more than `max_age` before it arrived is always found to be late.
+pub proof fn old_keys_are_late(
+  keyboard: Keyboard,
+  press: Press,
+  answers_ahead: Int,
+  max_age: Duration,
+) {
+  require answers_ahead > 0 and keyboard.is_dated_safely(press, answers_ahead)
+
+  spec asked = keyboard.probes.questions
+  claim every sources: List<Int>, typed_at: Duration {
+    if could_answer(keyboard.probes.answers, asked, sources)
+        and could_follow(typed_at, answers_ahead, asked, sources)
+        and press.arrived - typed_at > max_age {
+      press.is_late(max_age)
+    }
+  }
 }
