@@ -1,5 +1,6 @@
 // The terms in which the interlock's claims are stated. They look only at what was done to the
 // console and what it said, and know nothing of the interlock's phases.
+import ./hold { Move }
 import ./interlock { Order, Reply }
 
 pub type Entry = ordered(Order) | heard(Reply) | reset
@@ -41,5 +42,22 @@ pub spec fn is_reset_owed(history: [Entry]) -> Bool {
     :heard(:disconnected | :ended) if arm_after(before) is :maybe_moving | :told_to_stop => true
     :reset => false
     else => is_reset_owed(before)
+  }
+}
+
+// The movements that have been started, in order.
+pub spec fn starts_in(history: [Entry]) -> [Move] {
+  last = history.last() else return []
+  before = starts_in(history[..history.size - 1])
+  if last is :ordered(:start(move)) { before + [move] } else { before }
+}
+
+// Whether the last movement was started on the latest console.
+pub spec fn has_console_moved(history: [Entry]) -> Bool {
+  last = history.last() else return false
+  match last {
+    :ordered(:start(_)) => true
+    :ordered(:launch) => false
+    else => has_console_moved(history[..history.size - 1])
   }
 }

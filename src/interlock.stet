@@ -61,7 +61,7 @@ pub type Interlock {
   // stopped line is only its status from before, and the movement is still to come.
   awaits_start: Bool = false,
   // Every order, reply and reset so far.
-  history: ProofOnly<List<Entry>> = proof_only([]),
+  pub readonly history: ProofOnly<List<Entry>> = proof_only([]),
 }
   claim @awaits_start == is_start_pending(@history)
   claim if @phase is :at_rest { arm_after(@history) is :still and not @awaits_start }

@@ -27,8 +27,17 @@ pub type Journal {
   pub readonly incidents: List<(Duration, Incident)> = [],
   pub readonly late_keys: Int = 0,
   pub readonly bunched_keys: Int = 0,
-  current: Travel? = none,
+  // The movement that's under way, which gets its row when it's over.
+  pub readonly current: Travel? = none,
   is_locked: Bool = false,
+}
+  // A row is never changed or dropped.
+  claim every method { @movements.starts_with(old @movements) }
+
+// The movements that have a row, or are waiting for one.
+pub spec fn Journal.moves(self) -> [Move] {
+  finished = @movements.map(movement => movement.travel.move)
+  if @current is some(travel) { finished + [travel.move] } else { finished }
 }
 
 pub fn Journal.new() -> Journal { Journal {} }

@@ -1,8 +1,9 @@
 // All of a session's rules in one value, which takes key presses and the console's output, and
 // gives orders. It uses no ports.
+import ./history { Arm, arm_after, has_console_moved, starts_in }
 import ./hold { Grip, Hold }
 import ./interlock { Interlock, Order, Reply, Timeouts }
-import ./journal { Journal }
+import ./journal { Journal, Travel }
 import ./keyboard { Press }
 import ./profile { Profile, confirm_key, measure_key, quit_key, reset_key }
 import ./replies { Lines }
@@ -27,6 +28,20 @@ pub type Relay {
   meter: Meter = Meter.new(),
   lines: Lines = Lines.new(),
 }
+  // The journal has each movement that was started, once and in order, and no others.
+  claim @journal.moves() == starts_in(@interlock.history)
+
+  // A movement gets its row before a reset is offered, so another console can't confirm its stop.
+  claim if @journal.current is not none {
+    has_console_moved(@interlock.history)
+      and @interlock.phase is not :launch_due
+      and @reset_step is :unavailable
+  }
+
+  // A session that has finished stays finished.
+  claim every method {
+    if (old @interlock).is_finished() { @interlock.is_finished() }
+  }
 
 pub fn Relay.new(take profile: Profile, timeouts: Timeouts, max_age: Duration) -> Relay {
   Relay { profile, interlock: Interlock.new(timeouts), max_age }
@@ -137,6 +152,35 @@ pub fn Relay.decide(edit self, now: Duration) -> Order? {
   claim if (old @interlock).current_move() is some(move) and @grip(now)?.move != move {
     result is some(:stop(_))
   }
+
+  // A movement is recorded from its start, and as held only until it's told to stop.
+  claim if result is some(:start(move)) {
+    @journal.current == Travel { move, started_at: now, held_until: now }
+  } else if @journal.current is some(travel) {
+    (old @journal).current is some(before)
+      and travel.started_at == before.started_at
+      and travel.held_until
+        == if @grip(now) is some(grip) and (old @interlock).current_move() == grip.move {
+          max(before.held_until, grip.seen_at)
+        } else {
+          before.held_until
+        }
+  }
+
+  // It gets its row as soon as it's over, with an overrun that lasts until then. Its stop is called
+  // confirmed only if it was, and otherwise the console has gone.
+  claim if (old @journal).current is some(travel)
+      and (old @interlock).phase is :at_rest | :offline {
+    @journal.movements.size == (old @journal).movements.size + 1
+      and @journal.movements.last() is some(row)
+      and row.travel == travel
+      and row.overrun() == now - travel.held_until
+      and arm_after((old @interlock).history) == if row.is_confirmed { Arm.still } else { :gone }
+  } else {
+    @journal.movements == (old @journal).movements
+  }
+
+  claim if result == :launch or @interlock.phase is :offline { @journal.current is none }
 
   held = @grip(now)
   @journal.observe(@interlock, held, now)

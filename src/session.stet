@@ -3,6 +3,7 @@ import exec
 import tasks
 import terminal
 import extra/tui
+import ./history { arm_after, starts_in }
 import ./interlock { Order }
 import ./keyboard { Keyboard }
 import ./outbox { Outbox }
@@ -34,8 +35,14 @@ pub type Session {
   outbox: Outbox = Outbox.new(),
   next_frame_at: Duration = 0s,
 }
+  claim if @relay.interlock.phase is :offline { @relay.journal.current is none }
+  claim every method {
+    if (old @relay).interlock.is_finished() { @relay.interlock.is_finished() }
+  }
 
 pub fn Session.new(take relay: Relay, take command: exec.Command, grace: Duration) -> Session {
+  proved require relay.journal.current is none
+
   display = tui.Display.new(tui.Modes { focus: true, palette: terminal.palette(:output) })
   Session { relay, command, grace, began: Clock.monotonic(), display }
 }
@@ -43,6 +50,11 @@ pub fn Session.new(take relay: Relay, take command: exec.Command, grace: Duratio
 // Runs until the trainee quits or the task is canceled. Either way, it then stops the arm and waits
 // for the console to end.
 pub fn Session.run(edit self, screen: terminal.Screen) {
+  claim arm_after(@relay.interlock.history) is :gone
+
+  // By then every movement that was started has its row.
+  claim @relay.journal.movements.map(row => row.travel.move) == starts_in(@relay.interlock.history)
+
   while not @relay.interlock.is_quitting and not tasks.is_canceled() { @round(screen) }
 
   @relay.quit()
@@ -51,6 +63,8 @@ pub fn Session.run(edit self, screen: terminal.Screen) {
 
     leave_at = @now() + last_answer_wait
     while @has_keyboard and @keyboard.probes.expects_answer() and @now() < leave_at {
+      invariant @relay.interlock.is_finished()
+
       @round(screen)
     }
 
@@ -131,6 +145,8 @@ fn Session.take_input(edit self, input: Stdin.read, began: Duration, now: Durati
 }
 
 fn Session.carry_out(edit self, order: Order) {
+  proved require if order is :launch { @relay.journal.current is none }
+
   if order is :launch { return @launch() }
 
   edit simulator = @simulator else panic("only a launch is ordered while there's no console")
@@ -149,6 +165,8 @@ fn Session.carry_out(edit self, order: Order) {
 }
 
 fn Session.launch(edit self) {
+  proved require @relay.journal.current is none
+
   @simulator = Simulator.start(@command, @grace) catch e {
     @start_failure = e
     @relay.hear(:ended)
