@@ -6,6 +6,10 @@ import ./profile { Profile }
 import ./relay { Relay }
 
 pub fn text(relay: Relay, has_answers: Bool) -> Text {
+  claim if not relay.journal.movements.is_empty() {
+    result.contains(table_of(relay.journal.movements, relay.profile))
+  }
+
   journal = relay.journal
   var report = "{rhythm(relay)}\n{dating(has_answers)}\n{discards(relay)}\n\n"
   if journal.movements.max_by(movement => movement.overrun()) is some(worst) {
@@ -44,6 +48,19 @@ pub fn summary(movement: Finished, profile: Profile) -> Text {
 }
 
 fn table_of(movements: [Finished], profile: Profile) -> Text {
+  unicode.format_table(cells(movements, profile), [:right, :left, :right, :right, :right])
+}
+
+fn cells(movements: [Finished], profile: Profile) -> List<List<Text>> {
+  // Below the headings, each movement has a row with its own name, overrun and ending.
+  claim result.size == movements.size + 1
+  claim every at, movement in movements {
+    result[at + 1] is [_, name, _, overrun, _, stop]
+      and name == profile.movement(movement.travel.move).name
+      and overrun == millis(movement.overrun())
+      and stop == ending(movement)
+  }
+
   var rows: List<List<Text>> = [["Start", "Move", "Held", "Overrun", "Distance", "Stop"]]
   for movement in movements {
     travel = movement.travel
@@ -57,7 +74,7 @@ fn table_of(movements: [Finished], profile: Profile) -> Text {
     ])
   }
 
-  unicode.format_table(rows, [:right, :left, :right, :right, :right])
+  rows
 }
 
 fn distance(movement: Finished, profile: Profile) -> Text {
@@ -66,6 +83,8 @@ fn distance(movement: Finished, profile: Profile) -> Text {
 }
 
 fn ending(movement: Finished) -> Text {
+  claim result.starts_with(if movement.is_confirmed { "confirmed" } else { "NOT CONFIRMED" })
+
   if not movement.is_confirmed { return "NOT CONFIRMED, console ended" }
   if movement.travel.was_interrupted { return "confirmed after the interrupt key" }
   match movement.travel.stop_reason {
