@@ -56,6 +56,13 @@ pub fn Hold.press(edit self, move: Move, press: Press, max_age: Duration) {
     }
   }
 
+  // Nor can one that's out of rhythm.
+  claim if old @run is some(run) and not @rhythm.fits(press.arrived - run.last_arrival) {
+    every now: Duration {
+      if @grip(now) is some(grip) { not grip.is_firm and run.seen_at == grip.seen_at }
+    }
+  }
+
   // A key only counts for its own movement, and for no time after it arrived.
   claim every now: Duration {
     if @grip(now) is some(grip) {

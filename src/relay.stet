@@ -1,6 +1,6 @@
 // All of a session's rules in one value, which takes key presses and the console's output, and
 // gives orders. It uses no ports.
-import ./history { Arm, arm_after, has_console_moved, starts_in }
+import ./history { Arm, Entry, arm_after, has_console_moved, starts_in }
 import ./hold { Grip, Hold }
 import ./interlock { Interlock, Order, Reply, Timeouts }
 import ./journal { Journal, Travel }
@@ -60,6 +60,13 @@ pub fn Relay.press(edit self, press: Press) {
     }
   }
 
+  // A movement is held only by its own key, so any other key ends it.
+  claim every now: Duration {
+    if @grip(now) is some(grip) {
+      @profile.moves.get(grip.move)?.key == press.key and press.key is not none
+    }
+  }
+
   // Only Enter lifts the lock, and only if it was typed after the trainee was asked to confirm.
   claim if old @interlock.fault is not none and @interlock.fault is none {
     press.key == confirm_key
@@ -110,7 +117,7 @@ fn Relay.step_reset(edit self, press: Press) {
 // Takes what the console has printed.
 pub fn Relay.receive(edit self, output: [u8]) {
   claim if old @interlock.fault is not none { @interlock.fault is not none }
-  claim @reset_step == old @reset_step
+  claim @reset_step == old @reset_step and @hold == old @hold
 
   for line in @lines.push(output) {
     @look_for_ready(line)
@@ -131,9 +138,18 @@ fn Relay.look_for_ready(edit self, text: Str) {
   if @profile.ready is some(ready) and text.contains(ready) { @hear(:ready) }
 }
 
-pub fn Relay.hear(edit self, reply: Reply) { @interlock.hear(reply) }
+pub fn Relay.hear(edit self, reply: Reply) {
+  claim @interlock.history == (old @interlock).history + [Entry.heard(reply)]
+  claim @hold == old @hold
 
-pub fn Relay.quit(edit self) { @interlock.quit() }
+  @interlock.hear(reply)
+}
+
+pub fn Relay.quit(edit self) {
+  claim @interlock.is_quitting and @interlock.fault == (old @interlock).fault
+
+  @interlock.quit()
+}
 
 pub fn Relay.grip(self, now: Duration) -> Grip? { (try @hold).grip(now) }
 
@@ -143,6 +159,15 @@ pub fn Relay.decide(edit self, now: Duration) -> Order? {
   }
 
   claim if @reset_step is :asked(_) { @reset_step == old @reset_step }
+  claim @hold == old @hold
+
+  // The orders that go out are those that the interlock's claims are about.
+  spec past = (old @interlock).history
+  claim if result is some(order) {
+    (past + [Entry.ordered(order)]).is_prefix_of(@interlock.history)
+  } else {
+    @interlock.history == past
+  }
 
   // The arm starts only for a firm grip, and is told to stop as soon as there's none on its key.
   claim if result is some(:start(move)) {
@@ -175,7 +200,7 @@ pub fn Relay.decide(edit self, now: Duration) -> Order? {
       and @journal.movements.last() is some(row)
       and row.travel == travel
       and row.overrun() == now - travel.held_until
-      and arm_after((old @interlock).history) == if row.is_confirmed { Arm.still } else { :gone }
+      and arm_after(past) == if row.is_confirmed { Arm.still } else { :gone }
   } else {
     @journal.movements == (old @journal).movements
   }
