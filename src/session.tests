@@ -1,71 +1,207 @@
-// Generated sessions, in which the test knows when each key was really down. The keys cross a link
-// that stalls and then drains at any pace, and the console is slow or deaf at times.
-import ./bench { Bench }
+// Generated sessions, in which the test knows when each key was really down and what the arm really
+// did. The keys cross a link that stalls and then drains at any pace, and the console misbehaves.
+import ./hold { Move }
+import ./interlock { Timeouts }
+import ./model_console { ModelConsole, Manner, step_time }
+import ./profile { Profile }
 
-type Key = left | right
-type Steps = Int where 1 <= it <= 120  // Each is 5 ms.
+const reply_timeout = 500ms
+
+// The movement keys are in the profile's order.
+table Key | bytes: Str {
+  left    | "\u{1b}[D"
+  right   | "\u{1b}[C"
+  space   | " "
+}
+
+type Steps = Int where 1 <= it <= 120
 
 // How many steps' worth of input the link delivers in each step.
 table Pace | steps: Int {
+  at_once  | 1_000_000
   stalled  | 0
   original | 1
   double   | 2
-  at_once  | 1_000_000
 }
 
-data Stretch { key: Key?, steps: Steps, pace: Pace, is_console_answering: Bool }
+data Stretch { key: Key?, steps: Steps, pace: Pace = :at_once, manner: Manner = :prompt }
 
-// Plays the stretches, and returns how many movements were started.
-fn play(stretches: [Stretch]) -> Int {
-  var bench = Bench.ready(), keyboard = Keyboard.new(), pane = tui.Pane.new(80, 24, 0)
-  var in_flight = Deque<Text>(), last_down = [-1h, -1h], step = 0
-  warm_up = Stretch { key: none, steps: 1, pace: :original, is_console_answering: true }
-  for stretch in [warm_up] + stretches {
-    bench.is_answering = stretch.is_console_answering
+// What the terminal sent in one step.
+data Sent { answers: Text, key: Key?, at: Duration }
+
+// What really became of a start.
+data Trip {
+  move: Move,
+  started_at: Duration,
+  // When its key last reached the relay, until the stop was typed.
+  last_repeat_at: Duration,
+  stop_typed_at: Duration? = none,
+  is_start_answered: Bool = false,
+  // How many steps of the escalation have been taken.
+  escalation: Int = 0,
+  // When the console said that the arm had stopped, or else ended.
+  ended_at: Duration? = none,
+  is_confirmed: Bool = false,
+}
+
+data World {
+  relay: Relay,
+  console: ModelConsole,
+  now: Duration = 0s,
+  keyboard: Keyboard = Keyboard.new(),
+  pane: tui.Pane = tui.Pane.new(80, 24, 0),
+  in_flight: Deque<Sent> = Deque(),
+  last_down: Map<Key, Duration> = Map(),
+  // The relay has launched a console, and hasn't been told that it has ended.
+  has_console: Bool = false,
+  has_hung_up: Bool = false,
+  trips: List<Trip> = [],
+}
+
+// Returns a world whose rhythm has been measured, and whose arm is at rest.
+fn World.ready(prints_status: Bool) -> World {
+  words = Profile { ..profile.standard(), refused: "AT LIMIT" }
+  relay = Relay.new(words, Timeouts { startup: 5s, reply: reply_timeout }, 200ms)
+  var world = World { relay, console: ModelConsole.new(prints_status) }
+  world.play([Stretch { key: :space, steps: 80 }, Stretch { key: :space, steps: 80 }])
+  world
+}
+
+fn World.play(edit self, stretches: [Stretch]) {
+  for stretch in stretches {
+    @console.manner = stretch.manner
     for _ in 0..stretch.steps {
-      now = bench.now
-      var sent = pane.push(keyboard.next_probe(now) else "")
-      if stretch.key is some(key) {
-        last_down[Int(key)] = now
-        if step % 8 == 0 {
-          sent.add(if key is :left { "\u{1b}[D" } else { "\u{1b}[C" })
-        }
-      }
+      @send(stretch.key)
+      @deliver(stretch.pace)
+      @run_console()
+      if @relay.decide(@now) is some(order) { @carry_out(order) }
+      @check_arm()
+      @now += step_time
+    }
+  }
+}
 
-      step += 1
-      in_flight.push_back(sent)
-      var arrived = ""
-      for _ in 0..stretch.pace.steps { arrived.add(in_flight.pop_front() else break) }
-      presses = if arrived.is_empty() {
-        keyboard.receive_nothing(now, now)
-      } else {
-        keyboard.receive(arrived, now)
-      }
+// The terminal answers any question, and repeats the key that's down every 40 ms.
+fn World.send(edit self, key: Key?) {
+  if key is some(down) { @last_down[down] = @now }
+  answers = @pane.push(@keyboard.next_probe(@now) else "")
+  @in_flight.push_back(Sent { answers, key: if @now % 40ms == 0s { key } else { none }, at: @now })
+}
 
-      for press in presses { bench.relay.press(press) }
-      bench.wait(5ms)
+fn World.deliver(edit self, pace: Pace) {
+  var bytes = "", keys = List<(Key, Duration)>()
+  for _ in 0..pace.steps {
+    sent = @in_flight.pop_front() else break
+    bytes.add(sent.answers)
+    if sent.key is some(key) {
+      bytes.add(key.bytes)
+      keys.push((key, sent.at))
+    }
+  }
 
-      // The oldest key that counts is 200 ms old, and it counts for 130 ms.
-      if bench.relay.interlock.current_move() is some(move) {
-        expect bench.now - last_down[move] <= 330ms
+  presses = if bytes.is_empty() {
+    @keyboard.receive_nothing(@now, @now)
+  } else {
+    @keyboard.receive(bytes, @now)
+  }
+
+  expect presses.size == keys.size
+  for at, (key, typed_at) in keys {
+    expect (presses[at].typed_after else 0s) <= typed_at
+    @relay.press(presses[at])
+    if edit @trips.last() is some(trip) and trip.stop_typed_at is none and trip.move == Int(key) {
+      trip.last_repeat_at = @now
+    }
+  }
+}
+
+fn World.run_console(edit self) {
+  if @console.step() is some(line) {
+    @relay.receive("{line}\r\n")
+    if edit @trips.last() is some(trip) and trip.ended_at is none {
+      if line != "STOPPED" {
+        trip.is_start_answered = true
+      } else if trip.is_start_answered and trip.stop_typed_at is not none {
+        trip.ended_at = @now
+        trip.is_confirmed = true
       }
     }
   }
 
-  bench.relay.hear(:ended)
-  bench.wait(5ms)
-  starts = bench.orders.count(order => order is :start(_))
-  expect bench.relay.journal.movements.size == starts
-  starts
+  if not @has_console or @console.is_running { return }
+  if not @has_hung_up { return @relay.hear(:disconnected) }
+  @has_console = false
+  @relay.hear(:ended)
+  if edit @trips.last() is some(trip) { trip.ended_at = trip.ended_at else @now }
 }
 
-test "the arm only moves while its key is, or has just been, down" (stretches: List<Stretch>) {
-  _ = play(stretches)
+fn World.carry_out(edit self, order: Order) {
+  expect @has_console == (order is not :launch)
+  if order is :launch { @has_console = true }
+  @has_hung_up = order is :hang_up | :kill
+
+  if order is :start(move) {
+    // Least of all does the arm reverse before it has stopped.
+    expect @console.is_settled() and @trips.all(trip => trip.ended_at is not none)
+    @trips.push(Trip { move, started_at: @now, last_repeat_at: @now })
+  } else if edit @trips.last() is some(trip) and trip.ended_at is none {
+    if order is :stop(_) { trip.stop_typed_at = trip.stop_typed_at else @now }
+    if order is :interrupt | :hang_up | :kill { trip.escalation += 1 }
+  }
+
+  @console.obey(order)
+}
+
+fn World.check_arm(self) {
+  if @console.is_settled() { return }
+  trip = @trips.last() else panic("only a start unsettles the arm")
+  if trip.stop_typed_at is some(typed_at) {
+    expect trip.escalation == (@now - typed_at) / reply_timeout
+  } else {
+    // The oldest key that counts is 200 ms old, and it counts for 130 ms.
+    expect @now - (@last_down.get(Key.all[trip.move]) else -1h) <= 330ms
+  }
+}
+
+// Lets go of the keys until the arm has stopped, and compares the journal with what happened.
+fn World.check_rows(edit self) {
+  @play(List.filled(3, Stretch { key: none, steps: 120 }))
+  rows = @relay.journal.movements
+  expect rows.size == @trips.size
+  for at, trip in @trips {
+    row = rows[at]
+    expect row.travel.move == trip.move and row.travel.started_at == trip.started_at
+    expect row.is_confirmed == trip.is_confirmed and row.ended_at == trip.ended_at
+    expect row.overrun() >= row.ended_at - trip.last_repeat_at
+    if trip.stop_typed_at is some(typed_at) {
+      expect row.overrun() <= row.ended_at - typed_at + 135ms
+    }
+  }
+}
+
+test "the arm only moves while its key is, or has just been, down" (
+  stretches: List<Stretch>,
+  prints_status: Bool,
+) {
+  var world = World.ready(prints_status)
+  world.play(stretches)
+  world.check_rows()
+}
+
+test "no console, however it behaves, gets a reversal before it has stopped" {
+  var world = World.ready(prints_status: each(false, true))
+  (first, then) = (each(Manner.all), each(Manner.all))
+  world.play([Stretch { key: :left, steps: each(32, 120), manner: first }])
+  world.play(List.filled(3, Stretch { key: :right, steps: 120, manner: then }))
+  world.check_rows()
+  expect first is :exiting or world.trips[0].move == 0
 }
 
 test "a stalled hold doesn't come back to life, however the link drains" {
-  held = Stretch { key: :left, steps: 120, pace: :original, is_console_answering: true }
-  stalled = Stretch { ..held, pace: :stalled }
-  let_go = Stretch { ..held, key: none, pace: each(Pace.all) }
-  expect play([held, stalled, let_go, let_go]) == 1
+  held = Stretch { key: :left, steps: 120 }
+  let_go = Stretch { key: none, steps: 120, pace: each(Pace.all) }
+  var world = World.ready(prints_status: false)
+  world.play([held, Stretch { ..held, pace: :stalled }, let_go, let_go])
+  world.check_rows()
+  expect world.trips.size == 1
 }
