@@ -33,7 +33,8 @@
 
 ## Other rules
 - Nothing moves until the rhythm has been measured, from 16 steady repeats of the space bar at 5 to
-  200 a second. Holding it again measures again.
+  200 a second, whose first half keeps the same pace as the second. Holding it again measures again.
+- A hold whose repeats fall behind the rhythm is dropped until they catch up, as if the link were late.
 - One movement runs at a time. Any other key, a paste or the window losing the focus stops it at once,
   even if that input is late.
 - A new console has to confirm a stop before anything moves, and so does any console after a reset.

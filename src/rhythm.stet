@@ -38,6 +38,10 @@ pub fn Meter.add(edit self, arrived: Duration) -> Rhythm? {
     previous = arrival
   }
 
+  // A link that's catching up can fit at each step too, but then the two halves disagree.
+  half = gaps_needed / 2
+  early = (@arrivals[half - 1] - first) / half
+  if (early - rhythm.interval).abs() > rhythm.tolerance() / 2 { return none }
   rhythm
 }
 
@@ -66,4 +70,9 @@ test "a hiccup, a burst and slow tapping give no rhythm" {
   expect measure(List.filled(8, 40ms) + [90ms] + List.filled(15, 40ms)) is none
   expect measure(List.filled(40, 1ms)) is none
   expect measure(List.filled(40, 250ms)) is none
+}
+
+test "repeats that change their pace give no rhythm" {
+  expect measure(List.filled(4, 20ms) + List.filled(12, 40ms)) is none
+  expect measure(List.filled(12, 40ms) + List.filled(4, 20ms)) is none
 }

@@ -12,6 +12,8 @@ table Key | bytes: Str {
   left    | "\u{1b}[D"
   right   | "\u{1b}[C"
   space   | " "
+  ctrl_r  | "\u{12}"
+  enter   | "\r"
 }
 
 type Steps = Int where 1 <= it <= 120
@@ -25,6 +27,14 @@ table Pace | steps: Int {
 }
 
 data Stretch { key: Key?, steps: Steps, pace: Pace = :at_once, manner: Manner = :prompt }
+
+type Direction = Int where 0 <= it <= 1
+
+// After `recover`, the arm is moving, so what comes next begins in the middle of a movement.
+type Episode = play(Stretch) | reset(Pace) | recover(Direction)
+
+// How far the trainee has got with a reset, by the keys that they've really typed.
+type Lock = open | locked | asked
 
 // What the terminal sent in one step.
 data Sent { answers: Text, key: Key?, at: Duration }
@@ -56,6 +66,9 @@ data World {
   has_console: Bool = false,
   has_hung_up: Bool = false,
   trips: List<Trip> = [],
+  lock: Lock = :open,
+  was_ever_locked: Bool = false,
+  is_quitting: Bool = false,
 }
 
 // Returns a world whose rhythm has been measured, and whose arm is at rest.
@@ -76,6 +89,7 @@ fn World.play(edit self, stretches: [Stretch]) {
       @run_console()
       if @relay.decide(@now) is some(order) { @carry_out(order) }
       @check_arm()
+      expect @lock is :open or @relay.interlock.fault is not none
       @now += step_time
     }
   }
@@ -85,7 +99,21 @@ fn World.play(edit self, stretches: [Stretch]) {
 fn World.send(edit self, key: Key?) {
   if key is some(down) { @last_down[down] = @now }
   answers = @pane.push(@keyboard.next_probe(@now) else "")
-  @in_flight.push_back(Sent { answers, key: if @now % 40ms == 0s { key } else { none }, at: @now })
+  typed = if @now % 40ms == 0s { key } else { none }
+  @in_flight.push_back(Sent { answers, key: typed, at: @now })
+  if typed is some(pressed) { @lock = lock_after(@lock, pressed) }
+}
+
+table lock_after(lock: Lock, key: Key) -> Lock {
+  :open  | _       => :open
+  _      | :ctrl_r => :asked
+  :asked | :enter  => :open
+  _      | _       => :locked
+}
+
+fn World.expect_lock(edit self) {
+  @lock = :locked
+  @was_ever_locked = true
 }
 
 fn World.deliver(edit self, pace: Pace) {
@@ -129,7 +157,11 @@ fn World.run_console(edit self) {
   }
 
   if not @has_console or @console.is_running { return }
-  if not @has_hung_up { return @relay.hear(:disconnected) }
+  if not @has_hung_up {
+    @expect_lock()
+    return @relay.hear(:disconnected)
+  }
+
   @has_console = false
   @relay.hear(:ended)
   if edit @trips.last() is some(trip) { trip.ended_at = trip.ended_at else @now }
@@ -139,14 +171,20 @@ fn World.carry_out(edit self, order: Order) {
   expect @has_console == (order is not :launch)
   if order is :launch { @has_console = true }
   @has_hung_up = order is :hang_up | :kill
+  if order is :interrupt { @expect_lock() }
 
   if order is :start(move) {
+    expect @lock is :open and not @is_quitting
+
     // Least of all does the arm reverse before it has stopped.
     expect @console.is_settled() and @trips.all(trip => trip.ended_at is not none)
     @trips.push(Trip { move, started_at: @now, last_repeat_at: @now })
   } else if edit @trips.last() is some(trip) and trip.ended_at is none {
     if order is :stop(_) { trip.stop_typed_at = trip.stop_typed_at else @now }
-    if order is :interrupt | :hang_up | :kill { trip.escalation += 1 }
+    if order is :interrupt | :hang_up | :kill {
+      expect trip.stop_typed_at is not none or not @console.is_running
+      trip.escalation += 1
+    }
   }
 
   @console.obey(order)
@@ -163,9 +201,33 @@ fn World.check_arm(self) {
   }
 }
 
-// Lets go of the keys until the arm has stopped, and compares the journal with what happened.
-fn World.check_rows(edit self) {
-  @play(List.filled(3, Stretch { key: none, steps: 120 }))
+fn World.reset(edit self, pace: Pace) {
+  for key in [Key.ctrl_r, :enter] {
+    @play([Stretch { key: none, steps: 16, pace }, Stretch { key, steps: 8, pace }])
+  }
+}
+
+// Whatever has gone wrong, a reset and a held key move the arm once the link and console behave.
+fn World.recover(edit self, direction: Direction) {
+  @play(List.filled(2, Stretch { key: none, steps: 120 }))
+  @reset(:at_once)
+  @play([Stretch { key: Key.all[direction], steps: 48 }])
+  expect @console.moving == direction
+}
+
+// Ends the session, while the last stretch goes on, and compares the journal with what happened.
+fn World.quit(edit self, last: Stretch = Stretch { key: none, steps: 1 }) {
+  @relay.quit()
+  @is_quitting = true
+
+  // A new console has 5 s for its first stop, and the rest of the escalation follows that.
+  limit = @now + 5s + reply_timeout * 2 + step_time * 2
+  while not @relay.interlock.is_finished() {
+    expect @now <= limit
+    @play([Stretch { ..last, steps: 1 }])
+  }
+
+  expect not @console.is_running and @relay.journal.was_ever_locked() == @was_ever_locked
   rows = @relay.journal.movements
   expect rows.size == @trips.size
   for at, trip in @trips {
@@ -180,12 +242,45 @@ fn World.check_rows(edit self) {
 }
 
 test "the arm only moves while its key is, or has just been, down" (
-  stretches: List<Stretch>,
+  episodes: List<Episode>,
+  last: Stretch,
   prints_status: Bool,
 ) {
   var world = World.ready(prints_status)
-  world.play(stretches)
-  world.check_rows()
+  world.recover(0)
+  for episode in episodes {
+    match episode {
+      :play(stretch) => world.play([stretch])
+      :reset(pace) => world.reset(pace)
+      :recover(direction) => world.recover(direction)
+    }
+  }
+
+  world.quit(last)
+}
+
+test "with a sound link and console, every hold moves the arm its way, and nothing locks" (
+  holds: List<(Direction, Steps, Steps?)>,
+  is_brisk: Bool,
+  prints_status: Bool,
+) {
+  manner: Manner = if is_brisk { :brisk } else { :prompt }
+  var world = World.ready(prints_status)
+  for (direction, steps, pause) in holds {
+    // A keyboard waits before its first repeat. Without that, a short pause would look like a link
+    // that's falling behind, which does lose the hold.
+    held = Stretch { key: Key.all[direction], steps: 56, manner }
+    world.play([Stretch { ..held, steps: 8 }, Stretch { key: none, steps: 50, manner }, held])
+    for _ in 0..steps {
+      expect world.console.moving == direction
+      world.play([Stretch { ..held, steps: 1 }])
+    }
+
+    if pause is some(length) { world.play([Stretch { key: none, steps: length, manner }]) }
+  }
+
+  world.quit()
+  expect not world.was_ever_locked and world.trips.all(trip => trip.is_confirmed)
 }
 
 test "no console, however it behaves, gets a reversal before it has stopped" {
@@ -193,7 +288,7 @@ test "no console, however it behaves, gets a reversal before it has stopped" {
   (first, then) = (each(Manner.all), each(Manner.all))
   world.play([Stretch { key: :left, steps: each(32, 120), manner: first }])
   world.play(List.filled(3, Stretch { key: :right, steps: 120, manner: then }))
-  world.check_rows()
+  world.quit()
   expect first is :exiting or world.trips[0].move == 0
 }
 
@@ -202,6 +297,36 @@ test "a stalled hold doesn't come back to life, however the link drains" {
   let_go = Stretch { key: none, steps: 120, pace: each(Pace.all) }
   var world = World.ready(prints_status: false)
   world.play([held, Stretch { ..held, pace: :stalled }, let_go, let_go])
-  world.check_rows()
+  world.quit()
   expect world.trips.size == 1
+}
+
+test "however a stop fails, nothing moves until a reset, and then the arm moves again" {
+  manner = each(Manner.too_slow, :runaway, :hung, :exiting)
+  var world = World.ready(prints_status: each(false, true))
+  world.recover(0)
+  world.play(List.filled(4, Stretch { key: :right, steps: 120, manner }))
+  world.play(List.filled(4, Stretch { key: :right, steps: 120 }))
+  expect world.lock is :locked and world.trips.size == 1
+  world.recover(1)
+  world.quit()
+}
+
+test "quitting in the middle of a movement stops the arm and ends any console" {
+  var world = World.ready(prints_status: each(false, true))
+  world.recover(0)
+  manner = each(Manner.all)
+  world.quit(Stretch { key: each(Key.left, :right), steps: 1, manner })
+  expect world.trips.size == 1 and world.trips[0].is_confirmed == (manner is not :hung | :exiting)
+}
+
+test "a link that catches up while the space bar is held doesn't spoil the rhythm" {
+  var world = World.ready(prints_status: false)
+  world.play([
+    Stretch { key: none, steps: 67, pace: :stalled },
+    Stretch { key: :space, steps: 72, pace: :double },
+    Stretch { key: :space, steps: 94 },
+  ])
+
+  world.recover(0)
 }
