@@ -191,6 +191,8 @@ pub fn Interlock.decide(edit self, grip: Grip?, now: Duration) -> Order? {
     @deadline == now + @timeouts.reply
   }
 
+  claim if result is some(:launch | :stop(:startup)) { @deadline == now + @timeouts.startup }
+
   if grip?.move != @spent { @spent = none }
   order = try @next_order(grip, now)
 

@@ -79,6 +79,10 @@ pub fn Relay.press(edit self, press: Press) {
   // Only Ctrl-R asks that, and the question lasts until the next key.
   claim if @reset_step is :asked(since) { press.key == reset_key and since == press.arrived }
 
+  // Only a decision changes what's recorded of a movement.
+  claim @journal.current == (old @journal).current
+  claim @journal.movements == (old @journal).movements
+
   @step_reset(press)
 
   // Stopping is always safe, so a late key may still quit, or end a hold.
