@@ -51,7 +51,8 @@
 - Ctrl-C, SIGINT, SIGTERM, SIGHUP and a closed terminal all stop the arm, with the usual escalation,
   and then hang up. The report is still written. A request to suspend is ignored.
 - An overrun lasts from the last repeat that counted until the stop was confirmed, or else until the
-  console ended. The key came up at some time after that repeat, so it may be a repeat too long.
+  console ended. The key came up at some time after that repeat, so it may be a repeat too long. It
+  begins no earlier than the start command, and leaves out the time that the repeat spent in a link.
 - The count of discarded keys leaves out those that were only out of rhythm, as every hold's first are.
 - A profile is refused if it takes one of the relay's keys, or if an echoed command or a start's
   acknowledgment could pass for another acknowledgment.

@@ -45,25 +45,52 @@ to be more than twice the round trip.
 
 There are two limits:
 - If the terminal never answers, which the screen and the report say, a delay before this machine
-  shows only in the rhythm. The same goes for a link in front of tmux or screen, which answer by
-  themselves. A backlog that's replayed at the keyboard's own pace would then pass for a hold.
+  shows only in the rhythm. The same goes for keys that come before its first answer, and for a link
+  in front of tmux or screen, which answer by themselves. A backlog that's replayed at the keyboard's
+  own pace would then pass for a hold.
 - A relay that's frozen, as by SIGSTOP, can't stop the arm until it runs again. One that's killed
   takes the console with it.
 
 ## What's proved
-These hold for the relay's decisions, given the keys and the acknowledgments that it has read:
+These hold for the relay's decisions, given the keys and the acknowledgments that it has read.
+
+**Keys**
+- A key that comes behind one of the terminal's answers is never taken for younger than it is, however
+  long the link holds things up. So if it's really older than `--max-age`, it's found to be late. This
+  assumes that the link keeps its order, and that the terminal answers only the relay's questions, each
+  at most once. Behind tmux or screen, it covers only the way from there.
 - A key that's late or came in a bunch never starts or prolongs a movement.
 - A stop is ordered at the first decision that's over two repeats and 50 ms after the key was last
-  seen down.
-- No movement starts, in any direction, until a stop has been ordered and then confirmed.
+  seen down, or that follows any other key.
+
+**Stops**
+- No movement starts, in any direction, until a stop has been ordered and then confirmed. A `stopped`
+  line confirms nothing while a start is unanswered, however late the console is.
 - A stop that isn't confirmed in time is followed by the interrupt key, a hang-up and a kill, each
-  when the step before has had its time.
-- After an unacknowledged stop nothing starts until a reset, and a reset takes Ctrl-R and then an
+  when the step before has had its time. Nothing else that the console prints puts that off.
+- A console that goes away before it's hung up locks the keys, whether the arm was moving, waiting to
+  stop or at rest.
+- After that, or an unacknowledged stop, nothing starts until a reset. A reset takes Ctrl-R and then an
   Enter that was typed after it. Nothing that the console prints lifts the lock.
-- A session doesn't count as finished until its console has ended.
+- A session doesn't finish until its console has ended.
+
+**The report**
+- By then each movement that was started has one row, in order, and there are no others.
+- A row's overrun runs from when its key was last seen down, before the stop was ordered, until the
+  decision at which the stop had been confirmed or the console had ended.
+- A row says "confirmed" only if its own console confirmed the stop.
+
+A few assumptions are only checked at run time, such as that a movement is in the profile and that
+there's a console to give an order to. A wrong one would end the program, and the console with it.
 
 ## What's only tested
-Working out a key's age, measuring the rhythm, telling that a key is held, recognizing the
-acknowledgments, the report and the screen are only tested. So is carrying out the orders, and doing
-so on time. The tests in src/ use simulated time, and include generated sessions over a link that
-stalls. The scripts in test/ need Python 3, and use real terminals, processes and signals.
+- Reading keys and answers from the terminal's bytes, and dating keys if it hasn't answered.
+- Measuring the rhythm, and telling that a key is held, so that the arm does move. That a reset works.
+- Recognizing the acknowledgments in the console's output, and noticing that it has gone.
+- Carrying out the orders, with the console's own interrupt key, and doing so on time.
+- The report's distances, incidents and layout, the way it writes a time, and the screen.
+
+The tests in src/ use simulated time. They include generated sessions, in which the link stalls and the
+console is slow, refuses, runs away, hangs, exits or prints its status. Those compare each start, lock,
+reset, quit and row with what the keys and the arm really did. The scripts in test/ need Python 3, and
+use real terminals, processes and signals.

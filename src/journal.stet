@@ -17,7 +17,8 @@ pub data Travel {
 // A movement that's over, because its stop was confirmed or else because the console ended.
 pub data Finished { travel: Travel, ended_at: Duration, is_confirmed: Bool }
 
-// The key came up at some time after it was last seen down, so this is the most that it can be.
+// The key came up at some time after it was last seen down, so this is the most that it can be,
+// apart from the time that its last repeat spent in the link.
 pub fn Finished.overrun(self) -> Duration { @ended_at - @travel.held_until }
 
 pub type Incident = locked(Fault) | ordered(Order) | disconnected | reset
