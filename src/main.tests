@@ -179,6 +179,16 @@ test "a signal stops the arm before the session ends" {
   })
 }
 
+test "the report is saved however long the escalation after a signal takes" {
+  with_machine(() => {
+    app = start_session(starts_left(), "--reply-timeout 3s --report out")
+    hold(app, left, 10)
+    app.signal(:hup)
+    expect app.wait_for_exit(10s) == 129
+    expect (read_file("out") else "").contains("mm  NOT CONFIRMED")
+  })
+}
+
 test "a request to suspend doesn't keep the arm from being stopped" {
   with_machine(() => {
     app = start_session(starts_left() + confirms_stop())
