@@ -8,6 +8,7 @@ import exec
 import io
 import sockets
 import system
+import tasks
 import terminal
 import ./interlock { Timeouts }
 import ./profile { Profile }
@@ -67,7 +68,7 @@ fn main() -> u8 {
 
     // This comes before the screen is left, which waits for a terminal that may be stalled.
     if report_file is some(file) and session.has_launched {
-      as_cleanup(() => io.save(file, session.report())) catch e { save_error = e }
+      tasks.uncanceled(forever, () => io.save(file, session.report())) catch e { save_error = e }
     }
   }) catch e {
     if not session.has_launched { return report_error(2, "{e}") }
