@@ -189,6 +189,18 @@ test "the report is saved however long the escalation after a signal takes" {
   })
 }
 
+test "a second SIGINT doesn't cut the escalation short" {
+  with_machine(() => {
+    app = start_session(starts_left(), "--report out")
+    hold(app, left, 10)
+    app.signal(:int)
+    _ = tasks.sleep(300ms)
+    app.signal(:int)
+    expect app.wait_for_exit(5s) == 130 and typed() == "MOVE LEFT\rSTOP\r\u{3}STOP\r"
+    expect (read_file("out") else "").contains("mm  NOT CONFIRMED")
+  })
+}
+
 test "a request to suspend doesn't keep the arm from being stopped" {
   with_machine(() => {
     app = start_session(starts_left() + confirms_stop())
