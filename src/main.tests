@@ -201,6 +201,24 @@ test "a second SIGINT doesn't cut the escalation short" {
   })
 }
 
+test "no signal that can be caught ends a session without its escalation and its report" {
+  signal = each(unix.SignalKind.all.filter(kind => kind.can_be_received))
+  is_harmless = signal is :chld | :cont | :tstp | :winch
+  with_machine(() => {
+    app = start_session(starts_left(), "--report out")
+    hold(app, left, 10)
+    for _ in 0..3 {
+      app.signal(signal)
+      _ = tasks.sleep(300ms)
+    }
+
+    expect app.wait_for_exit(1s) == if is_harmless { none } else { Int(signal.exit_code()) }
+    if is_harmless { expect quit(app) == 1 }
+    expect typed() == "MOVE LEFT\rSTOP\r\u{3}STOP\r"
+    expect (read_file("out") else "").contains("mm  NOT CONFIRMED")
+  })
+}
+
 test "a request to suspend doesn't keep the arm from being stopped" {
   with_machine(() => {
     app = start_session(starts_left() + confirms_stop())
