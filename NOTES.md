@@ -48,8 +48,9 @@
 - If a start is refused or isn't acknowledged in time, or the console reports that the arm has stopped
   by itself or is going another way, a stop is typed. That key then does nothing until it's let go.
 - If the console reports motion while the arm should be at rest, a stop is typed.
-- Ctrl-C, SIGINT, SIGTERM, SIGHUP and a closed terminal all stop the arm, with the usual escalation,
-  and then hang up. The report is still written. A request to suspend is ignored.
+- Ctrl-C, a closed terminal and any signal that would end a program and can be caught all stop the arm,
+  with the usual escalation, and then hang up. Repeating one doesn't hurry that, and the report is still
+  written. SIGTSTP, the request to suspend, is ignored.
 - An overrun lasts from the last repeat that counted until the stop was confirmed, or else until the
   console ended. The key came up at some time after that repeat, so it may be a repeat too long. It
   begins no earlier than the start command, and leaves out the time that the repeat spent in a link.

@@ -6,7 +6,6 @@ must only panic explicitly
 import cli
 import exec
 import io
-import sockets
 import system
 import tasks
 import terminal
@@ -14,6 +13,7 @@ import ./interlock { Timeouts }
 import ./profile { Profile }
 import ./relay { Relay }
 import ./session { Session }
+import ./signals
 
 // Runs a simulator's console, and moves its arm only while a key is held.
 data Options {
@@ -63,20 +63,21 @@ fn main() -> u8 {
   grace = timeouts.startup + timeouts.reply * 4 + 5s
   var save_error: io.Error? = none
   (_, signal) = terminal.full_screen(grace, screen => {
-    // Requests to suspend are dropped, since a suspended relay couldn't stop the arm.
-    sockets.receive_signals([:tstp], _ => session.run(screen))
+    signals.with_queue(queue => {
+      session.run(screen, queue)
 
-    // This comes before the screen is left, which waits for a terminal that may be stalled.
-    if report_file is some(file) and session.has_launched {
-      tasks.uncanceled(forever, () => io.save(file, session.report())) catch e { save_error = e }
-    }
+      // This comes before the screen is left, which waits for a terminal that may be stalled.
+      if report_file is some(file) and session.has_launched {
+        tasks.uncanceled(forever, () => io.save(file, session.report())) catch e { save_error = e }
+      }
+    })
   }) catch e {
     if not session.has_launched { return report_error(2, "{e}") }
     ((), none)  // The terminal has gone, but the exit code can still say how the session went.
   }
 
   exit_code = conclude(session, save_error, options.program.text())
-  if signal is some(received) { Signals.exit_with_signal(received) }
+  if (signal else session.ending_signal) is some(received) { Signals.exit_with_signal(received) }
   exit_code
 }
 

@@ -1,7 +1,9 @@
 // The event loop, which connects the relay to the trainee's terminal and to the simulator.
 import exec
+import sockets { SignalQueue }
 import tasks
 import terminal
+import unix { SignalKind }
 import extra/tui
 import ./history { arm_after, starts_in }
 import ./interlock { Order }
@@ -25,6 +27,8 @@ pub type Session {
   pub readonly has_launched: Bool = false,
   // Set if the session ended because the console couldn't be started.
   pub readonly start_failure: CannotStart? = none,
+  // The first of the queue's signals that ended the session, if any did.
+  pub readonly ending_signal: SignalKind? = none,
   command: exec.Command,
   grace: Duration,
   began: MonotonicTime,
@@ -47,25 +51,25 @@ pub fn Session.new(take relay: Relay, take command: exec.Command, grace: Duratio
   Session { relay, command, grace, began: Clock.monotonic(), display }
 }
 
-// Runs until the trainee quits or the task is canceled. Either way, it then stops the arm and waits
-// for the console to end.
-pub fn Session.run(edit self, screen: terminal.Screen) {
+// Runs until the trainee quits, a signal comes or the task is canceled. It then stops the arm and
+// waits for the console to end.
+pub fn Session.run(edit self, screen: terminal.Screen, signals: SignalQueue) {
   claim arm_after(@relay.interlock.history) is :gone
 
   // By then every movement that was started has its row.
   claim @relay.journal.movements.map(row => row.travel.move) == starts_in(@relay.interlock.history)
 
-  while not @relay.interlock.is_quitting and not tasks.is_canceled() { @round(screen) }
+  while not @relay.interlock.is_quitting and not tasks.is_canceled() { @round(screen, signals) }
 
   @relay.quit()
   tasks.uncanceled(forever, () => {
-    while not @relay.interlock.is_finished() { @round(screen) }
+    while not @relay.interlock.is_finished() { @round(screen, signals) }
 
     leave_at = @now() + last_answer_wait
     while @has_keyboard and @keyboard.probes.expects_answer() and @now() < leave_at {
       invariant @relay.interlock.is_finished()
 
-      @round(screen)
+      @round(screen, signals)
     }
 
     @outbox.add(@display.restore())
@@ -79,20 +83,22 @@ fn Session.has_answers(self) -> Bool { @keyboard.probes.has_answered }
 
 fn Session.now(self) -> Duration { Clock.monotonic() - @began }
 
-fn Session.round(edit self, screen: terminal.Screen) {
+fn Session.round(edit self, screen: terminal.Screen, signals: SignalQueue) {
   began = @now()
   var output = List<u8>()
 
   // The sides start from the last, so the keyboard is looked at even if the console never pauses.
-  (is_connected, _, needs_redraw, input) = tasks.race(
+  (is_connected, _, needs_redraw, signal, input) = tasks.race(
     () => if @simulator is some(simulator) { simulator.read(edit output) } else { idle() },
     () => tasks.sleep(tick),
     // This also puts the terminal back in raw mode after a freeze.
     () => screen.wait_for_resize(),
+    () => signals.next(),
     () => if @has_keyboard { Stdin.read(4096) } else { no_input() },
   )
 
   now = @now()
+  if signal is some(received) { @take_signal(received) }
   @take_input(input, began, now)
   @relay.receive(output)
   if not is_connected { @relay.hear(:disconnected) }
@@ -128,6 +134,13 @@ fn idle() -> Bool {
 fn no_input() -> Stdin.read {
   _ = tasks.sleep(forever)
   :canceled
+}
+
+fn Session.take_signal(edit self, signal: SignalKind) {
+  // A request to suspend is dropped.
+  if signal is :tstp { return }
+  @ending_signal = @ending_signal else signal
+  @relay.quit()
 }
 
 fn Session.take_input(edit self, input: Stdin.read, began: Duration, now: Duration) {

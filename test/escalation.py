@@ -51,7 +51,7 @@ with Session("sh", "-c", 'trap "" HUP INT; "$@"; exit', "sh", *ARM, "--ignore=ha
     assert code == 1 and "killed the console" in report, report
 
 print("a signal, or closing the terminal, stops the arm first")
-for ending in [signal.SIGTERM, signal.SIGHUP]:
+for ending in [signal.SIGTERM, signal.SIGHUP, signal.SIGINT, signal.SIGUSR1]:
     with Session(*ARM) as session:
         session.wait_for("MOVE LEFT", holding=LEFT)
         if ending == signal.SIGHUP:
@@ -61,6 +61,15 @@ for ending in [signal.SIGTERM, signal.SIGHUP]:
         code, report = session.finish()
         assert session.log() == ["STOP", "MOVE LEFT", "STOP", "SIGHUP"], session.log()
         assert code == -ending and "mm  confirmed\n" in report, (code, report)
+
+print("a second SIGINT doesn't cut the escalation short")
+with Session(*ARM, "--ignore=interrupt") as session:
+    session.wait_for("MOVE LEFT", holding=LEFT)
+    os.kill(session.pid, signal.SIGINT)
+    session.wait_until(lambda: "SIGINT" in session.log())
+    os.kill(session.pid, signal.SIGINT)
+    code, report = session.finish()
+    assert code == -signal.SIGINT and session.log()[-1] == "SIGHUP", (code, session.log())
 
 print("the arm dies with a relay that's killed")
 with Session(*ARM, "--ignore=hang-up") as session:
