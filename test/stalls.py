@@ -37,13 +37,34 @@ with Session(*ARM) as session:
 print("a terminal that takes no output stops the arm, though its key is still held")
 with Session(*ARM) as session:
     session.wait_for("MOVE LEFT", holding=LEFT)
-    far_side = os.open(os.readlink(f"/proc/{session.pid}/fd/0"), os.O_RDWR | os.O_NOCTTY)
-    termios.tcflow(far_side, termios.TCOOFF)
-    session.wait_for("STOP", holding=LEFT)
-    termios.tcflow(far_side, termios.TCOON)
-    os.close(far_side)
+    with session.stalled():
+        session.wait_for("STOP", holding=LEFT)
     session.wait_for("MOVE LEFT", holding=LEFT)
     assert session.quit()[0] == 0
+
+print("a relay that wakes from a freeze stops the arm, though its terminal takes no output")
+with Session(*ARM, "--ignore=stop") as session:
+    session.wait_for("MOVE LEFT", holding=LEFT)
+    with session.stalled():
+        os.kill(session.pid, signal.SIGSTOP)
+        session.wait(0.3)
+        os.kill(session.pid, signal.SIGCONT)
+        session.wait_until(lambda: "SIGINT" in session.log())
+    assert session.quit()[0] == 1
+
+print("so does one that wakes in the background, where using the terminal would freeze it again")
+SHELL = ["sh", "-c", 'set -m; "$@"; echo frozen; read line; bg; read line; fg', "sh"]
+with Session(*ARM, "--ignore=stop", launcher=SHELL) as session:
+    session.wait_for("MOVE LEFT", holding=LEFT)
+    os.kill(os.tcgetpgrp(session.terminal), signal.SIGSTOP)
+    session.wait_until(lambda: b"frozen" in session.output)
+    session.type(b"\n")
+    session.wait_until(lambda: "SIGINT" in session.log())
+    session.type(b"\n")
+    session.wait_until(lambda: b"now" in session.output)
+    session.reset()
+    session.wait_for("MOVE RIGHT", holding=RIGHT)
+    assert session.quit()[0] == 1
 
 print("a megabyte of repeats moves nothing")
 with Session(*ARM, answers=False) as session:

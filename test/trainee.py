@@ -1,4 +1,5 @@
 """Plays a trainee and their terminal, for the scripts that run the built program."""
+import contextlib
 import fcntl
 import os
 import pty
@@ -23,7 +24,7 @@ QUESTION = re.compile(rb"\x1b\[(\d+;\d+)H\x1b\[6n")
 class Session:
     """Runs the program on a new terminal, in a new folder, and measures the keyboard's rhythm."""
 
-    def __init__(self, *arguments, answers=True):
+    def __init__(self, *arguments, answers=True, launcher=()):
         shutil.rmtree("session", ignore_errors=True)
         os.mkdir("session")
         self.answers, self.is_reading = answers, True
@@ -33,8 +34,9 @@ class Session:
         if self.pid == 0:
             os.chdir("session")
             fcntl.ioctl(0, termios.TIOCSWINSZ, struct.pack("4H", 24, 80, 0, 0))
-            os.execv(program, [
-                program, "--report=report", "--startup-timeout=20s", "--reply-timeout=1s", *arguments])
+            options = ["--report=report", "--startup-timeout=20s", "--reply-timeout=1s"]
+            command = [*launcher, program, *options, *arguments]
+            os.execvp(command[0], command)
 
     def __enter__(self):
         try:
@@ -55,6 +57,15 @@ class Session:
         if self.terminal is not None:
             os.close(self.terminal)
         self.terminal, self.is_reading = None, False
+
+    @contextlib.contextmanager
+    def stalled(self):
+        """Keeps the terminal from taking any output, as Ctrl-S or a full link does."""
+        far_side = os.open(os.readlink(f"/proc/{self.pid}/fd/0"), os.O_RDWR | os.O_NOCTTY)
+        termios.tcflow(far_side, termios.TCOOFF)
+        yield
+        termios.tcflow(far_side, termios.TCOON)
+        os.close(far_side)
 
     def type(self, keys):
         os.write(self.terminal, keys)
