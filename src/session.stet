@@ -59,6 +59,9 @@ pub fn Session.run(edit self, screen: terminal.Screen, signals: SignalQueue) {
   // By then every movement that was started has its row.
   claim @relay.journal.movements.map(row => row.travel.move) == starts_in(@relay.interlock.history)
 
+  // Only the outbox writes to the terminal, since any other write could wait for it.
+  claim never uses Stdout except [Outbox.send]
+
   while not @relay.interlock.is_quitting and not tasks.is_canceled() { @round(screen, signals) }
 
   @relay.quit()
