@@ -51,6 +51,8 @@
 - Ctrl-C, a closed terminal and any signal that would end a program and can be caught all stop the arm,
   with the usual escalation, and then hang up. Repeating one doesn't hurry that, and the report is still
   written. SIGTSTP, the request to suspend, is ignored.
+- After a freeze, the relay leaves the terminal alone until the arm has stopped or the console has
+  ended. So it reads no keys and draws nothing until then.
 - An overrun lasts from the last repeat that counted until the stop was confirmed, or else until the
   console ended. The key came up at some time after that repeat, so it may be a repeat too long. It
   begins no earlier than the start command, and leaves out the time that the repeat spent in a link.

@@ -229,6 +229,22 @@ test "a request to suspend doesn't keep the arm from being stopped" {
   })
 }
 
+test "the screen is drawn again after a resize or a freeze, and keys still move the arm" {
+  is_resized = each(false, true)
+  with_machine(() => {
+    app = start_session(starts_left())
+    shown = app.terminal_output().size
+    if is_resized { app.resize(100, 30) } else { app.signal(:cont) }
+    hold(app, left, 10)
+    redrawn = app.terminal_output()[shown..]
+    expect redrawn.contains("quits") and typed() == "MOVE LEFT\r"
+    expect redrawn.contains("─".repeat(89)) == is_resized
+
+    // A shell may have turned off the marks around a paste.
+    expect redrawn.contains("\u{1b}[?2004h")
+  })
+}
+
 test "the report is printed and saved" {
   sim.set_max_delay(0ms)  // The figures are exact.
   with_machine(() => {

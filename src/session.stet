@@ -34,6 +34,9 @@ pub type Session {
   began: MonotonicTime,
   keyboard: Keyboard = Keyboard.new(),
   has_keyboard: Bool = true,
+  // False after a freeze. The relay may have woken in the background, where using the terminal
+  // would freeze it again.
+  owns_terminal: Bool = true,
   simulator: Simulator? = none,
   display: tui.Display,
   outbox: Outbox = Outbox.new(),
@@ -91,18 +94,16 @@ fn Session.round(edit self, screen: terminal.Screen, signals: SignalQueue) {
   var output = List<u8>()
 
   // The sides start from the last, so the keyboard is looked at even if the console never pauses.
-  (is_connected, _, needs_redraw, signal, input) = tasks.race(
+  (is_connected, _, signal, input) = tasks.race(
     () => if @simulator is some(simulator) { simulator.read(edit output) } else { idle() },
     () => tasks.sleep(tick),
-    // This also puts the terminal back in raw mode after a freeze.
-    () => screen.wait_for_resize(),
     () => signals.next(),
-    () => if @has_keyboard { Stdin.read(4096) } else { no_input() },
+    () => if @has_keyboard and @owns_terminal { Stdin.read(4096) } else { no_input() },
   )
 
   now = @now()
+  if @owns_terminal { @take_input(input, began, now) }
   if signal is some(received) { @take_signal(received) }
-  @take_input(input, began, now)
   @relay.receive(output)
   if not is_connected { @relay.hear(:disconnected) }
   if @simulator is some(simulator) and simulator.has_ended() {
@@ -111,8 +112,22 @@ fn Session.round(edit self, screen: terminal.Screen, signals: SignalQueue) {
   }
 
   if @relay.decide(now) is some(order) { @carry_out(order) }
-  if needs_redraw { @display.invalidate() }
-  @draw(screen, now)
+  if @owns_terminal { @draw(screen, now) } else { @retake_terminal() }
+}
+
+// Makes the terminal raw again, since a shell may have reset it. In the background that freezes the
+// relay until it's in the foreground, so it has to wait until the arm can't be moving.
+fn Session.retake_terminal(edit self) {
+  claim before Terminal.set_input_mode(_) {
+    arm_after((old @relay).interlock.history) is :still | :gone
+  }
+
+  if @relay.interlock.is_quitting or @relay.interlock.phase is not :at_rest | :offline { return }
+
+  // If the terminal has gone, the next read says so.
+  _ = Terminal.set_input_mode(:full_screen)
+  @owns_terminal = true
+  @display.invalidate()
 }
 
 fn Session.draw(edit self, screen: terminal.Screen, now: Duration) {
@@ -140,10 +155,15 @@ fn no_input() -> Stdin.read {
 }
 
 fn Session.take_signal(edit self, signal: SignalKind) {
-  // A request to suspend is dropped.
-  if signal is :tstp { return }
-  @ending_signal = @ending_signal else signal
-  @relay.quit()
+  match signal {
+    :tstp => {}  // A request to suspend is dropped.
+    :winch => @display.invalidate()
+    :cont => @owns_terminal = false
+    else => {
+      @ending_signal = @ending_signal else signal
+      @relay.quit()
+    }
+  }
 }
 
 fn Session.take_input(edit self, input: Stdin.read, began: Duration, now: Duration) {

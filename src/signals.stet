@@ -5,7 +5,7 @@ import unix { SignalKind }
 
 // The screen catches SIGTERM, SIGHUP and SIGQUIT, and they cancel the task.
 fn is_queued(signal: SignalKind) -> Bool {
-  signal.can_be_received and signal is not :term | :hup | :quit | :chld | :winch | :cont
+  signal.can_be_received and signal is not :term | :hup | :quit | :chld
 }
 
 // Runs `f` with a queue of the signals. Call it inside `terminal.full_screen`.
