@@ -158,6 +158,27 @@ test "a link's delay is borne up to --max-age" {
   })
 }
 
+test "input that isn't a key moves nothing, even in the keyboard's rhythm" {
+  wheel = tui.MouseEvent { act: :scroll_up, column: 9, row: 9, mods: :plain }
+  event = each(
+    tui.Event.mouse(wheel),
+    :mouse(tui.MouseEvent { ..wheel, act: :scroll_down }),
+    :mouse(tui.MouseEvent { ..wheel, act: :press(:left) }),
+    :paste("w"),
+    :focus_gained,
+  )
+
+  with_machine(() => {
+    var link = Link { app: start_session([]) }
+    link.hold("", 5)
+
+    // What a terminal sends for it depends on the modes that the relay has set.
+    sent = link.pane.encode_event(event, 0, 0).utf8_lossy()
+    link.hold(sent, 20)
+    expect typed() == ""
+  })
+}
+
 test "a window that loses the focus stops the arm at once" {
   with_machine(() => {
     app = start_session(starts_left() + confirms_stop())
