@@ -35,8 +35,9 @@
 - Nothing moves until the rhythm has been measured, from 16 steady repeats of the space bar at 5 to
   200 a second, whose first half keeps the same pace as the second. Holding it again measures again.
 - A hold whose repeats fall behind the rhythm is dropped until they catch up, as if the link were late.
-- One movement runs at a time. Any other key, a paste or the window losing the focus stops it at once,
-  even if that input is late.
+- One movement runs at a time. Any other key, a paste, a click, the wheel or the window losing the focus
+  stops it at once, even if that input is late.
+- The relay takes over the mouse, so selecting text needs Shift in most terminals.
 - A new console has to confirm a stop before anything moves, and so does any console after a reset.
 - The interrupt key is the one that the console has set on its terminal. If it has turned that off,
   that step only types the stop again.

@@ -7,7 +7,7 @@ import ./link { could_answer, could_follow, is_safe_date }
 import ./probes { Probes }
 
 pub data Press {
-  // None for input that isn't a key, such as a paste or the window losing the focus.
+  // None for input that isn't a key, such as a paste, the mouse or the window losing the focus.
   key: tui.Keystroke?,
   arrived: Duration,
   // The key wasn't typed before this. None if it could be of any age, as type-ahead can.

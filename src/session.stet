@@ -50,7 +50,9 @@ pub type Session {
 pub fn Session.new(take relay: Relay, take command: exec.Command, grace: Duration) -> Session {
   proved require relay.journal.current is none
 
-  display = tui.Display.new(tui.Modes { focus: true, palette: terminal.palette(:output) })
+  // Unless it's asked to report the mouse, a terminal may send the wheel as arrow keys.
+  modes = tui.Modes { mouse: true, focus: true, palette: terminal.palette(:output) }
+  display = tui.Display.new(modes)
   Session { relay, command, grace, began: Clock.monotonic(), display }
 }
 
