@@ -28,12 +28,17 @@ fn hold(app: HostProcess, key: Str, repeats: Int) {
   }
 }
 
-// Starts a session whose console confirms its first stop and then plays `steps`, and measures the
-// rhythm.
-fn start_session(steps: List<ScriptStep>, options: Str = "") -> HostProcess {
+// Starts a session whose console confirms its first stop and then plays `steps`.
+fn launch(steps: List<ScriptStep>, options: Str = "") -> HostProcess {
   Exec.register("arm", Script { steps: confirms_stop() + steps + [:read_to_end] })
   app = start_command("{options} arm --fast".trim(), has_terminal: true)
   _ = tasks.sleep(100ms)
+  app
+}
+
+// The same, and measures the rhythm.
+fn start_session(steps: List<ScriptStep>, options: Str = "") -> HostProcess {
+  app = launch(steps, options)
   hold(app, " ", 20)
   app
 }
@@ -144,6 +149,19 @@ test "a backlog that keeps perfect rhythm neither prolongs nor starts a movement
     link.app.type_text(replace(edit link.in_flight, []).join(""))
     link.hold(left, 10)
     expect typed() == "MOVE LEFT\rSTOP\rMOVE LEFT\r"
+  })
+}
+
+test "a backlog that comes ahead of the terminal's first answer moves nothing" {
+  with_machine(() => {
+    // The questions are stuck on their way out, while old keys drain at their original pace.
+    var link = Link { app: launch(starts_left()) }
+    for key in [" ", left] { hold(link.app, key, 20) }
+    expect typed() == ""
+
+    // Once the terminal answers, keys count.
+    for key in [" ", left] { link.hold(key, 30) }
+    expect typed() == "MOVE LEFT\r"
   })
 }
 
