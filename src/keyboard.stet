@@ -76,9 +76,9 @@ fn Keyboard.take_presses(edit self, now: Duration) -> List<Press> {
 spec fn is_press(event: tui.Event) -> Bool { event is not :answer(_, _) | :focus_gained }
 spec fn is_answer(event: tui.Event) -> Bool { event is :answer(_, row) and row == probes.row }
 
-// Whether the press is dated no later than it was typed, if it came behind any answers.
+// Whether the press is dated no later than it was typed.
 spec fn Keyboard.is_dated_safely(self, press: Press, answers_ahead: Int) -> Bool {
-  if answers_ahead > 0 and press.typed_after is some(date) {
+  if press.typed_after is some(date) {
     is_safe_date(date, answers_ahead, @probes.answers, @probes.questions)
   }
 }
@@ -138,7 +138,7 @@ pub proof fn old_keys_are_late(
   answers_ahead: Int,
   max_age: Duration,
 ) {
-  require answers_ahead > 0 and keyboard.is_dated_safely(press, answers_ahead)
+  require keyboard.is_dated_safely(press, answers_ahead)
 
   spec asked = keyboard.probes.questions
   claim every sources: List<Int>, typed_at: Duration {
