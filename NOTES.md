@@ -15,8 +15,9 @@
 - **Should the first press move the arm?** We say no. One press looks just like the front of a
   backlog, and a tap would run on for the keyboard's whole delay before it repeats. So the arm
   starts at the fourth repeat, which is about half a second after the key goes down.
-- **Should a terminal that can't date its keys be refused?** We let it be used, with a warning. Rule 2
-  is then weaker, as README.md says.
+- **Should a terminal that can't date its keys be refused?** It looks just like one whose answers are
+  stuck behind a backlog, so by rule 2 no key counts until it has answered. `--allow-undated` lets it be
+  used all the same, and rule 2 is then weaker, as README.md says.
 - **Is "how far" a time or a distance?** The report gives both. The distance is the time at the
   speed that the profile states, since we can't count on a console to print positions.
 

@@ -43,11 +43,12 @@ answer was typed after that question, which bounds its age. A key is discarded i
 than `--max-age`, if it comes in a bunch, or if it's out of rhythm. Over a slow link, `--max-age` has
 to be more than twice the round trip.
 
+No key counts until the terminal has answered. For one that never does, pass `--allow-undated`.
+
 There are two limits:
-- If the terminal never answers, which the screen and the report say, a delay before this machine
-  shows only in the rhythm. The same goes for keys that come before its first answer, and for a link
-  in front of tmux or screen, which answer by themselves. A backlog that's replayed at the keyboard's
-  own pace would then pass for a hold.
+- With `--allow-undated`, a delay before this machine shows only in the rhythm until the terminal
+  answers. The same always goes for a link in front of tmux or screen, which answer by themselves. A
+  backlog that's replayed at the keyboard's own pace would then pass for a hold.
 - A relay that's frozen, as by SIGSTOP, can't stop the arm until it runs again. One that's killed
   takes the console with it.
 
@@ -55,10 +56,10 @@ There are two limits:
 These hold for the relay's decisions, given the keys and the acknowledgments that it has read.
 
 **Keys**
-- A key that comes behind one of the terminal's answers is never taken for younger than it is, however
-  long the link holds things up. So if it's really older than `--max-age`, it's found to be late. This
-  assumes that the link keeps its order, and that the terminal answers only the relay's questions, each
-  at most once. Behind tmux or screen, it covers only the way from there.
+- A key is never taken for younger than it is, however long the link holds things up. So if it's really
+  older than `--max-age`, it's found to be late. This assumes that the link keeps its order, and that
+  the terminal answers only the relay's questions, each at most once. Behind tmux or screen, it covers
+  only the way from there. With `--allow-undated`, it covers only the keys behind an answer.
 - A key that's late or came in a bunch never starts or prolongs a movement.
 - A stop is ordered at the first decision that's over two repeats and 50 ms after the key was last
   seen down, or that follows any other key.
@@ -84,7 +85,7 @@ A few assumptions are only checked at run time, such as that a movement is in th
 there's a console to give an order to. A wrong one would end the program, and the console with it.
 
 ## What's only tested
-- Reading keys and answers from the terminal's bytes, and dating keys if it hasn't answered.
+- Reading keys and answers from the terminal's bytes, and dating keys for `--allow-undated`.
 - Measuring the rhythm, and telling that a key is held, so that the arm does move. That a reset works.
 - Recognizing the acknowledgments in the console's output, and noticing that it has gone.
 - Carrying out the orders, with the console's own interrupt key, and doing so on time.

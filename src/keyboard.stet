@@ -28,7 +28,12 @@ pub fn Press.is_live(self, max_age: Duration) -> Bool { @is_alone and not @is_la
 
 const max_sequence_bytes = 4096
 
+// How the keys' ages have been checked so far.
+pub type Dating = awaiting_answer | by_answers | by_rhythm | by_rhythm_at_first
+
 pub type Keyboard {
+  // The user has chosen to let keys count before the terminal has answered.
+  allows_undated: Bool,
   pub readonly probes: Probes = Probes.new(),
   parser: tui.InputParser,
   last_arrival: Duration = 0s,
@@ -36,7 +41,18 @@ pub type Keyboard {
   empty_at: Duration? = none,
 }
 
-pub fn Keyboard.new() -> Keyboard { Keyboard { parser: tui.InputParser.new(max_sequence_bytes) } }
+pub fn Keyboard.new(allows_undated: Bool = false) -> Keyboard {
+  Keyboard { allows_undated, parser: tui.InputParser.new(max_sequence_bytes) }
+}
+
+pub fn Keyboard.dating(self) -> Dating {
+  match (@probes.has_answered, @allows_undated) {
+    (false, false) => :awaiting_answer
+    (true, false) => :by_answers
+    (false, true) => :by_rhythm
+    (true, true) => :by_rhythm_at_first
+  }
+}
 
 // Returns a question to write to the terminal, if one is due.
 pub fn Keyboard.next_probe(edit self, now: Duration) -> Text? { @probes.ask(now) }
@@ -62,9 +78,9 @@ pub fn Keyboard.receive_nothing(edit self, began: Duration, now: Duration) -> Li
   []
 }
 
-// With a terminal that never answers, only the wait in this machine's own queue can be seen.
+// Until the terminal answers, only the wait in this machine's own queue can be seen.
 fn Keyboard.typed_after(self) -> Duration? {
-  if @probes.has_answered { @probes.confirmed } else { @empty_at }
+  if @dating() is :by_rhythm { @empty_at } else { @probes.confirmed }
 }
 
 fn Keyboard.take_presses(edit self, now: Duration) -> List<Press> {
@@ -76,9 +92,10 @@ fn Keyboard.take_presses(edit self, now: Duration) -> List<Press> {
 spec fn is_press(event: tui.Event) -> Bool { event is not :answer(_, _) | :focus_gained }
 spec fn is_answer(event: tui.Event) -> Bool { event is :answer(_, row) and row == probes.row }
 
-// Whether the press is dated no later than it was typed.
+// Whether the press is dated no later than it was typed. Only the user can exempt those that come
+// ahead of every answer.
 spec fn Keyboard.is_dated_safely(self, press: Press, answers_ahead: Int) -> Bool {
-  if press.typed_after is some(date) {
+  if (answers_ahead > 0 or not @allows_undated) and press.typed_after is some(date) {
     is_safe_date(date, answers_ahead, @probes.answers, @probes.questions)
   }
 }
@@ -87,6 +104,7 @@ spec fn Keyboard.is_dated_safely(self, press: Press, answers_ahead: Int) -> Bool
 fn Keyboard.date(edit self, events: [tui.Event], now: Duration) -> List<Press> {
   spec earlier = (old @probes).answers.size
   claim result.size == events.count(is_press)
+  claim @allows_undated == old @allows_undated
   claim @probes.answers.size == earlier + events.count(is_answer)
   claim every press in result {
     press.arrived == now and press.is_alone == (result.size == 1)
@@ -138,6 +156,7 @@ pub proof fn old_keys_are_late(
   answers_ahead: Int,
   max_age: Duration,
 ) {
+  require answers_ahead > 0 or not keyboard.allows_undated
   require keyboard.is_dated_safely(press, answers_ahead)
 
   spec asked = keyboard.probes.questions

@@ -4,9 +4,9 @@ fn names(presses: [Press]) -> Text {
   presses.map(press => if press.key is some(key) { "{key}" } else { "?" }).join(" ")
 }
 
-// A keyboard whose queue was found empty at `time`.
+// A keyboard that allows undated keys, and whose queue was found empty at `time`.
 fn idle_at(time: Duration) -> Keyboard {
-  var keyboard = Keyboard.new()
+  var keyboard = Keyboard.new(allows_undated: true)
   _ = keyboard.receive_nothing(time, time)
   keyboard
 }
@@ -18,7 +18,7 @@ test "a key that follows an empty read is live" {
 }
 
 test "what was typed before the first look is late" {
-  var keyboard = Keyboard.new()
+  var keyboard = Keyboard.new(allows_undated: each(false, true))
   expect keyboard.receive("a", 0s)[0].is_late(max_age)
 }
 

@@ -10,6 +10,7 @@ import system
 import tasks
 import terminal
 import ./interlock { Timeouts }
+import ./keyboard { Keyboard }
 import ./profile { Profile }
 import ./relay { Relay }
 import ./session { Session }
@@ -20,6 +21,7 @@ data Options {
   profile: cli.File?,            // the console's words and the movement keys, as JSON
   report: cli.File?,             // also save the session's report in this file
   max_age: Limit = 200ms,        // discard a key that could be older than this
+  allow_undated: Bool,           // let keys of unknown age count until the terminal answers
   reply_timeout: Limit = 500ms,  // how long an acknowledgment, or a step of escalation, may take
   startup_timeout: Limit = 5s,   // how long a new console may take to answer
   program: cli.Setting,
@@ -57,7 +59,12 @@ fn main() -> u8 {
 
   timeouts = Timeouts { startup: options.startup_timeout, reply: options.reply_timeout }
   command = exec.any_program(options.program.setting(), options.arguments.texts())
-  var session = Session.new(Relay.new(words, timeouts, options.max_age), command, timeouts.reply)
+  var session = Session.new(
+    Relay.new(words, timeouts, options.max_age),
+    Keyboard.new(options.allow_undated),
+    command,
+    timeouts.reply,
+  )
 
   // After a signal, there has to be time for the whole escalation.
   grace = timeouts.startup + timeouts.reply * 4 + 5s

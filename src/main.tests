@@ -36,9 +36,9 @@ fn launch(steps: List<ScriptStep>, options: Str = "") -> HostProcess {
   app
 }
 
-// The same, and measures the rhythm.
+// The same, and measures the rhythm. The terminal answers no questions until it's put in a Link.
 fn start_session(steps: List<ScriptStep>, options: Str = "") -> HostProcess {
-  app = launch(steps, options)
+  app = launch(steps, "--allow-undated {options}".trim())
   hold(app, " ", 20)
   app
 }
@@ -138,7 +138,7 @@ test "a backlog that keeps perfect rhythm neither prolongs nor starts a movement
   with_machine(() => {
     var link = Link { app: start_session(starts_left() + confirms_stop() + starts_left()) }
     link.hold(left, 15)
-    expect typed() == "MOVE LEFT\r" and screen(link.app).contains("Terminal: it answers")
+    expect typed() == "MOVE LEFT\r" and screen(link.app).contains("it answers. Any keys before")
     expect screen(link.app).contains(" 1 late")  // It followed the answer to an old question.
 
     link.hold(left, 25, is_stalled: true)
@@ -157,11 +157,11 @@ test "a backlog that comes ahead of the terminal's first answer moves nothing" {
     // The questions are stuck on their way out, while old keys drain at their original pace.
     var link = Link { app: launch(starts_left()) }
     for key in [" ", left] { hold(link.app, key, 20) }
-    expect typed() == ""
+    expect typed() == "" and screen(link.app).contains("it hasn't answered, so no key counts")
 
     // Once the terminal answers, keys count.
     for key in [" ", left] { link.hold(key, 30) }
-    expect typed() == "MOVE LEFT\r"
+    expect typed() == "MOVE LEFT\r" and screen(link.app).contains("every key's age is checked")
   })
 }
 
@@ -372,7 +372,7 @@ test "a profile gives another console's words" {
     halts = answers("halt", "halted\r\ncrane> ")
     steps = banner + halts + answers("slew +", "crane> ok") + halts + [:read_to_end]
     Exec.register("crane", Script { steps })
-    app = start_command("--profile crane.json crane", has_terminal: true)
+    app = start_command("--allow-undated --profile crane.json crane", has_terminal: true)
     hold(app, " ", 5)
     expect typed() == ""
     hold(app, " ", 20)

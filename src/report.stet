@@ -2,16 +2,17 @@
 import unicode
 import ./interlock { Fault }
 import ./journal { Finished, Incident }
+import ./keyboard { Dating }
 import ./profile { Profile }
 import ./relay { Relay }
 
-pub fn text(relay: Relay, has_answers: Bool) -> Text {
+pub fn text(relay: Relay, dating: Dating) -> Text {
   claim if not relay.journal.movements.is_empty() {
     result.contains(table_of(relay.journal.movements, relay.profile))
   }
 
   journal = relay.journal
-  var report = "{rhythm(relay)}\n{dating(has_answers)}\n{discards(relay)}\n\n"
+  var report = "{rhythm(relay)}\n{terminal(dating)}\n{discards(relay)}\n\n"
   if journal.movements.max_by(movement => movement.overrun()) is some(worst) {
     report.add(table_of(journal.movements, relay.profile))
     report.add("\nLongest overrun: {summary(worst, relay.profile)}\n")
@@ -33,9 +34,11 @@ pub fn rhythm(relay: Relay) -> Text {
     + "so {millis(found.release_gap())} of silence is a release."
 }
 
-pub table dating(has_answers: Bool) -> Str {
-  true  => "Terminal: it answers, so every key's age is checked."
-  false => "Terminal: it doesn't answer, so delay in a link is only judged by rhythm."
+pub table terminal(dating: Dating) -> Str {
+  :awaiting_answer    => "Terminal: it hasn't answered, so no key counts. See --allow-undated."
+  :by_answers         => "Terminal: it answers, so every key's age is checked."
+  :by_rhythm          => "Terminal: it doesn't answer, so delay in a link is only judged by rhythm."
+  :by_rhythm_at_first => "Terminal: it answers. Any keys before that were only judged by rhythm."
 }
 
 pub fn discards(relay: Relay) -> Text {

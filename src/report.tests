@@ -11,7 +11,7 @@ test "each movement's overrun runs from its last repeat to its confirmed stop" {
   bench.wait(1s)
   bench.hold("left", 3, age: 1s)
   bench.press("left", is_alone: false)
-  expect text(bench.relay, true) == """
+  expect text(bench.relay, :by_answers) == """
     Keyboard: a repeat every 40 ms, so 130 ms of silence is a release.
     Terminal: it answers, so every key's age is checked.
     Movement keys discarded: 3 late, 1 bunched.
@@ -33,7 +33,7 @@ test "an escalation is reported step by step, and its stop as not confirmed" {
   bench.relay.hear(:ended)
   bench.wait(1s)
   for key in ["ctrl+r", "enter"] { bench.hold(key, 1) }
-  expect text(bench.relay, true).cut_text("\n\n").1 == """
+  expect text(bench.relay, :by_answers).cut_text("\n\n").1 == """
      Start  Move    Held  Overrun  Distance  Stop
     0.93 s  left  0.99 s  1745 ms   87.3 mm  NOT CONFIRMED, console ended
 
@@ -50,7 +50,7 @@ test "an escalation is reported step by step, and its stop as not confirmed" {
 }
 
 test "a stop that needed the interrupt key says so" {
-  expect text(Bench.locked().relay, true).contains("mm  confirmed after the interrupt key\n")
+  expect text(Bench.locked().relay, :by_answers).contains("mm  confirmed after the interrupt key\n")
 }
 
 test "holding the key again while a stop is pending doesn't shorten the overrun" {
@@ -65,5 +65,6 @@ test "holding the key again while a stop is pending doesn't shorten the overrun"
 }
 
 test "a session with no movements says so" {
-  expect text(Bench.new(profile.standard()).relay, true).ends_with("\n\nThe arm wasn't moved.\n")
+  expect text(Bench.new(profile.standard()).relay, :by_answers)
+    .ends_with("\n\nThe arm wasn't moved.\n")
 }

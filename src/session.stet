@@ -32,7 +32,7 @@ pub type Session {
   command: exec.Command,
   grace: Duration,
   began: MonotonicTime,
-  keyboard: Keyboard = Keyboard.new(),
+  keyboard: Keyboard,
   has_keyboard: Bool = true,
   // False after a freeze. The relay may have woken in the background, where using the terminal
   // would freeze it again.
@@ -47,13 +47,18 @@ pub type Session {
     if (old @relay).interlock.is_finished() { @relay.interlock.is_finished() }
   }
 
-pub fn Session.new(take relay: Relay, take command: exec.Command, grace: Duration) -> Session {
+pub fn Session.new(
+  take relay: Relay,
+  take keyboard: Keyboard,
+  take command: exec.Command,
+  grace: Duration,
+) -> Session {
   proved require relay.journal.current is none
 
   // Unless it's asked to report the mouse, a terminal may send the wheel as arrow keys.
   modes = tui.Modes { mouse: true, focus: true, palette: terminal.palette(:output) }
   display = tui.Display.new(modes)
-  Session { relay, command, grace, began: Clock.monotonic(), display }
+  Session { relay, keyboard, command, grace, began: Clock.monotonic(), display }
 }
 
 // Runs until the trainee quits, a signal comes or the task is canceled. It then stops the arm and
@@ -85,9 +90,7 @@ pub fn Session.run(edit self, screen: terminal.Screen, signals: SignalQueue) {
   })
 }
 
-pub fn Session.report(self) -> Text { report.text(@relay, @has_answers()) }
-
-fn Session.has_answers(self) -> Bool { @keyboard.probes.has_answered }
+pub fn Session.report(self) -> Text { report.text(@relay, @keyboard.dating()) }
 
 fn Session.now(self) -> Duration { Clock.monotonic() - @began }
 
@@ -136,7 +139,7 @@ fn Session.draw(edit self, screen: terminal.Screen, now: Duration) {
   // A terminal that's behind skips frames.
   if now >= @next_frame_at and @outbox.is_empty() {
     @next_frame_at = now + frame_period
-    @outbox.add(@display.draw(view.frame(@relay, @has_answers(), screen.size())))
+    @outbox.add(@display.draw(view.frame(@relay, @keyboard.dating(), screen.size())))
   }
 
   if not @relay.interlock.is_quitting and @keyboard.next_probe(now) is some(probe) {

@@ -1,11 +1,12 @@
 // Lays out what the trainee sees.
 import extra/tui { Color, Frame, Style }
+import ./keyboard { Dating }
 import ./relay { Relay }
 import ./report
 
 data Status { headline: Text, advice: Text, color: Color }
 
-pub fn frame(relay: Relay, has_answers: Bool, size: (Int, Int)) -> Frame {
+pub fn frame(relay: Relay, dating: Dating, size: (Int, Int)) -> Frame {
   var frame = Frame.new(size)
   state = status(relay)
   banner = Style { color: state.color, bold: true, reverse: true }
@@ -16,7 +17,7 @@ pub fn frame(relay: Relay, has_answers: Bool, size: (Int, Int)) -> Frame {
   var lines = key_lines(relay, frame.columns - 2)
   lines.extend(["Any other key stops the arm. Ctrl-C quits.", ""])
   lines.push(report.rhythm(relay))
-  lines.push(report.dating(has_answers))
+  lines.push(report.terminal(dating))
   lines.push(report.discards(relay))
   if relay.journal.movements.last() is some(last) {
     lines.push("Last overrun: {report.summary(last, relay.profile)}")

@@ -2,7 +2,7 @@ import ./bench { Bench }
 import ./profile
 
 fn top(bench: Bench) -> Text {
-  frame(bench.relay, true, (80, 2)).text().lines().map(line => line.trim()).join(" | ")
+  frame(bench.relay, :by_answers, (80, 2)).text().lines().map(line => line.trim()).join(" | ")
 }
 
 test "the top of the screen follows a movement" {
@@ -32,11 +32,11 @@ test "a locked screen says how to reset" {
 test "the console's latest line is shown" {
   var bench = Bench.ready()
   for number in 0..500 { bench.print("line {number}") }
-  expect frame(bench.relay, true, (80, 24)).text().trim().ends_with("line 498\n line 499")
+  expect frame(bench.relay, :by_answers, (80, 24)).text().trim().ends_with("line 498\n line 499")
 }
 
 test "any size of window and any output can be drawn" (columns: u8, rows: u8, output: List<u8>) {
   var bench = Bench.ready()
   bench.relay.receive(output + ['\n'])
-  _ = frame(bench.relay, true, (Int(columns) + 1, Int(rows) + 1))
+  _ = frame(bench.relay, :by_answers, (Int(columns) + 1, Int(rows) + 1))
 }

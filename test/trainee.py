@@ -35,6 +35,7 @@ class Session:
             os.chdir("session")
             fcntl.ioctl(0, termios.TIOCSWINSZ, struct.pack("4H", 24, 80, 0, 0))
             options = ["--report=report", "--startup-timeout=20s", "--reply-timeout=1s"]
+            options += [] if answers else ["--allow-undated"]
             command = [*launcher, program, *options, *arguments]
             os.execvp(command[0], command)
 
