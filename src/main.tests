@@ -176,6 +176,22 @@ test "a link's delay is borne up to --max-age" {
   })
 }
 
+test "an overrun includes the time that the last repeat spent in the link" {
+  with_machine(() => {
+    var link = Link { app: launch(starts_left() + confirms_stop(), "--max-age 600ms --report out") }
+    link.hold("", 6, is_stalled: true)  // From now on, each key takes 240 ms to arrive.
+    for key in [" ", left] { link.hold(key, 40) }
+
+    // The last repeat was typed 40 ms ago, so the arm moves for over 360 ms after it.
+    link.hold("", 8)
+    expect typed() == "MOVE LEFT\r"
+    link.hold("", 2)
+    expect quit(link.app) == 0
+    (_, some(worst)) = (read_file("out") else "").cut_text("left, by ") else panic("no overrun")
+    expect worst.cut(' ').0.to_int() is some(ms) and ms >= 360
+  })
+}
+
 test "input that isn't a key moves nothing, even in the keyboard's rhythm" {
   wheel = tui.MouseEvent { act: :scroll_up, column: 9, row: 9, mods: :plain }
   event = each(
