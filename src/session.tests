@@ -43,7 +43,8 @@ data Sent { answers: Text, key: Key?, at: Duration }
 data Trip {
   move: Move,
   started_at: Duration,
-  // When its key last reached the relay, until the stop was typed.
+  // When the last repeat that reached the relay before the stop was really typed, or else the
+  // start.
   last_repeat_at: Duration,
   stop_typed_at: Duration? = none,
   is_start_answered: Bool = false,
@@ -138,7 +139,7 @@ fn World.deliver(edit self, pace: Pace) {
     expect (presses[at].typed_after else 0s) <= typed_at
     @relay.press(presses[at])
     if edit @trips.last() is some(trip) and trip.stop_typed_at is none and trip.move == Int(key) {
-      trip.last_repeat_at = @now
+      trip.last_repeat_at = max(trip.last_repeat_at, typed_at)
     }
   }
 }
@@ -297,6 +298,21 @@ test "a stalled hold doesn't come back to life, however the link drains" {
   let_go = Stretch { key: none, steps: 120, pace: each(Pace.all) }
   var world = World.ready(prints_status: false)
   world.play([held, Stretch { ..held, pace: :stalled }, let_go, let_go])
+  world.quit()
+  expect world.trips.size == 1
+}
+
+type Lag = Int where 1 <= it <= 16
+
+test "over a link with any steady delay, a hold moves the arm and its overrun isn't understated" (
+  lag: Lag,
+  steps: Steps,
+) {
+  let_go = Stretch { key: none, steps: 120, pace: :original }
+  held = Stretch { ..let_go, key: :left }
+  var world = World.ready(prints_status: false)
+  world.play([Stretch { key: none, steps: lag, pace: :stalled }, let_go])
+  world.play([held, Stretch { ..held, steps }, let_go])
   world.quit()
   expect world.trips.size == 1
 }
