@@ -55,9 +55,10 @@
   written. SIGTSTP, the request to suspend, is ignored.
 - After a freeze, the relay leaves the terminal alone until the arm has stopped or the console has
   ended. So it reads no keys and draws nothing until then.
-- An overrun lasts from the last repeat that counted until the stop was confirmed, or else until the
-  console ended. The key came up at some time after that repeat, so it may be a repeat too long. It
-  begins no earlier than the start command, and leaves out the time that the repeat spent in a link.
+- An overrun is the most that the arm can have run on. It lasts from the earliest that the last repeat
+  which counted could have been typed, or the start command if that's later, until the stop was
+  confirmed or else the console ended. So it may be too long by a repeat and the doubt about that
+  repeat's age, which is about 30 ms on a local terminal and at most `--max-age`.
 - The count of discarded keys leaves out those that were only out of rhythm, as every hold's first are.
 - A profile is refused if it takes one of the relay's keys, or if an echoed command or a start's
   acknowledgment could pass for another acknowledgment.

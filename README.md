@@ -11,7 +11,7 @@ measure your keyboard's rhythm. Then hold an arrow key, `w` or `s` to move, and 
 Ctrl-C quits, and prints a report like this one:
 
      Start  Move     Held  Overrun  Distance  Stop
-    3.33 s  left   1.04 s   135 ms    6.8 mm  confirmed
+    3.33 s  left   1.04 s   150 ms    7.5 mm  confirmed
     6.40 s  raise  1.04 s   640 ms   12.8 mm  confirmed after the interrupt key
 
 A stop that isn't acknowledged is followed by the interrupt key, then a hang-up, and then a kill. The
@@ -77,8 +77,9 @@ These hold for the relay's decisions, given the keys and the acknowledgments tha
 
 **The report**
 - By then each movement that was started has one row, in order, and there are no others.
-- A row's overrun runs from when its key was last seen down, before the stop was ordered, until the
-  decision at which the stop had been confirmed or the console had ended.
+- A row's overrun runs until the decision at which the stop had been confirmed or the console had
+  ended. It begins at the start command, or no later than one of its key's repeats could have been typed.
+  That it doesn't begin needlessly early is only tested.
 - A row says "confirmed" only if its own console confirmed the stop.
 
 A few assumptions are only checked at run time, such as that a movement is in the profile and that

@@ -8,8 +8,10 @@ pub type Move = Size
 // A movement key that counts as held.
 pub data Grip {
   move: Move,
-  // The latest time at which the key is known to have been down.
+  // When the last repeat that counted arrived, or earlier if the repeats are falling behind.
   seen_at: Duration,
+  // That repeat wasn't typed before this, so nor was the key let go.
+  down_at: Duration,
   // The key is repeating steadily right now. It takes that to start a movement, while one that's
   // under way may ride out a hiccup.
   is_firm: Bool,
@@ -27,6 +29,7 @@ type Run {
   beat: Duration,
   // The beat of the last repeat that was live and kept the rhythm.
   seen_at: Duration? = none,
+  down_at: Duration = 0s,
   // How many such repeats have come in a row, and the arrival that came just before them.
   streak: Size = 0,
   streak_began: Duration,
@@ -71,20 +74,32 @@ pub fn Hold.press(edit self, move: Move, press: Press, max_age: Duration) {
     }
   }
 
+  // The time that a repeat spent in the link isn't taken for time that its key was down.
+  claim every now: Duration {
+    if @grip(now) is some(grip) {
+      (press.typed_after is some(typed) and grip.down_at <= typed)
+        or (old self).grip(now)?.down_at == grip.down_at
+    }
+  }
+
   now = press.arrived
   if edit @run is some(run)
       and run.move == move
       and now - run.last_arrival <= @rhythm.release_gap() {
-    run.repeat(now, press.is_live(max_age), @rhythm)
+    run.repeat(press, max_age, @rhythm)
   } else {
     @run = Run { move, last_arrival: now, beat: now, streak_began: now }
   }
 }
 
-fn Run.repeat(edit self, now: Duration, is_live: Bool, rhythm: Rhythm) {
+fn Run.repeat(edit self, press: Press, max_age: Duration, rhythm: Rhythm) {
+  now = press.arrived
   @beat = min(now, @beat + rhythm.interval + rhythm.tolerance())
-  if is_live and rhythm.fits(now - @last_arrival) {
+  if press.is_live(max_age)
+      and press.typed_after is some(typed)
+      and rhythm.fits(now - @last_arrival) {
     @seen_at = @beat
+    @down_at = min(@beat, typed)
     @streak += 1
   } else {
     @streak = 0
@@ -109,5 +124,5 @@ pub fn Hold.grip(self, now: Duration) -> Grip? {
   seen_at = try run.seen_at
   if now - seen_at > @rhythm.release_gap() { return none }
   is_firm = run.is_steady(@rhythm) and now - seen_at <= @rhythm.interval * 3 / 2
-  Grip { move: run.move, seen_at, is_firm }
+  Grip { move: run.move, seen_at, down_at: run.down_at, is_firm }
 }

@@ -31,8 +31,9 @@ test "at any rhythm, the fourth repeat makes the grip firm, and silence ends it"
   expect not hold.is_firm(third)
 
   last = hold.repeat(third + interval, interval, 1)
-  expect hold.grip(last) == Grip { move: 0, seen_at: last, is_firm: true }
-  expect hold.grip(last + interval * 2 + 50ms) == Grip { move: 0, seen_at: last, is_firm: false }
+  expect hold.grip(last) == Grip { move: 0, seen_at: last, down_at: last, is_firm: true }
+  expect hold.grip(last + interval * 2 + 50ms)
+    == Grip { move: 0, seen_at: last, down_at: last, is_firm: false }
   expect hold.grip(last + interval * 2 + 51ms) is none
 }
 

@@ -1,6 +1,6 @@
 const timeouts = Timeouts { startup: 5s, reply: 500ms }
-const left = Grip { move: 0, seen_at: 0s, is_firm: true }
-const right = Grip { move: 1, seen_at: 0s, is_firm: true }
+const left = Grip { move: 0, seen_at: 0s, down_at: 0s, is_firm: true }
+const right = Grip { move: 1, seen_at: 0s, down_at: 0s, is_firm: true }
 
 fn at_rest() -> Interlock {
   var interlock = Interlock.new(timeouts)

@@ -17,8 +17,7 @@ pub data Travel {
 // A movement that's over, because its stop was confirmed or else because the console ended.
 pub data Finished { travel: Travel, ended_at: Duration, is_confirmed: Bool }
 
-// The key came up at some time after it was last seen down, so this is the most that it can be,
-// apart from the time that its last repeat spent in the link.
+// The key came up at some time after `held_until`, so this is the most that it can be.
 pub fn Finished.overrun(self) -> Duration { @ended_at - @travel.held_until }
 
 pub type Incident = locked(Fault) | ordered(Order) | disconnected | reset
@@ -67,7 +66,7 @@ pub fn Journal.observe(edit self, interlock: Interlock, grip: Grip?, now: Durati
 
   var travel = @current.take() else return
   if grip is some(held) and interlock.current_move() == held.move {
-    travel.held_until = max(travel.held_until, held.seen_at)
+    travel.held_until = max(travel.held_until, held.down_at)
   }
 
   if interlock.phase is :at_rest | :offline {

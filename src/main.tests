@@ -188,7 +188,7 @@ test "an overrun includes the time that the last repeat spent in the link" {
     link.hold("", 2)
     expect quit(link.app) == 0
     (_, some(worst)) = (read_file("out") else "").cut_text("left, by ") else panic("no overrun")
-    expect worst.cut(' ').0.to_int() is some(ms) and ms >= 360
+    expect worst.cut(' ').0.to_int() is some(ms) and 360 <= ms <= 135 + 600
   })
 }
 
@@ -309,7 +309,7 @@ test "the report is printed and saved" {
     expect quit(app) == 0
     saved = read_file("out") else ""
     expect saved.contains("Terminal: it doesn't answer")
-    expect saved.contains("a repeat every 40 ms") and saved.contains("left, by 135 ms or 6.8 mm")
+    expect saved.contains("a repeat every 40 ms") and saved.contains("left, by 145 ms or 7.2 mm")
     expect app.terminal_output().replace("\r\n", "\n").ends_with(saved)
   })
 }

@@ -67,6 +67,14 @@ pub fn Relay.press(edit self, press: Press) {
     }
   }
 
+  // It isn't taken to have been down any later than one of its repeats could have been typed.
+  claim every now: Duration {
+    if @grip(now) is some(grip) {
+      (press.typed_after is some(typed) and grip.down_at <= typed)
+        or (old self).grip(now)?.down_at == grip.down_at
+    }
+  }
+
   // Only Enter lifts the lock, and only if it was typed after the trainee was asked to confirm.
   claim if old @interlock.fault is not none and @interlock.fault is none {
     press.key == confirm_key
@@ -190,7 +198,7 @@ pub fn Relay.decide(edit self, now: Duration) -> Order? {
       and travel.started_at == before.started_at
       and travel.held_until
         == if @grip(now) is some(grip) and (old @interlock).current_move() == grip.move {
-          max(before.held_until, grip.seen_at)
+          max(before.held_until, grip.down_at)
         } else {
           before.held_until
         }

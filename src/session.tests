@@ -46,6 +46,9 @@ data Trip {
   // When the last repeat that reached the relay before the stop was really typed, or else the
   // start.
   last_repeat_at: Duration,
+  // The oldest that any of those repeats could have been, for all the relay knew, if it wasn't
+  // late.
+  doubt: Duration = 0s,
   stop_typed_at: Duration? = none,
   is_start_answered: Bool = false,
   // How many steps of the escalation have been taken.
@@ -140,6 +143,8 @@ fn World.deliver(edit self, pace: Pace) {
     @relay.press(presses[at])
     if edit @trips.last() is some(trip) and trip.stop_typed_at is none and trip.move == Int(key) {
       trip.last_repeat_at = max(trip.last_repeat_at, typed_at)
+      age = @now - (presses[at].typed_after else 0s)
+      if age <= 200ms { trip.doubt = max(trip.doubt, age) }
     }
   }
 }
@@ -237,7 +242,7 @@ fn World.quit(edit self, last: Stretch = Stretch { key: none, steps: 1 }) {
     expect row.is_confirmed == trip.is_confirmed and row.ended_at == trip.ended_at
     expect row.overrun() >= row.ended_at - trip.last_repeat_at
     if trip.stop_typed_at is some(typed_at) {
-      expect row.overrun() <= row.ended_at - typed_at + 135ms
+      expect row.overrun() <= row.ended_at - typed_at + 135ms + trip.doubt
     }
   }
 }
