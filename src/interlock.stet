@@ -49,7 +49,7 @@ pub type Phase =
   | offline
 
 pub type Interlock {
-  timeouts: Timeouts,
+  pub readonly timeouts: Timeouts,
   pub readonly phase: Phase = :launch_due,
   // When to give up on what the last order asked for.
   pub readonly deadline: Duration = 0s,
@@ -72,6 +72,11 @@ pub type Interlock {
       or @phase is :interrupting | :hang_up_due | :hanging_up | :killing {
         @fault is not none or (@is_quitting and @phase is :hanging_up | :killing | :offline)
       }
+
+// Whether a stop or a step of its escalation is waiting for its deadline.
+pub spec fn Interlock.is_escalating(self) -> Bool {
+  @phase is :stopping | :interrupting | :hanging_up
+}
 
 pub fn Interlock.new(timeouts: Timeouts) -> Interlock { Interlock { timeouts } }
 

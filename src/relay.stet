@@ -38,12 +38,19 @@ pub type Relay {
       and @reset_step is :unavailable
   }
 
+  // The limits stay as the user gave them.
+  claim every method {
+    @max_age == old @max_age and @interlock.timeouts == (old @interlock).timeouts
+  }
+
   // A session that has finished stays finished.
   claim every method {
     if (old @interlock).is_finished() { @interlock.is_finished() }
   }
 
 pub fn Relay.new(take profile: Profile, timeouts: Timeouts, max_age: Duration) -> Relay {
+  claim result.max_age == max_age and result.interlock.timeouts == timeouts
+
   Relay { profile, interlock: Interlock.new(timeouts), max_age }
 }
 
@@ -86,6 +93,11 @@ pub fn Relay.press(edit self, press: Press) {
 
   // Only Ctrl-R asks that, and the question lasts until the next key.
   claim if @reset_step is :asked(since) { press.key == reset_key and since == press.arrived }
+
+  // No key puts off an escalation.
+  claim if (old @interlock).is_escalating() {
+    @interlock.phase == (old @interlock).phase and @interlock.deadline == (old @interlock).deadline
+  }
 
   // Only a decision changes what's recorded of a movement.
   claim @journal.current == (old @journal).current
@@ -131,6 +143,9 @@ pub fn Relay.receive(edit self, output: [u8]) {
   claim if old @interlock.fault is not none { @interlock.fault is not none }
   claim @reset_step == old @reset_step and @hold == old @hold
 
+  // Nothing that it prints moves a deadline.
+  claim @interlock.deadline == (old @interlock).deadline
+
   for line in @lines.push(output) {
     @look_for_ready(line)
     if replies.acknowledgment(@profile, line, @interlock.current_move()) is some(reply) {
@@ -159,11 +174,20 @@ pub fn Relay.hear(edit self, reply: Reply) {
 
 pub fn Relay.quit(edit self) {
   claim @interlock.is_quitting and @interlock.fault == (old @interlock).fault
+  claim if (old @interlock).is_escalating() {
+    @interlock.phase == (old @interlock).phase and @interlock.deadline == (old @interlock).deadline
+  }
 
   @interlock.quit()
 }
 
-pub fn Relay.grip(self, now: Duration) -> Grip? { (try @hold).grip(now) }
+pub fn Relay.grip(self, now: Duration) -> Grip? {
+  claim if result is some(grip) {
+    @hold is some(hold) and now - grip.seen_at <= hold.rhythm.interval * 2 + 50ms
+  }
+
+  (try @hold).grip(now)
+}
 
 pub fn Relay.decide(edit self, now: Duration) -> Order? {
   claim if old @interlock.fault is not none {
@@ -188,6 +212,16 @@ pub fn Relay.decide(edit self, now: Duration) -> Order? {
 
   claim if (old @interlock).current_move() is some(move) and @grip(now)?.move != move {
     result is some(:stop(_))
+  }
+
+  // Each step of the escalation is ordered exactly when the last one's time is up.
+  spec is_overdue = now >= (old @interlock).deadline
+  claim (result == :interrupt) == ((old @interlock).phase is :stopping and is_overdue)
+  claim if (old @interlock).phase is :interrupting { (result == :hang_up) == is_overdue }
+  claim if (old @interlock).phase is :hanging_up { (result == :kill) == is_overdue }
+  claim if result is none { @interlock.deadline == (old @interlock).deadline }
+  claim if result is some(order) and order is not :launch | :stop(:startup) {
+    @interlock.deadline == now + @interlock.timeouts.reply
   }
 
   // A movement is recorded from its start, and as held only until it's told to stop.
