@@ -1,11 +1,18 @@
 # Notes
 
 ## Open questions about the spec
+- **Should the relay refuse to run inside tmux or screen?** They answer its questions themselves, so a
+  backlog in a link in front of them can break rule 2, while the report says that every key's age is
+  checked. We allow them, since they're harmless with no such link and can't always be detected. The
+  alternative is to refuse when $TMUX or $STY is set.
+- **Should something watch the relay?** While it's frozen by SIGSTOP, SIGTTIN or SIGTTOU, which it can't
+  catch, the arm runs on, against rule 1. The alternative is a second process that ends the console when
+  the relay falls silent.
 - **What does the simulator's console speak?** The spec doesn't say. We assume one line for each
   command, acknowledged by one line, in order, and that a stop is acknowledged even at rest. A profile
   gives the words. Acknowledgments aren't numbered, and a console may also print `stopped` as its
   status. So that line confirms a stop only if it's read after the stop was typed, and after the
-  last start was answered.
+  last start was answered. A report of motion in any direction counts as that answer.
 - **What if a start is never answered?** A console that dropped it looks just like one that has yet to
   get to it, and rules 3 and 7 come first. So no stop counts as confirmed, the keys are locked, and the
   console is interrupted and then hung up. A console that turns starts down, as at a limit, avoids that
@@ -36,6 +43,8 @@
 - Nothing moves until the rhythm has been measured, from 16 steady repeats of the space bar at 5 to
   200 a second, whose first half keeps the same pace as the second. Holding it again measures again.
 - A hold whose repeats fall behind the rhythm is dropped until they catch up, as if the link were late.
+- A question that the terminal doesn't answer is asked again after 1 s, and then ever more slowly. So if
+  a link loses them for a time, the keys may not count for about as long again.
 - One movement runs at a time. Any other key, a paste, a click, the wheel or the window losing the focus
   stops it at once, even if that input is late.
 - The relay takes over the mouse, so selecting text needs Shift in most terminals.

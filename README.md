@@ -68,7 +68,8 @@ These hold for the relay's decisions, given the keys and the acknowledgments tha
 - No movement starts, in any direction, until a stop has been ordered and then confirmed. A `stopped`
   line confirms nothing while a start is unanswered, however late the console is.
 - A stop that isn't confirmed in time is followed by the interrupt key, a hang-up and a kill, each
-  when the step before has had its time. Nothing else that the console prints puts that off.
+  when the step before has had its time. No key puts that off, and nor does anything else that the
+  console prints.
 - A console that goes away before it's hung up locks the keys, whether the arm was moving, waiting to
   stop or at rest.
 - After that, or an unacknowledged stop, nothing starts until a reset. A reset takes Ctrl-R and then an
@@ -89,7 +90,9 @@ there's a console to give an order to. A wrong one would end the program, and th
 - Reading keys and answers from the terminal's bytes, and dating keys for `--allow-undated`.
 - Measuring the rhythm, and telling that a key is held, so that the arm does move. That a reset works.
 - Recognizing the acknowledgments in the console's output, and noticing that it has gone.
-- Carrying out the orders, with the console's own interrupt key, and doing so on time.
+- Carrying out the orders, with the console's own interrupt key, and doing so on time, even if the
+  terminal stalls or the relay wakes from a freeze.
+- Ending in order at a signal, and saving the report.
 - The report's distances, incidents and layout, the way it writes a time, and the screen.
 
 The tests in src/ use simulated time. They include generated sessions, in which the link stalls and the
