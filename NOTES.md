@@ -5,33 +5,13 @@
   backlog in a link in front of them can break rule 2, while the report says that every key's age is
   checked. We allow them, since they're harmless with no such link and can't always be detected. The
   alternative is to refuse when $TMUX or $STY is set.
-- **Should something watch the relay?** While it's frozen by SIGSTOP, SIGTTIN or SIGTTOU, which it can't
-  catch, the arm runs on, against rule 1. The alternative is a second process that ends the console when
-  the relay falls silent.
-- **What does the simulator's console speak?** The spec doesn't say. We assume one line for each
-  command, acknowledged by one line, in order, and that a stop is acknowledged even at rest. A profile
-  gives the words. Acknowledgments aren't numbered, and a console may also print `stopped` as its
-  status. So that line confirms a stop only if it's read after the stop was typed, and after the
-  last start was answered. A report of motion in any direction counts as that answer.
-- **What if a start is never answered?** A console that dropped it looks just like one that has yet to
-  get to it, and rules 3 and 7 come first. So no stop counts as confirmed, the keys are locked, and the
-  console is interrupted and then hung up. A console that turns starts down, as at a limit, avoids that
-  by naming its answer as `refused` in the profile.
-- **Does the arm stop when its console ends?** We assume so, since a hang-up is the spec's last
-  resort. The report still calls such a stop not confirmed.
-- **Should the first press move the arm?** We say no. One press looks just like the front of a
-  backlog, and a tap would run on for the keyboard's whole delay before it repeats. So the arm
-  starts at the fourth repeat, which is about half a second after the key goes down.
-- **Should a terminal that can't date its keys be refused?** It looks just like one whose answers are
-  stuck behind a backlog, so by rule 2 no key counts until it has answered. `--allow-undated` lets it be
-  used all the same, and rule 2 is then weaker, as README.md says.
-- **Is "how far" a time or a distance?** The report gives both. The distance is the time at the
-  speed that the profile states, since we can't count on a console to print positions.
 
 ## Rules that must always hold
 1. The arm moves only while I hold its key. It's told to stop once two repeats and 50 ms have gone by
-   without one.
-2. A backlog of old repeats never starts or prolongs a movement.
+   without one. The exception is a relay that's frozen by SIGSTOP, SIGTTIN or SIGTTOU, when the arm runs
+   on until it wakes. No second process watches it, since that's a deliberate act and the arm is simulated.
+2. A backlog of old repeats never starts or prolongs a movement. `--allow-undated` weakens this, as
+   README.md says.
 3. The arm never starts in any direction, least of all the opposite one, until the console has
    confirmed that it stopped.
 4. A stop that isn't acknowledged is followed by the interrupt key, and then by a hang-up.
@@ -40,6 +20,18 @@
 7. The report lists every movement, and never shows an unconfirmed stop as confirmed.
 
 ## Other rules
+- A profile gives the console's words. Each command is one line, acknowledged by one line, in order, and
+  a stop is acknowledged even at rest. A console may also print `stopped` as its status, so that line
+  confirms a stop only if it's read after the stop was typed, and after the last start was answered. A
+  report of motion in any direction counts as that answer.
+- A start that's never answered ends in a lock, the interrupt key and a hang-up, since a console that
+  dropped it looks just like one that has yet to get to it.
+- The arm is taken to stop when its console ends. The report still calls such a stop not confirmed.
+- A first press moves nothing, since it looks just like the front of a backlog. The arm starts at the
+  fourth repeat, which is about half a second after the key goes down.
+- A terminal that doesn't answer needs `--allow-undated`, since it looks just like one whose answers are
+  stuck behind a backlog.
+- "How far" is both a time and a distance, which is that time at the speed that the profile states.
 - Nothing moves until the rhythm has been measured, from 16 steady repeats of the space bar at 5 to
   200 a second, whose first half keeps the same pace as the second. Holding it again measures again.
 - A hold whose repeats fall behind the rhythm is dropped until they catch up, as if the link were late.
