@@ -11,6 +11,9 @@ with scenarios
 const left = "\u{1b}[D"
 const right = "\u{1b}[C"
 
+const multiplexer_refusal = "tmux or screen would hide a backlog of old keys, which could move the "
+  + "arm. Pass --allow-undated to run behind it anyway."
+
 fn with_machine(scene: fn()) { scenarios.run(main, autostart: false, scene) }
 
 // A console's steps for waiting for a command, and acknowledging it.
@@ -162,6 +165,20 @@ test "a backlog that comes ahead of the terminal's first answer moves nothing" {
     // Once the terminal answers, keys count.
     for key in [" ", left] { link.hold(key, 30) }
     expect typed() == "MOVE LEFT\r" and screen(link.app).contains("every key's age is checked")
+  })
+}
+
+test "inside tmux or screen, it refuses to run, so that a backlog can't move the arm" {
+  variable = each("TMUX=default,123,0", "STY=123.pts-0.lab")
+  with_machine(() => {
+    // The answers come from this side of the link, so a backlog looks just like these keys.
+    var link = Link { app: launch(starts_left(), variable) }
+    for key in [" ", left] { link.hold(key, 40) }
+    expect Exec.calls.is_empty() and link.app.exit_code() == 2
+    expect link.app.terminal_output() == "held: {multiplexer_refusal}\r\n"
+
+    help = run_command("{variable} --help")
+    expect help.exit_code == 0 and help.stdout.contains("--allow-undated")
   })
 }
 
