@@ -47,7 +47,17 @@ fn load_profile(file: Path?, report_file: Path?) -> Profile {
   profile.parse(io.read(input))
 }
 
+spec fn found_no_multiplexer() -> Bool {
+  (any Env.get(name) returned value { name == "TMUX" and (value?.size else 0) == 0 })
+    and any Env.get(name) returned value { name == "STY" and (value?.size else 0) == 0 }
+}
+
 fn main() -> u8 {
+  // Behind tmux or screen, there's no session unless the user allowed it.
+  claim before Session.run(_, _, _) {
+    last cli.read<Options> returned given and (given.allow_undated or found_no_multiplexer())
+  }
+
   options = cli.read<Options>("held") catch e { return cli.report(e) }
   report_file = options.report?.path()
   words = load_profile(options.profile?.path(), report_file) catch e {

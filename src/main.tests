@@ -182,6 +182,55 @@ test "inside tmux or screen, it refuses to run, so that a backlog can't move the
   })
 }
 
+const multiplexer_line =
+  "Terminal: behind tmux or screen, so delay in a link is only judged by " + "rhythm."
+
+// Every line about the terminal that the screen has shown so far, without repeats.
+fn terminal_lines(app: HostProcess) -> List<Text> {
+  var pane = tui.Pane.new(80, 24, 0), lines = List<Text>()
+  for piece in app.terminal_output().split_text("\u{1b}[6n") {
+    _ = pane.push(piece)
+    for line in pane.frame(0).text().lines() {
+      if line.contains("Terminal:") { lines.push_unique(line.trim()) }
+    }
+  }
+
+  lines
+}
+
+test "behind tmux or screen, the arm moves only if that's allowed, and no key is called checked" {
+  (tmux, sty) = (each("", "TMUX=", "TMUX=default,123,0"), each("", "STY=", "STY=0"))
+  (is_allowed, is_answering) = (each(false, true), each(false, true))
+  is_behind = tmux.ends_with("0") or sty.ends_with("0")
+  with_machine(() => {
+    options = "{tmux} {sty} --report out {if is_allowed { "--allow-undated" } else { "" }}"
+    var link = Link { app: launch(starts_left() + confirms_stop(), options) }
+    for key in [" ", left] {
+      if is_answering { link.hold(key, 38) } else { hold(link.app, key, 38) }
+    }
+
+    if is_behind and not is_allowed {
+      expect link.app.exit_code() == 2 and Exec.calls.is_empty() and read_file("out") is none
+      return
+    }
+
+    shown = terminal_lines(link.app)
+    expect quit(link.app) == 0
+    saved = read_file("out") else ""
+    expect saved.count("  left  ") == (if is_allowed or is_answering { 1 } else { 0 })
+    expect saved.count("mm  confirmed\n") == saved.count("  left  ")
+
+    reported = saved.lines().filter(line => line.contains("Terminal:")).map(line => copy line)
+    if is_behind {
+      expect shown == [multiplexer_line] and reported == shown
+    } else {
+      expect not shown.has(multiplexer_line) and reported == shown.last_items(1)
+      is_checked = reported == ["Terminal: it answers, so every key's age is checked."]
+      expect is_checked == (is_answering and not is_allowed)
+    }
+  })
+}
+
 test "a link's delay is borne up to --max-age" {
   (options, expected) = each(("", ""), ("--max-age 600ms", "MOVE LEFT\r"))
   with_machine(() => {
