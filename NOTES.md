@@ -1,11 +1,5 @@
 # Notes
 
-## Open questions about the spec
-- **Should the relay refuse to run inside tmux or screen?** They answer its questions themselves, so a
-  backlog in a link in front of them can break rule 2, while the report says that every key's age is
-  checked. We allow them, since they're harmless with no such link and can't always be detected. The
-  alternative is to refuse when $TMUX or $STY is set.
-
 ## Rules that must always hold
 1. The arm moves only while I hold its key. It's told to stop once two repeats and 50 ms have gone by
    without one. The exception is a relay that's frozen by SIGSTOP, SIGTTIN or SIGTTOU, when the arm runs
@@ -18,6 +12,8 @@
 5. After an unacknowledged stop, no movement key does anything until I deliberately reset.
 6. However the session ends, the arm isn't left moving.
 7. The report lists every movement, and never shows an unconfirmed stop as confirmed.
+8. Where the relay can tell that it's behind tmux or screen, nothing moves unless I allowed it, and it
+   never says that every key's age is checked.
 
 ## Other rules
 - A profile gives the console's words. Each command is one line, acknowledged by one line, in order, and

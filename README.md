@@ -45,10 +45,16 @@ to be more than twice the round trip.
 
 No key counts until the terminal has answered. For one that never does, pass `--allow-undated`.
 
-There are two limits:
+tmux and screen answer by themselves, which hides any link in front of them. So if TMUX or STY is set and
+isn't empty, the relay refuses to run without `--allow-undated`. With it, the screen and the report say
+that delay in a link is only judged by rhythm.
+
+There are three limits:
 - With `--allow-undated`, a delay before this machine shows only in the rhythm until the terminal
-  answers. The same always goes for a link in front of tmux or screen, which answer by themselves. A
-  backlog that's replayed at the keyboard's own pace would then pass for a hold.
+  answers. The same always goes for a link in front of tmux or screen. A backlog that's replayed at the
+  keyboard's own pace would then pass for a hold.
+- A tmux or screen that those variables don't show goes unnoticed, as when you run ssh or sudo inside
+  it. Such a backlog can then move the arm, while the relay says that every key's age is checked.
 - A relay that's frozen, as by SIGSTOP, can't stop the arm until it runs again. One that's killed
   takes the console with it.
 
@@ -60,6 +66,7 @@ These hold for the relay's decisions, given the keys and the acknowledgments tha
   older than `--max-age`, it's found to be late. This assumes that the link keeps its order, and that
   the terminal answers only the relay's questions, each at most once. Behind tmux or screen, it covers
   only the way from there. With `--allow-undated`, it covers only the keys behind an answer.
+- Without `--allow-undated`, no session runs unless TMUX and STY are both unset or empty.
 - A key that's late or came in a bunch never starts or prolongs a movement.
 - A stop is ordered at the first decision that's over two repeats and 50 ms after the key was last
   seen down, or that follows any other key.
@@ -93,7 +100,8 @@ there's a console to give an order to. A wrong one would end the program, and th
 - Carrying out the orders, with the console's own interrupt key, and doing so on time, even if the
   terminal stalls or the relay wakes from a freeze.
 - Ending in order at a signal, and saving the report.
-- The report's distances, incidents and layout, the way it writes a time, and the screen.
+- The report's distances, incidents and layout, the way it writes a time, the terminal's line, and the
+  screen.
 
 The tests in src/ use simulated time. They include generated sessions, in which the link stalls and the
 console is slow, refuses, runs away, hangs, exits or prints its status. Those compare each start, lock,

@@ -29,11 +29,13 @@ pub fn Press.is_live(self, max_age: Duration) -> Bool { @is_alone and not @is_la
 const max_sequence_bytes = 4096
 
 // How the keys' ages have been checked so far.
-pub type Dating = awaiting_answer | by_answers | by_rhythm | by_rhythm_at_first
+pub type Dating = awaiting_answer | by_answers | by_rhythm | by_rhythm_at_first | multiplexed
 
 pub type Keyboard {
   // The user has chosen to let keys count before the terminal has answered.
   allows_undated: Bool,
+  // The answers come from tmux or screen, so they say nothing of a link in front of that.
+  is_multiplexed: Bool,
   pub readonly probes: Probes = Probes.new(),
   parser: tui.InputParser,
   last_arrival: Duration = 0s,
@@ -41,11 +43,12 @@ pub type Keyboard {
   empty_at: Duration? = none,
 }
 
-pub fn Keyboard.new(allows_undated: Bool = false) -> Keyboard {
-  Keyboard { allows_undated, parser: tui.InputParser.new(max_sequence_bytes) }
+pub fn Keyboard.new(allows_undated: Bool = false, is_multiplexed: Bool = false) -> Keyboard {
+  Keyboard { allows_undated, is_multiplexed, parser: tui.InputParser.new(max_sequence_bytes) }
 }
 
 pub fn Keyboard.dating(self) -> Dating {
+  if @is_multiplexed { return :multiplexed }
   match (@probes.has_answered, @allows_undated) {
     (false, false) => :awaiting_answer
     (true, false) => :by_answers
@@ -80,7 +83,7 @@ pub fn Keyboard.receive_nothing(edit self, began: Duration, now: Duration) -> Li
 
 // Until the terminal answers, only the wait in this machine's own queue can be seen.
 fn Keyboard.typed_after(self) -> Duration? {
-  if @dating() is :by_rhythm { @empty_at } else { @probes.confirmed }
+  if @allows_undated and not @probes.has_answered { @empty_at } else { @probes.confirmed }
 }
 
 fn Keyboard.take_presses(edit self, now: Duration) -> List<Press> {

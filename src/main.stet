@@ -21,7 +21,7 @@ data Options {
   profile: cli.File?,            // the console's words and the movement keys, as JSON
   report: cli.File?,             // also save the session's report in this file
   max_age: Limit = 200ms,        // discard a key that could be older than this
-  allow_undated: Bool,           // let keys of unknown age count until the terminal answers
+  allow_undated: Bool,           // let keys of unknown age count, as in tmux or with no answers
   reply_timeout: Limit = 500ms,  // how long an acknowledgment, or a step of escalation, may take
   startup_timeout: Limit = 5s,   // how long a new console may take to answer
   program: cli.Setting,
@@ -47,6 +47,13 @@ fn load_profile(file: Path?, report_file: Path?) -> Profile {
   profile.parse(io.read(input))
 }
 
+// Whether the relay is behind tmux or screen, as far as it can tell.
+fn is_behind_multiplexer() -> Bool {
+  claim result or found_no_multiplexer()
+
+  [Env.get("TMUX"), Env.get("STY")].any(value => value is some(text) and not text.is_empty())
+}
+
 spec fn found_no_multiplexer() -> Bool {
   (any Env.get(name) returned value { name == "TMUX" and (value?.size else 0) == 0 })
     and any Env.get(name) returned value { name == "STY" and (value?.size else 0) == 0 }
@@ -59,6 +66,15 @@ fn main() -> u8 {
   }
 
   options = cli.read<Options>("held") catch e { return cli.report(e) }
+  is_multiplexed = is_behind_multiplexer()
+  if is_multiplexed and not options.allow_undated {
+    return report_error(
+      2,
+      "tmux or screen would hide a backlog of old keys, which could move the arm. "
+        + "Pass --allow-undated to run behind it anyway.",
+    )
+  }
+
   report_file = options.report?.path()
   words = load_profile(options.profile?.path(), report_file) catch e {
     return match e {
@@ -71,7 +87,7 @@ fn main() -> u8 {
   command = exec.any_program(options.program.setting(), options.arguments.texts())
   var session = Session.new(
     Relay.new(words, timeouts, options.max_age),
-    Keyboard.new(options.allow_undated),
+    Keyboard.new(options.allow_undated, is_multiplexed),
     command,
     timeouts.reply,
   )

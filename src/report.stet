@@ -39,6 +39,7 @@ pub table terminal(dating: Dating) -> Str {
   :by_answers         => "Terminal: it answers, so every key's age is checked."
   :by_rhythm          => "Terminal: it doesn't answer, so delay in a link is only judged by rhythm."
   :by_rhythm_at_first => "Terminal: it answers. Any keys before that were only judged by rhythm."
+  :multiplexed        => "Terminal: behind tmux or screen, so delay in a link is only judged by rhythm."
 }
 
 pub fn discards(relay: Relay) -> Text {

@@ -20,6 +20,10 @@ INTERVAL = 0.08
 PATIENCE = 20
 QUESTION = re.compile(rb"\x1b\[(\d+;\d+)H\x1b\[6n")
 
+# The program gets a terminal of its own, even if the tests are run in tmux or screen.
+for variable in ["TMUX", "STY"]:
+    os.environ.pop(variable, None)
+
 
 class Session:
     """Runs the program on a new terminal, in a new folder, and measures the keyboard's rhythm."""
