@@ -4,7 +4,9 @@ import sim
 import tasks
 import unix
 import extra/tui
-import server/scenarios { HostProcess, read_file, run_command, start_command, write_file }
+import server/scenarios {
+  HostProcess, main_host, read_file, run_command, start_command, write_file,
+}
 
 with scenarios
 
@@ -377,6 +379,16 @@ test "the report is printed and saved" {
     expect saved.contains("Terminal: it doesn't answer")
     expect saved.contains("a repeat every 40 ms") and saved.contains("left, by 145 ms or 7.2 mm")
     expect app.terminal_output().replace("\r\n", "\n").ends_with(saved)
+  })
+}
+
+test "a report path that can't be saved to is refused at the start" {
+  (path, reason) = each(("no/such/report", "no such file or folder"), (".", "it's a folder"))
+  with_machine(() => {
+    app = launch([], "--report {path}")
+    expect app.exit_code() == 2 and Exec.calls.is_empty()
+    expect app.terminal_output() == "held: can't save the report to {path}: {reason}\r\n"
+    expect not main_host().edit_disk(disk => disk.is_folder("no"))
   })
 }
 
