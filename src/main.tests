@@ -1,5 +1,6 @@
 // These tests run the real main on a simulated machine, with a console that plays a script.
 import exec { Script, ScriptStep }
+import file_details
 import sim
 import tasks
 import unix
@@ -389,6 +390,66 @@ test "a report path that can't be saved to is refused at the start" {
     expect app.exit_code() == 2 and Exec.calls.is_empty()
     expect app.terminal_output() == "held: can't save the report to {path}: {reason}\r\n"
     expect not main_host().edit_disk(disk => disk.is_folder("no"))
+  })
+}
+
+// Fills the disk with one of each kind of thing that a report's path might lead to.
+fn furnish_disk() {
+  for path in ["old.txt", "out/old.txt", "read_only.txt", "locked/old.txt", "/dev/tty1"] {
+    write_file(path, "an earlier report")
+  }
+
+  main_host().run_function(() => {
+    file_details.chmod("read_only.txt", 0o444)
+    file_details.chmod("locked", 0o555)
+    file_details.make_pipe("pipe", 0o666)
+    file_details.make_symlink("old.txt", "to_old")
+    file_details.make_symlink("out/new.txt", "to_new")
+    file_details.make_symlink("no/such", "to_nowhere")
+    file_details.make_symlink("/dev/null", "to_null")
+    file_details.make_symlink("loop", "loop")
+  })
+}
+
+fn disk_contents() -> (Map<Text, List<u8>>, Map<Text, Bool>) {
+  main_host().edit_disk(disk => (disk.files, disk.folders))
+}
+
+const report_paths = """
+  new.txt old.txt out/new.txt out/old.txt out/../new.txt read_only.txt locked/new.txt locked/old.txt
+  . .. out out/ new/ old.txt/ old.txt/new no/such pipe to_old to_new to_nowhere to_null loop
+  /dev /dev/null /dev/null/new /dev/tty1 /dev/new /dev/no/such /sys/new
+  """
+
+test "a session starts just when its report can be saved, and a refusal changes no file" {
+  path = each(report_paths.words().list())
+  with_machine(() => {
+    furnish_disk()
+    before = disk_contents()
+    app = launch([], "--report {path}")
+    expect disk_contents() == before
+
+    if app.exit_code() is some(code) {
+      expect code == 2 and Exec.calls.is_empty()
+      expect app.terminal_output().lines() is [line]
+        and line.starts_with("held: can't save the report to {path}: ")
+      main_host().run_function(() => {
+        expect io.save(system.any_path(path), "") fails io.Error { .. }
+      })
+    } else {
+      expect quit(app) == 0
+    }
+  })
+}
+
+test "a program that doesn't exist leaves an earlier report as it was, and makes no new one" {
+  path = each("old.txt", "new.txt")
+  with_machine(() => {
+    furnish_disk()
+    before = disk_contents()
+    Exec.only_scripts = true
+    app = start_command("--report {path} missing", has_terminal: true)
+    expect app.wait_for_exit(1s) == 2 and disk_contents() == before
   })
 }
 
