@@ -14,6 +14,7 @@
 7. The report lists every movement, and never shows an unconfirmed stop as confirmed.
 8. Where the relay can tell that it's behind tmux or screen, nothing moves unless I allowed it, and it
    never says that every key's age is checked.
+9. A refusal starts no console and changes no file.
 
 ## Other rules
 - A profile gives the console's words. Each command is one line, acknowledged by one line, in order, and
@@ -57,5 +58,8 @@
   confirmed or else the console ended. So it may be too long by a repeat and the doubt about that
   repeat's age, which is about 30 ms on a local terminal and at most `--max-age`.
 - The count of discarded keys leaves out those that were only out of rhythm, as every hold's first are.
+- A refusal is one line on standard error, and comes before the screen is taken over. No report is
+  printed or saved. `--help` is never refused.
+- Checking the report's path doesn't write its contents, so a full disk may only be found at the end.
 - A profile is refused if it takes one of the relay's keys, or if an echoed command or a start's
   acknowledgment could pass for another acknowledgment.

@@ -19,8 +19,11 @@ movement keys stay locked until you press Ctrl-R and then Enter. To practice tha
 
     tmp/held --report tmp/report.txt python3 demo/arm.py --ignore stop
 
+A report path that can't be saved to is refused at the start. Checking it leaves nothing behind, and
+doesn't change an earlier report.
+
 `tmp/held --help` lists the time limits. The exit code is 1 if the keys were ever locked, 2 if the
-session or its console couldn't start, and 3 if the report couldn't be printed or saved.
+session was refused or its console couldn't start, and 3 if the report couldn't be printed or saved.
 
 ## Your own simulator
 Copy [demo/profile.json](demo/profile.json), which is the default, and pass it as `--profile`.
@@ -84,6 +87,7 @@ These hold for the relay's decisions, given the keys and the acknowledgments tha
 - A session doesn't finish until its console has ended.
 
 **The report**
+- With `--report`, no session runs until the path has been checked. What that check finds is only tested.
 - By then each movement that was started has one row, in order, and there are no others.
 - A row's overrun runs until the decision at which the stop had been confirmed or the console had
   ended. It begins at the start command, or no later than one of its key's repeats could have been typed.
@@ -100,6 +104,7 @@ there's a console to give an order to. A wrong one would end the program, and th
 - Carrying out the orders, with the console's own interrupt key, and doing so on time, even if the
   terminal stalls or the relay wakes from a freeze.
 - Ending in order at a signal, and saving the report.
+- Telling whether a report can be saved, and that a refusal changes no file.
 - The report's distances, incidents and layout, the way it writes a time, the terminal's line, and the
   screen.
 

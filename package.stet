@@ -6,3 +6,4 @@ limits src/main.stet
   may edit $--report
   may run $1 *
   only src/main may use exec.any_program
+  only src/destination may use file_details.resolve_link

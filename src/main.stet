@@ -9,6 +9,7 @@ import io
 import system
 import tasks
 import terminal
+import ./destination
 import ./interlock { Timeouts }
 import ./keyboard { Keyboard }
 import ./profile { Profile }
@@ -65,6 +66,11 @@ fn main() -> u8 {
     last cli.read<Options> returned given and (given.allow_undated or found_no_multiplexer())
   }
 
+  // Nor is there one whose report path hasn't passed its check.
+  claim before Session.run(_, _, _) {
+    last cli.read<Options> returned given and (given.report is none or destination.check returned _)
+  }
+
   options = cli.read<Options>("held") catch e { return cli.report(e) }
   is_multiplexed = is_behind_multiplexer()
   if is_multiplexed and not options.allow_undated {
@@ -80,6 +86,12 @@ fn main() -> u8 {
     return match e {
       io.Error(cause) => report_error(2, "{cause}")
       profile.Invalid(invalid) => report_error(2, "can't use the profile: {invalid.reason}")
+    }
+  }
+
+  if report_file is some(file) {
+    destination.check(file) catch e {
+      return report_error(2, "can't save the report to {file.display()}: {e.reason}")
     }
   }
 

@@ -453,9 +453,11 @@ test "a program that doesn't exist leaves an earlier report as it was, and makes
   })
 }
 
-test "a report that can't be saved is still printed, and ends it with 3" {
+test "a report whose folder goes away is still printed, and ends it with 3" {
   with_machine(() => {
-    app = start_session([], "--report no/such/folder")
+    main_host().run_function(() => io.make_folders("out"))
+    app = start_session([], "--report out/report.txt")
+    main_host().run_function(() => io.remove("out"))
     expect quit(app) == 3 and app.terminal_output().contains("The arm wasn't moved.")
     expect app.terminal_output().contains("held: the report wasn't saved")
   })

@@ -28,7 +28,7 @@ for variable in ["TMUX", "STY"]:
 class Session:
     """Runs the program on a new terminal, in a new folder, and measures the keyboard's rhythm."""
 
-    def __init__(self, *arguments, answers=True, launcher=()):
+    def __init__(self, *arguments, answers=True, launcher=(), report="report"):
         shutil.rmtree("session", ignore_errors=True)
         os.mkdir("session")
         self.answers, self.is_reading = answers, True
@@ -38,7 +38,7 @@ class Session:
         if self.pid == 0:
             os.chdir("session")
             fcntl.ioctl(0, termios.TIOCSWINSZ, struct.pack("4H", 24, 80, 0, 0))
-            options = ["--report=report", "--startup-timeout=20s", "--reply-timeout=1s"]
+            options = [f"--report={report}", "--startup-timeout=20s", "--reply-timeout=1s"]
             options += [] if answers else ["--allow-undated"]
             command = [*launcher, program, *options, *arguments]
             os.execvp(command[0], command)

@@ -1,0 +1,54 @@
+// Finds out, before the session, whether its report could be saved.
+//
+// A save that fails for a bad link or a read-only folder logs a hint of its own. A refusal has to
+// be one line, so those two are looked for first.
+import file_details
+import io
+import system
+
+type Abandoned {}
+
+// Fails if `io.save` would, as far as that can be known without changing what's there.
+pub fn check(file: Path) {
+  target = file_details.resolve_link(file)
+  is_direct = is_written_directly(target.display())
+  match io.stat(file)?.kind {
+    some(:folder) => fail io.error(file, :is_folder)
+    some(:file) if is_direct => {
+      if FileInfo.check_access(file, :write) is :failed(reason) { fail io.error(file, reason) }
+    }
+    some(:file) => {
+      check_folder_of(target)
+      rehearse_save(file)
+    }
+    none if is_direct => {
+      io.create_new(target, replacing: none).close()
+      io.remove(target)
+    }
+    none => rehearse_save(file)
+
+    // A device or a pipe has no contents to lose.
+    else => io.save(file, "")
+  }
+}
+
+// A save replaces most files with a new one, but not those in /sys or /dev, such as /dev/stderr.
+fn is_written_directly(path: Str) -> Bool {
+  names = path.split('/').filter(name => not name.is_empty())
+  if not path.starts_with("/") or names.has("..") { return false }
+  names is ["sys" | "dev", ..] and names is not ["dev", "shm", ..]
+}
+
+// If the system can't be asked, the rehearsal decides.
+fn check_folder_of(file: Path) {
+  :ok(folder) = FileInfo.open_parent(file, :manage) else return
+  path = file.display()
+  name = system.raw_name_bytes(path.cut_last('/').1 else path)
+  if FileControl.check_write_access_in(folder, name, false) is :failed(reason) {
+    fail io.error(file, reason)
+  }
+}
+
+fn rehearse_save(file: Path) {
+  io.save_with(file, _ => fail Abandoned {}) catch Abandoned(_) {}
+}

@@ -1,0 +1,63 @@
+#!/usr/bin/env python3
+"""Tries the report paths that only a real machine has, and reads all that a refusal prints."""
+import os
+import pty
+import subprocess
+import sys
+
+sys.dont_write_bytecode = True
+from trainee import ARM, Session
+
+
+def complaint(path, launcher=()):
+    """Returns what the program says of a path, when its console doesn't exist."""
+    before = sorted(os.listdir())
+    near_side, far_side = pty.openpty()
+    result = subprocess.run(
+        [*launcher, os.environ["PROGRAM"], f"--report={path}", "./missing"],
+        stdin=far_side, stdout=far_side, stderr=subprocess.PIPE, pass_fds=[earlier, pipe],
+        text=True, timeout=20, start_new_session=True,
+    )
+    os.close(near_side)
+    os.close(far_side)
+    assert result.returncode == 2 and result.stderr.count("\n") == 1, result
+    assert sorted(os.listdir()) == before and os.pread(earlier, 99, 0) == b"an earlier report"
+    return result.stderr
+
+
+earlier = os.open("old.txt", os.O_RDWR | os.O_CREAT)
+os.write(earlier, b"an earlier report")
+_, pipe = os.pipe()
+os.mkfifo("fifo")
+for link, target in [("to_new", "new.txt"), ("to_null", "/dev/null"), ("to_nowhere", "no/such"),
+                     ("to_stderr", "/dev/stderr"), ("loop", "loop"), ("to_old", os.path.abspath("old.txt"))]:
+    os.symlink(target, link)
+
+print("a path that can't be saved to is refused in one line")
+for path in ["no/such/report", ".", "new/", "old.txt/new", "fifo", "to_nowhere", "to_stderr", "loop",
+             "/proc/version", "/sys/new", "/dev/no/such", "/dev/fd/99", f"/dev/fd/{pipe}", "x" * 256]:
+    message = complaint(path)
+    assert message.startswith(f"held: can't save the report to {path}: "), message
+
+print("so is a file in a folder that can't be written, whether or not it's there already")
+os.mkdir("locked")
+open("locked/old.txt", "w").close()
+os.chmod("locked", 0o555)
+OBEY_MODES = ["setpriv", "--bounding-set=-dac_override"] if os.geteuid() == 0 else []
+for path in ["locked/old.txt", "locked/new.txt"]:
+    assert complaint(path, OBEY_MODES) == f"held: can't save the report to {path}: access is denied\n"
+os.chmod("locked", 0o755)
+
+print("checking any other leaves it as it was")
+for path in ["old.txt", "new.txt", "to_old", "to_new", "to_null", "/dev/stderr", f"/dev/fd/{earlier}",
+             "x" * 255]:
+    message = complaint(path)
+    assert message.startswith("held: can't run ./missing"), message
+
+print("a report can be saved to a device")
+for path, copies in [("/dev/null", 1), ("/dev/stdout", 2), ("/dev/tty", 2)]:
+    with Session(*ARM, report=path) as session:
+        session.type(b"\x03")
+        session.wait_until(lambda: session.has_exited() and not session.is_reading)
+        assert session.status == 0, session.output[-600:]
+        assert session.output.count(b"The arm wasn't moved.") == copies, session.output[-600:]
