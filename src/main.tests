@@ -550,6 +550,50 @@ test "a profile is checked, and isn't replaced by the report" {
   })
 }
 
+const standard_json: [u8] = embed "../demo/profile.json"
+
+// Starts a session whose profile is the default, but for the keys of its first two moves.
+fn launch_with_keys(left_key: Str, right_key: Str = "right") -> HostProcess {
+  edited = standard_json
+    .replace(`"key": "left"`, "\"key\": \"{left_key}\"")
+    .replace(`"key": "right"`, "\"key\": \"{right_key}\"")
+
+  write_file("keys.json", edited)
+  launch(starts_left() + confirms_stop(), "--profile keys.json --report out")
+}
+
+test "a profile is refused if a move's key wouldn't arrive as itself" {
+  key = each("ctrl+m ctrl+i ctrl+[ ctrl+1 ctrl+shift+a shift+enter shift+space esc".words().list())
+  with_machine(() => {
+    app = launch_with_keys(key, each("right", "tab"))
+    expect app.exit_code() == 2 and Exec.calls.is_empty() and read_file("out") is none
+    expect app.terminal_output()
+      == "held: can't use the profile: left: holding {key.replace("esc", "escape")} "
+        + "wouldn't reach the relay as that key\r\n"
+  })
+}
+
+test "any other key moves the arm" {
+  (key, sent) = each(
+    ("tab", "\t"),
+    ("ctrl+a", "\u{1}"),
+    ("ctrl+h", "\u{8}"),
+    ("ctrl+j", "\n"),
+    ("alt+a", "\u{1b}a"),
+    ("A", "A"),
+    ("shift+a", "A"),
+    ("shift+left", "\u{1b}[1;2D"),
+    ("f5", "\u{1b}[15~"),
+    ("é", "é"),
+  )
+
+  with_machine(() => {
+    var link = Link { app: launch_with_keys(key) }
+    for held in [" ", sent] { link.hold(held, 25) }
+    expect quit(link.app) == 0 and typed() == "MOVE LEFT\rSTOP\r"
+  })
+}
+
 test "mistakes in the command line end it with 2" {
   with_machine(() => {
     expect run_command("--help").stdout.contains("--max-age")
