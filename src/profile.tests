@@ -1,3 +1,7 @@
+import extra/tui
+import ./bench { Bench, interval }
+import ./keyboard { Keyboard }
+
 // Why the standard profile is refused once `from` is replaced by `to`.
 fn refusal(from: Str, to: Str) -> Text {
   _ = parse(standard_json.replace(from, to)) catch e { return e.reason }
@@ -49,4 +53,75 @@ test "other mistakes are refused" {
   expect parse(`{"stop": "S", "stopped": "OK", "moves": []}`) fails Invalid {
     reason: "there are no moves",
   }
+}
+
+const key_names = """
+  space enter tab backspace esc up down left right home end pageup pagedown insert delete é É 😀
+  """
+
+// Each named key, function key and ASCII character, and a few others, with each set of modifiers.
+fn all_strokes() -> List<Keystroke> {
+  var names = key_names.words().map(name => copy name)
+  for number in 1..=35 { names.push("f{number}") }
+  for code in u8('!')..='~' { names.push("{Char(code)}") }
+
+  var strokes = Set<Keystroke>()
+  for name in names {
+    for mods in tui.Mods.all {
+      prefix = "{Keystroke { key: :up, mods }}".trim_suffix("up")
+      strokes.add(Keystroke.read("{prefix}{name}") else panic("no such key"))
+    }
+  }
+
+  strokes.keys()
+}
+
+fn is_accepted(stroke: Keystroke) -> Bool {
+  moves: List<Movement> = [Movement { ..standard().moves[0], key: stroke }]
+  _ = parse(json.encode(Profile { ..standard(), moves })) catch _ { return false }
+  true
+}
+
+test "each key that a profile may name moves the arm its own way, whichever others it names" {
+  moves = all_strokes().filter(is_accepted).map(key => Movement { ..standard().moves[0], key })
+  var bench = Bench.new(parse(json.encode(Profile { ..standard(), moves })))
+  bench.hold("space", 20)
+
+  var keyboard = Keyboard.new(), pane = tui.Pane.new(80, 24, 0)
+  for at, move in moves {
+    bench.orders.clear()
+    sent = pane.encode_event(:key(move.key.key, move.key.mods), 0, 0)
+    for _ in 0..6 {
+      answer = pane.push(keyboard.next_probe(bench.now) else "")
+      for press in keyboard.receive(concat([answer, sent]), bench.now) { bench.relay.press(press) }
+      bench.wait(interval)
+    }
+
+    bench.wait(150ms)
+    expect bench.orders == [:start(at), :stop(:released)]
+  }
+}
+
+// The keys that README.md lists.
+fn is_listed(stroke: Keystroke) -> Bool {
+  mods = stroke.mods
+  left_out = "space enter ctrl+c ctrl+r alt+[ alt+] alt+_ alt+shift+o alt+shift+p"
+  if mods.has_super or left_out.words().has("{stroke}") { return false }
+
+  match stroke.key {
+    :char(c) if mods.has_ctrl => {
+      not mods.has_shift and c is 'a'..='z' | ' ' | '\\' | ']' | '^' | '_' and c is not 'i' | 'm'
+    }
+    :char(c) => not mods.has_shift  // A capital includes its shift.
+    :tab => mods is :plain | :shift | :alt
+    :enter | :backspace => mods is :plain | :alt
+    :escape => false
+    :function(number) => number <= 20
+    :up | :down | :left | :right | :home | :end | :page_up | :page_down | :insert | :delete => true
+  }
+}
+
+test "the keys that a profile may name are those that README.md lists" {
+  wrong = all_strokes().filter(stroke => is_accepted(stroke) != is_listed(stroke))
+  expect wrong.map(stroke => "{stroke}") == []
 }
