@@ -1,5 +1,13 @@
 # Notes
 
+## Open questions about the spec
+- **Should a profile be refused for a key that a terminal usually keeps for itself?** As it's usually set
+  up, xterm pastes at `shift+insert`, scrolls at `shift+pageup` and `shift+pagedown`, and fills the screen
+  at `alt+enter`. We accept them, since they work wherever they're passed on, and never arrive as another
+  key.
+- **Do `alt+[`, `alt+]`, `alt+_`, `alt+shift+o` and `alt+shift+p` count as keys that work?** We refuse
+  them along with `esc`. Like it, they'd move the arm at 25 repeats a second, and do nothing at 30.
+
 ## Rules that must always hold
 1. The arm moves only while I hold its key. It's told to stop once two repeats and 50 ms have gone by
    without one. The exception is a relay that's frozen by SIGSTOP, SIGTTIN or SIGTTOU, when the arm runs
@@ -15,6 +23,7 @@
 8. Where the relay can tell that it's behind tmux or screen, nothing moves unless I allowed it, and it
    never says that every key's age is checked.
 9. A refusal starts no console and changes no file.
+10. A key never moves the arm in another direction than the one that the screen shows for it.
 
 ## Other rules
 - A profile gives the console's words. Each command is one line, acknowledged by one line, in order, and

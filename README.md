@@ -40,6 +40,22 @@ An acknowledgment has to match a whole line, or the front of one if it ends in `
 get its `started` line or the `refused` one. Until it does, no stop is confirmed, so a console that
 passes over a start is interrupted and then hung up.
 
+A profile is refused unless each move's key, held on an ordinary xterm, reaches the relay as that key.
+These may be used:
+
+| Key | Modifiers |
+|-|-|
+| Any character, such as `a`, `A` (or `shift+a`), `?` or `é` | `alt` or none. Write `?` and not `shift+/` |
+| `a` to `z` but for `i` and `m`, and `\`, `]`, `^`, `_` and `space` | `ctrl` or `ctrl+alt` |
+| `up`, `down`, `left`, `right`, `home`, `end`, `pageup`, `pagedown`, `insert`, `delete`, `f1` to `f20` | Any of `ctrl`, `alt` and `shift`, or none |
+| `tab` | `shift`, `alt` or none |
+| `backspace` | `alt` or none |
+| `enter`, `space` | `alt` |
+
+The exceptions are `ctrl+c` and `ctrl+r`, which the relay needs, and `alt+[`, `alt+]`, `alt+_`,
+`alt+shift+o` and `alt+shift+p`, which like `esc` look like the front of a longer sequence. The relay
+can't tell if your terminal or desktop keeps a key for itself, as many do `shift+insert` and `alt+tab`.
+
 ## How late keys are found
 Keys carry no time, so the relay keeps asking the terminal where its cursor is. A key that follows an
 answer was typed after that question, which bounds its age. A key is discarded if it could be older
@@ -99,6 +115,8 @@ there's a console to give an order to. A wrong one would end the program, and th
 
 ## What's only tested
 - Reading keys and answers from the terminal's bytes, and dating keys for `--allow-undated`.
+- Which keys a profile may name, and that each moves the arm the way that the screen shows. That goes by
+  a model of xterm, and not a real one.
 - Measuring the rhythm, and telling that a key is held, so that the arm does move. That a reset works.
 - Recognizing the acknowledgments in the console's output, and noticing that it has gone.
 - Carrying out the orders, with the console's own interrupt key, and doing so on time, even if the

@@ -81,6 +81,15 @@ pub fn Keyboard.receive_nothing(edit self, began: Duration, now: Duration) -> Li
   []
 }
 
+// Whether each of the key's repeats on an xterm is read as that key, as soon as it arrives. One
+// that could be the front of a sequence, as Esc could, has to wait for more, which spoils its
+// rhythm.
+pub fn arrives_as_itself(stroke: tui.Keystroke) -> Bool {
+  sent = tui.Pane.new(80, 24, 0).encode_event(:key(stroke.key, stroke.mods), 0, 0)
+  var keyboard = Keyboard.new()
+  keyboard.receive(sent, 0s) is [press] and press.key == stroke
+}
+
 // Until the terminal answers, only the wait in this machine's own queue can be seen.
 fn Keyboard.typed_after(self) -> Duration? {
   if @allows_undated and not @probes.has_answered { @empty_at } else { @probes.confirmed }

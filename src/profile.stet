@@ -2,6 +2,7 @@
 import json { Json }
 import extra/tui { Keystroke }
 import ./hold { Move }
+import ./keyboard
 
 // The relay's own keys.
 pub const measure_key = Keystroke { key: :char(' ') }
@@ -76,6 +77,10 @@ fn Profile.problem(self) -> Text? {
   for at, move in @moves {
     if [measure_key, reset_key, confirm_key, quit_key].has(move.key) {
       return "{move.name}: the relay needs {move.key} for itself"
+    }
+
+    if not keyboard.arrives_as_itself(move.key) {
+      return "{move.name}: holding {move.key} wouldn't reach the relay as that key"
     }
 
     if @move_for(move.key) != at { return "{move.name}: another move has the key {move.key}" }
