@@ -18,7 +18,7 @@ pub fn check(file: Path) {
       if FileInfo.check_access(file, :write) is :failed(reason) { fail io.error(file, reason) }
     }
     some(:file) => {
-      check_folder_of(target)
+      check_replaceable(target)
       rehearse_save(file)
     }
     none if is_direct => {
@@ -39,12 +39,14 @@ fn is_written_directly(path: Str) -> Bool {
   names is ["sys" | "dev", ..] and names is not ["dev", "shm", ..]
 }
 
-// If the system can't be asked, the rehearsal decides.
-fn check_folder_of(file: Path) {
-  :ok(folder) = FileInfo.open_parent(file, :manage) else return
+// Linux only lets a file be replaced if it may be removed, which a rehearsal doesn't get as far as.
+// Removing it as a folder makes that check first, and then fails harmlessly with :not_folder.
+fn check_replaceable(file: Path) {
+  :ok(folder) = FileInfo.open_parent(file, :manage) else return  // The rehearsal will say why.
   path = file.display()
   name = system.raw_name_bytes(path.cut_last('/').1 else path)
-  if FileControl.check_write_access_in(folder, name, false) is :failed(reason) {
+  if FileControl.remove_folder_in(folder, name) is :failed(reason)
+      and reason is :denied | :read_only {
     fail io.error(file, reason)
   }
 }

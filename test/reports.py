@@ -43,10 +43,20 @@ print("so is a file in a folder that can't be written, whether or not it's there
 os.mkdir("locked")
 open("locked/old.txt", "w").close()
 os.chmod("locked", 0o555)
-OBEY_MODES = ["setpriv", "--bounding-set=-dac_override"] if os.geteuid() == 0 else []
+OBEY_MODES = ["setpriv", "--bounding-set=-dac_override,-fowner,-chown"] if os.geteuid() == 0 else []
 for path in ["locked/old.txt", "locked/new.txt"]:
     assert complaint(path, OBEY_MODES) == f"held: can't save the report to {path}: access is denied\n"
 os.chmod("locked", 0o755)
+
+if os.geteuid() == 0:  # Only root can give a file away.
+    print("so is a colleague's file in a folder such as /tmp, which may be written but not replaced")
+    os.mkdir("shared")
+    open("shared/old.txt", "w").close()
+    for path, mode in [("shared/old.txt", 0o666), ("shared", 0o1777)]:
+        os.chmod(path, mode)
+        os.chown(path, 1234, 1234)
+    message = complaint("shared/old.txt", OBEY_MODES)
+    assert message == "held: can't save the report to shared/old.txt: access is denied\n", message
 
 print("checking any other leaves it as it was")
 for path in ["old.txt", "new.txt", "to_old", "to_new", "to_null", "/dev/stderr", f"/dev/fd/{earlier}",
