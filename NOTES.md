@@ -12,8 +12,8 @@
 1. The arm moves only while I hold its key. It's told to stop once two repeats and 50 ms have gone by
    without one. The exception is a relay that's frozen by SIGSTOP, SIGTTIN or SIGTTOU, when the arm runs
    on until it wakes. No second process watches it, since that's a deliberate act and the arm is simulated.
-2. A backlog of old repeats never starts or prolongs a movement. `--allow-undated` weakens this, as
-   README.md says.
+2. A backlog of old repeats never starts or prolongs a movement. `--allow-undated` weakens this, and so
+   does a tmux or screen that goes unnoticed, as README.md says.
 3. The arm never starts in any direction, least of all the opposite one, until the console has
    confirmed that it stopped.
 4. A stop that isn't acknowledged is followed by the interrupt key, and then by a hang-up.

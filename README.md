@@ -103,12 +103,12 @@ These hold for the relay's decisions, given the keys and the acknowledgments tha
 - A session doesn't finish until its console has ended.
 
 **The report**
-- With `--report`, no session runs until the path has been checked. What that check finds is only tested.
 - By then each movement that was started has one row, in order, and there are no others.
 - A row's overrun runs until the decision at which the stop had been confirmed or the console had
   ended. It begins at the start command, or no later than one of its key's repeats could have been typed.
   That it doesn't begin needlessly early is only tested.
 - A row says "confirmed" only if its own console confirmed the stop.
+- With `--report`, no session runs until the path has been checked. What that check finds is only tested.
 
 A few assumptions are only checked at run time, such as that a movement is in the profile and that
 there's a console to give an order to. A wrong one would end the program, and the console with it.
