@@ -1,12 +1,7 @@
 # Notes
 
 ## Open questions about the spec
-- **Should a profile be refused for a key that a terminal usually keeps for itself?** As it's usually set
-  up, xterm pastes at `shift+insert`, scrolls at `shift+pageup` and `shift+pagedown`, and fills the screen
-  at `alt+enter`. We accept them, since they work wherever they're passed on, and never arrive as another
-  key.
-- **Do `alt+[`, `alt+]`, `alt+_`, `alt+shift+o` and `alt+shift+p` count as keys that work?** We refuse
-  them along with `esc`. Like it, they'd move the arm at 25 repeats a second, and do nothing at 30.
+None.
 
 ## Rules that must always hold
 1. The arm moves only while I hold its key. It's told to stop once two repeats and 50 ms have gone by
@@ -24,6 +19,11 @@
    never says that every key's age is checked.
 9. A refusal starts no console and changes no file.
 10. A key never moves the arm in another direction than the one that the screen shows for it.
+11. With a step chosen, one hold starts one movement at most, and the arm is told to stop once the step's
+    time is up, or sooner. Where keys are only judged by rhythm, a stall can pass for letting go, and a
+    frozen relay can't end a step, as README.md says.
+12. A late or bunched key never lengthens the step or turns steps off.
+13. The report never shows a step as full unless it was.
 
 ## Other rules
 - A profile gives the console's words. Each command is one line, acknowledged by one line, in order, and
@@ -65,10 +65,23 @@
 - An overrun is the most that the arm can have run on. It lasts from the earliest that the last repeat
   which counted could have been typed, or the start command if that's later, until the stop was
   confirmed or else the console ended. So it may be too long by a repeat and the doubt about that
-  repeat's age, which is about 30 ms on a local terminal and at most `--max-age`.
+  repeat's age, which is about 30 ms on a local terminal and at most `--max-age`. But if a step ran until
+  its time was up, its overrun lasts from then, even if its start was refused or its key had come up.
 - The count of discarded keys leaves out those that were only out of rhythm, as every hold's first are.
 - A refusal is one line on standard error, and comes before the screen is taken over. No report is
   printed or saved. `--help` is never refused.
 - Checking the report's path doesn't write its contents, so a full disk may only be found at the end.
 - A profile is refused if it takes one of the relay's keys, or if an echoed command or a start's
   acknowledgment could pass for another acknowledgment.
+- A profile may name a key that a terminal usually keeps for itself, such as `shift+insert`. The five Alt
+  keys that look like the front of a sequence are refused along with `esc`.
+- A step's time is rounded to the microsecond, before it's compared with its limits.
+- A step's key has been let go once it has been silent for two repeats and 50 ms, and the terminal's
+  answers show that the silence was at the keyboard. They have to cover all of it, or 300 ms if that's less.
+- Another key counts as letting go even if it's late. A paste, a click, the wheel or the window losing the
+  focus stops a step, but isn't letting go. Nor is Esc, or what follows it, since that may be a repeat or
+  an answer that the link cut in two.
+- A step has run until its time was up if nothing had stopped it by then. So one that a frozen relay ends
+  late is full, and the excess is its overrun.
+- A step's start is acknowledged only if the first answer to it is that move's `started` line.
+- After a step that was cut short, the screen says so until its key has been let go.
