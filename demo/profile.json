@@ -1,6 +1,7 @@
 {
   "stop": "STOP",
   "stopped": "STOPPED*",
+  "steps": [1, 5, 20],
   "moves": [
     {"name": "left", "key": "left", "start": "MOVE LEFT", "started": "MOVING LEFT", "speed": 50},
     {"name": "right", "key": "right", "start": "MOVE RIGHT", "started": "MOVING RIGHT", "speed": 50},

@@ -607,3 +607,33 @@ test "mistakes in the command line end it with 2" {
     expect app.terminal_output().contains("held: can't run missing: no such file or folder")
   })
 }
+
+// The default profile, with other steps and another key for left.
+fn profile_with(steps: Str, left_key: Str = "left") -> Text {
+  (standard_json.utf8() else panic("it's text"))
+    .replace("[1, 5, 20]", steps)
+    .replace(`"key": "left"`, "\"key\": \"{left_key}\"")
+}
+
+test "steps that are out of order or range, or that take a move's key, are refused" {
+  lists = "[] [5,1] [5,5] [0] [0.4] [1300] [1,2,3,4,5,6,7,8,9,10] [-1] [1e300] [null] 5"
+  edited = each(
+    lists.words().map(steps => profile_with(steps))
+      + [profile_with("[1, 5]", "0"), profile_with("[1, 5]", "2")]
+  )
+
+  with_machine(() => {
+    write_file("arm.json", edited)
+    app = launch([], "--profile arm.json")
+    expect app.exit_code() == 2 and Exec.calls.is_empty()
+    expect app.terminal_output().lines() is [line] and line.contains("steps")
+  })
+}
+
+test "other steps are accepted" {
+  (steps, left_key) = each(("[1, 5]", "3"), ("[0.5]", "left"), ("[1,2,3,4,5,6,7,8,1200]", "left"))
+  with_machine(() => {
+    write_file("arm.json", profile_with(steps, left_key))
+    expect quit(launch([], "--profile arm.json")) == 0
+  })
+}

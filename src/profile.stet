@@ -37,7 +37,16 @@ pub data Profile is Json {
   ready: Line? = none,
   // What the console prints before a command, which may end up in front of the acknowledgment.
   prompt: Line? = none,
+  // The distances that the digits from 1 up choose, in each move's own unit.
+  steps: List<F64>? = none,
 }
+
+// The digit that chooses a step, or 0 for none.
+pub type Digit = Size
+
+const max_steps = 9
+
+type StepTime = Duration where 10ms <= it <= 60s
 
 fn is_line(text: Str) -> Bool {
   not text.is_blank() and not text.char_list().any(c => c.is_unsafe_to_print() or c < ' ')
@@ -98,7 +107,34 @@ fn Profile.problem(self) -> Text? {
     }
   }
 
+  @problem_with_steps()
+}
+
+fn Profile.problem_with_steps(self) -> Text? {
+  steps = try @steps
+  if not (1 <= steps.size <= max_steps) { return "`steps` has to have one to nine distances" }
+  for at in 1..steps.size {
+    if steps[at] <= steps[at - 1] { return "each of `steps` has to be larger than the last" }
+  }
+
+  for move in @moves {
+    if @digit_for(move.key) is not none {
+      return "{move.name}: the relay needs {move.key} for choosing `steps`"
+    }
+
+    for distance in steps {
+      if move.time_for(distance) is none {
+        return "{move.name}: each of `steps` has to take from 10 ms to 60 s, "
+          + "and {distance} {move.unit} doesn't"
+      }
+    }
+  }
+
   none
+}
+
+fn Movement.time_for(self, distance: F64) -> StepTime? {
+  StepTime.of(try Duration.from_float_seconds(distance / @speed))
 }
 
 fn Profile.is_acknowledgment(self, command: Str) -> Bool {
@@ -112,6 +148,14 @@ pub fn Profile.is_refusal(self, line: Str) -> Bool {
 
 pub fn Profile.move_for(self, key: Keystroke) -> Move? {
   @moves.find_where(move => move.key == key)
+}
+
+// None unless the key is one of the digits on offer.
+pub fn Profile.digit_for(self, key: Keystroke) -> Digit? {
+  steps = try @steps
+  :char(character) = key.key else return none
+  digit = try character.to_digit(10)
+  if key.mods is :plain and digit <= steps.size { digit } else { none }
 }
 
 pub fn Profile.movement(self, move: Move) -> read Movement {
