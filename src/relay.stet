@@ -8,6 +8,7 @@ import ./keyboard { Press }
 import ./profile { Profile, confirm_key, measure_key, quit_key, reset_key }
 import ./replies { Lines }
 import ./rhythm { Meter }
+import ./stepper { Stepper }
 
 const lines_kept = 100
 
@@ -20,6 +21,7 @@ pub type Relay {
   pub readonly interlock: Interlock,
   // None until the rhythm has been measured.
   pub readonly hold: Hold? = none,
+  pub readonly stepper: Stepper = Stepper.new(),
   pub readonly reset_step: ResetStep = :unavailable,
   pub readonly journal: Journal = Journal.new(),
   // The latest lines that the console has printed, to show the trainee.
@@ -99,6 +101,19 @@ pub fn Relay.press(edit self, press: Press) {
     @interlock.phase == (old @interlock).phase and @interlock.deadline == (old @interlock).deadline
   }
 
+  // One that's late or came in a bunch never lengthens the step or turns steps off.
+  spec was_chosen = (old @stepper).chosen
+  claim if (not press.is_alone or press.is_late(@max_age)) and was_chosen != 0 {
+    0 < @stepper.chosen <= was_chosen
+  }
+
+  // Otherwise a digit that's on offer is taken, and no other key changes the choice.
+  claim if press.key is some(key) and @profile.digit_for(key) is some(digit) {
+    @stepper.chosen == digit or (@stepper.chosen == was_chosen and not press.is_live(@max_age))
+  } else {
+    @stepper.chosen == was_chosen
+  }
+
   // Only a decision changes what's recorded of a movement.
   claim @journal.current == (old @journal).current
   claim @journal.movements == (old @journal).movements
@@ -107,6 +122,10 @@ pub fn Relay.press(edit self, press: Press) {
 
   // Stopping is always safe, so a late key may still quit, or end a hold.
   if press.key == quit_key { @interlock.quit() }
+
+  if press.key is some(key) and @profile.digit_for(key) is some(digit) {
+    @stepper.choose(digit, press.is_live(@max_age))
+  }
 
   if edit @hold is some(hold) {
     if press.key is some(key) and @profile.move_for(key) is some(move) {

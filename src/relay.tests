@@ -30,7 +30,7 @@ test "holding the space bar again measures a new rhythm" {
 test "any other key stops the arm at once, even if it's late" {
   var bench = Bench.ready()
   bench.hold("left", 20)
-  bench.press(each("space", "x", "right"), age: each(0s, 1s))
+  bench.press(each("space", "x", "right", "0", "2"), age: each(0s, 1s))
   bench.wait(5ms)
   expect bench.orders == [:start(0), :stop(:released)]
 }
@@ -123,4 +123,32 @@ test "a reset can't cut the escalation short" {
   for key in ["ctrl+r", "enter"] { bench.hold(key, 1) }
   bench.wait(500ms)
   expect bench.orders == escalation + [:hang_up] and bench.relay.interlock.fault is not none
+}
+
+test "a digit that's late or came in a bunch may shorten the step, but never lengthens it" {
+  shortest_first = ["1", "2", "3", "0"]
+  (first, then) = (each(0..4), each(0..4))
+  (age, is_alone) = (each(200ms, 201ms), each(true, false))
+  var bench = Bench.ready()
+  bench.press(shortest_first[first])
+  bench.press(shortest_first[then], age, is_alone)
+  expected = if age == 200ms and is_alone { then } else { min(first, then) }
+  expect "{bench.relay.stepper.chosen}" == shortest_first[expected]
+}
+
+test "other keys leave the choice as it was" {
+  var bench = Bench.ready()
+  bench.press("2")
+  bench.hold(each("4", "9", "alt+1", "x", "space"), 20)
+  expect bench.relay.stepper.chosen == 2
+}
+
+test "a digit counts while locked and cancels a reset, and the choice outlasts the console" {
+  var bench = Bench.locked()
+  for key in ["ctrl+r", "2", "enter"] { bench.hold(key, 1) }
+  expect bench.relay.interlock.fault is not none and bench.relay.stepper.chosen == 2
+
+  bench.relay.hear(:ended)
+  for key in ["ctrl+r", "enter"] { bench.hold(key, 1) }
+  expect bench.orders == escalation + [:launch, :stop(:startup)] and bench.relay.stepper.chosen == 2
 }

@@ -14,7 +14,8 @@ pub fn frame(relay: Relay, dating: Dating, size: (Int, Int)) -> Frame {
   frame.put(1, 0, state.headline, banner)
   frame.put(1, 1, state.advice, Style { bold: true })
 
-  var lines = key_lines(relay, frame.columns - 2)
+  var lines = wrap(step_labels(relay), frame.columns - 2)
+  lines.append(wrap(relay.profile.moves.map(move => "[{move.key}] {move.name}"), frame.columns - 2))
   lines.extend(["Any other key stops the arm. Ctrl-C quits.", ""])
   lines.push(report.rhythm(relay))
   lines.push(report.terminal(dating))
@@ -34,10 +35,19 @@ pub fn frame(relay: Relay, dating: Dating, size: (Int, Int)) -> Frame {
   frame
 }
 
-fn key_lines(relay: Relay, width: Int) -> List<Text> {
+fn step_labels(relay: Relay) -> List<Text> {
+  steps = relay.profile.steps else return []
+  units = Set.of(relay.profile.moves.map(move => move.unit)).keys().join(" or ")
+  var labels: List<Text> = ["[0] steps off"]
+  for at, distance in steps { labels.push("[{at + 1}] {distance} {units}") }
+  edit chosen = labels.get(relay.stepper.chosen) else panic("only a digit on offer is chosen")
+  chosen.add(" (chosen)")
+  labels
+}
+
+fn wrap(labels: [Text], width: Int) -> List<Text> {
   var lines = List<Text>(), line = ""
-  for move in relay.profile.moves {
-    label = "[{move.key}] {move.name}"
+  for label in labels {
     if not line.is_empty() and tui.display_width(line + label) > width {
       lines.push(replace(edit line, ""))
     }
@@ -45,7 +55,7 @@ fn key_lines(relay: Relay, width: Int) -> List<Text> {
     line.add("{label}   ")
   }
 
-  lines + [line]
+  if line.is_empty() { lines } else { lines + [line] }
 }
 
 fn status(relay: Relay) -> Status {

@@ -1,5 +1,5 @@
 import ./bench { Bench }
-import ./profile
+import ./profile { Movement, Profile }
 
 fn top(bench: Bench) -> Text {
   frame(bench.relay, :by_answers, (80, 2)).text().lines().map(line => line.trim()).join(" | ")
@@ -39,4 +39,25 @@ test "any size of window and any output can be drawn" (columns: u8, rows: u8, ou
   var bench = Bench.ready()
   bench.relay.receive(output + ['\n'])
   _ = frame(bench.relay, :by_answers, (Int(columns) + 1, Int(rows) + 1))
+}
+
+fn whole(bench: Bench) -> Text { frame(bench.relay, :by_answers, (80, 24)).text() }
+
+test "the screen shows the steps on offer and which is chosen, even while locked" {
+  var bench = if each(false, true) { Bench.locked() } else { Bench.new(profile.standard()) }
+  expect whole(bench).contains(" [0] steps off (chosen)   [1] 1 mm   [2] 5 mm   [3] 20 mm\n")
+  bench.press("2")
+  expect whole(bench).contains(" [0] steps off   [1] 1 mm   [2] 5 mm (chosen)   [3] 20 mm\n")
+}
+
+test "nine steps all fit on the screen, in each of the moves' units" {
+  var words = Profile { ..profile.standard(), steps: List.filled_by(9, at => F64(at) + 0.5) }
+  words.moves[1] = Movement { ..words.moves[1], unit: "deg" }
+  shown = whole(Bench.new(words))
+  for digit in 1..=9 { expect shown.contains("[{digit}] {digit - 1}.5 mm or deg") }
+}
+
+test "without steps, the screen says nothing of them" {
+  shown = whole(Bench.new(Profile { ..profile.standard(), steps: none }))
+  expect shown.lines()[3].starts_with(" [left] left") and not shown.lower_ascii().contains("step")
 }
