@@ -42,6 +42,7 @@ pub fn Bench.locked() -> Bench {
 pub fn Bench.wait(edit self, time: Duration) {
   for _ in 0..time / 5ms {
     @now += 5ms
+    @relay.notice_silence(@now, @now)
     order = @relay.decide(@now) else continue
     @orders.push(order)
     if not @is_answering { continue }

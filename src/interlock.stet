@@ -23,6 +23,7 @@ pub type Reply =
 pub type StopReason =
   | startup
   | released
+  | step_over  // The step's time was up.
   | start_unacknowledged
   | console_stopped
   | unexpected_motion
@@ -53,6 +54,8 @@ pub type Interlock {
   pub readonly phase: Phase = :launch_due,
   // When to give up on what the last order asked for.
   pub readonly deadline: Duration = 0s,
+  // When the last movement's time is up, if it's a step.
+  step_ends_at: Duration? = none,
   pub readonly fault: Fault? = none,
   // A movement that went wrong. It isn't tried again until its key has been let go.
   pub readonly spent: Move? = none,
@@ -147,7 +150,13 @@ pub fn Interlock.hear(edit self, reply: Reply) {
 }
 
 // Returns the order to carry out now, if any. Call it often, since it also watches the deadlines.
-pub fn Interlock.decide(edit self, grip: Grip?, now: Duration) -> Order? {
+// A movement that starts now lasts for `step_time` at most.
+pub fn Interlock.decide(
+  edit self,
+  grip: Grip?,
+  now: Duration,
+  step_time: Duration? = none,
+) -> Order? {
   claim @history
     == if result is some(order) { old @history + [Entry.ordered(order)] } else { old @history }
 
@@ -201,7 +210,11 @@ pub fn Interlock.decide(edit self, grip: Grip?, now: Duration) -> Order? {
   if grip?.move != @spent { @spent = none }
   order = try @next_order(grip, now)
 
-  if order is :start(_) { @awaits_start = true }
+  if order is :start(_) {
+    @awaits_start = true
+    @step_ends_at = step_time.map(time => now + time)
+  }
+
   if order is :stop(:start_unacknowledged) { @spent = grip?.move }
   if order is :interrupt { lock(edit @fault, :stop_unacknowledged) }
   if @phase is :launching and not @is_quitting { lock(edit @fault, :never_ready) }
@@ -213,6 +226,8 @@ pub fn Interlock.decide(edit self, grip: Grip?, now: Duration) -> Order? {
 }
 
 fn Interlock.next_order(self, grip: Grip?, now: Duration) -> Order? {
+  if @step_deadline() is some(end) and now >= end { return :stop(:step_over) }
+
   is_overdue = now >= @deadline
   match @phase {
     :launch_due => :launch
@@ -246,6 +261,11 @@ table phase_after(order: Order) -> Phase {
 // The movement that has been started, and that nothing has yet been done to stop.
 pub fn Interlock.current_move(self) -> Move? {
   if @phase is :starting(move) | :moving(move) { move } else { none }
+}
+
+// When that movement has to be stopped, if it's a step.
+pub fn Interlock.step_deadline(self) -> Duration? {
+  if @current_move() is none { none } else { @step_ends_at }
 }
 
 // A reset has to wait until the escalation is over, one way or the other.

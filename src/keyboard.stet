@@ -90,8 +90,9 @@ pub fn arrives_as_itself(stroke: tui.Keystroke) -> Bool {
   keyboard.receive(sent, 0s) is [press] and press.key == stroke
 }
 
-// Until the terminal answers, only the wait in this machine's own queue can be seen.
-fn Keyboard.typed_after(self) -> Duration? {
+// No key that has yet to be read was typed before this. Until the terminal answers, only the wait
+// in this machine's own queue can be seen.
+pub fn Keyboard.typed_after(self) -> Duration? {
   if @allows_undated and not @probes.has_answered { @empty_at } else { @probes.confirmed }
 }
 

@@ -637,3 +637,196 @@ test "other steps are accepted" {
     expect quit(launch([], "--profile arm.json")) == 0
   })
 }
+
+// A trainee whose keyboard repeats every 33 ms after 500 ms, on a clock that's exact to 1 ms.
+data Trainee {
+  app: HostProcess,
+  is_answering: Bool = true,
+  now: Duration = 0s,
+  pane: tui.Pane = tui.Pane.new(80, 24, 0),
+  shown: Size = 0,
+  // The link holds everything from the first time until the second, and then passes it all on.
+  stalls: List<(Duration, Duration)> = [],
+  in_flight: Text = "",
+  // What the console has been sent, and when.
+  commands: List<Text> = [],
+  command_times: List<Duration> = [],
+}
+
+// Starts a session whose console plays `steps`, and measures the rhythm.
+fn Trainee.new(steps: List<ScriptStep>, options: Str = "", is_answering: Bool = true) -> Trainee {
+  sim.set_max_delay(0ms)  // The figures are exact.
+  var trainee = Trainee { app: launch(steps, "--report out {options}".trim()), is_answering }
+  trainee.hold(" ", 1200ms)
+  trainee.wait(500ms)
+  trainee
+}
+
+fn Trainee.tick(edit self, key: Str) {
+  output = @app.terminal_output()
+  replies = @pane.push(output.bytes[@shown..])
+  @shown = output.size
+  @in_flight.add(if @is_answering { replies + key } else { key })
+  if not @stalls.any(((from, until)) => from <= @now < until) {
+    @app.type_text(replace(edit @in_flight, ""))
+  }
+
+  _ = tasks.sleep(1ms)
+  @now += 1ms
+  for command in typed().split('\r').filter(line => not line.is_empty())[@commands.size..] {
+    @commands.push(command)
+    @command_times.push(@now)
+  }
+}
+
+fn Trainee.hold(edit self, key: Str, time: Duration) {
+  for ms in 0..time.ms() {
+    @tick(if ms == 0 or (ms >= 500 and (ms - 500) % 33 == 0) { key } else { "" })
+  }
+}
+
+fn Trainee.wait(edit self, time: Duration) { @hold("", time) }
+
+// Holds a key, and then waits half a second.
+fn Trainee.press(edit self, key: Str, time: Duration = 1ms) {
+  @hold(key, time)
+  @wait(500ms)
+}
+
+fn Trainee.stall(edit self, from: Duration, until: Duration) {
+  @stalls.push((@now + from, @now + until))
+}
+
+// Whether a command came this long after the one before it, to within the test's own tick.
+fn Trainee.came_after(self, command: Int, time: Duration) -> Bool {
+  (@command_times[command] - @command_times[command - 1] - time).abs() <= 1ms
+}
+
+fn moves(direction: Str) -> List<ScriptStep> {
+  answers("MOVE {direction}", "MOVING {direction}") + confirms_stop()
+}
+
+test "each hold makes one step of the chosen distance, until steps are turned off" {
+  with_machine(() => {
+    var trainee = Trainee.new(moves("LEFT") + moves("UP") + moves("UP") + moves("LEFT"))
+    trainee.press("2")
+    trainee.hold(left, 2s)
+    expect trainee.commands == ["MOVE LEFT", "STOP"] and trainee.came_after(1, 100ms)
+    trainee.wait(500ms)
+
+    trainee.press("1")
+    for _ in 0..2 { trainee.press("w", 1s) }
+    expect trainee.commands[2..] == ["MOVE UP", "STOP", "MOVE UP", "STOP"]
+    expect trainee.came_after(3, 50ms) and trainee.came_after(5, 50ms)
+
+    trainee.press("0")
+    trainee.hold(left, 1500ms)
+    expect trainee.commands[6..] == ["MOVE LEFT"]
+    trainee.wait(500ms)
+    expect trainee.commands[6..] == ["MOVE LEFT", "STOP"]
+  })
+}
+
+test "a tap makes no step, and letting go cuts one short" {
+  with_machine(() => {
+    var trainee = Trainee.new(moves("UP"))
+    trainee.press("3")
+    trainee.press("w", 100ms)
+    expect trainee.commands == []
+
+    last_repeat_at = trainee.now + 896ms
+    trainee.press("w", 900ms)
+    expect trainee.commands == ["MOVE UP", "STOP"]
+    expect 116ms < trainee.command_times[1] - last_repeat_at <= 122ms
+  })
+}
+
+test "a link that stalls doesn't split a hold into several steps" {
+  (digit, key, direction, time) = each(("2", left, "LEFT", 100ms), ("3", "w", "UP", 1s))
+  with_machine(() => {
+    var trainee = Trainee.new(moves(direction) + moves(direction))
+    trainee.press(digit)
+    trainee.stall(1s, 1500ms)
+    trainee.stall(3s, 3150ms)
+    trainee.press(key, 5s)
+    expect trainee.commands == ["MOVE {direction}", "STOP"]
+    expect trainee.came_after(1, time) == (digit == "2")
+
+    trainee.press(key, 2s)
+    expect trainee.commands.size == 4 and trainee.came_after(3, time)
+  })
+}
+
+test "a late digit can turn steps on, but not off" {
+  (first, late, label, time) = each(("1", "0", "[1] 1 mm", 20ms), ("0", "2", "[2] 5 mm", 100ms))
+  with_machine(() => {
+    var trainee = Trainee.new(moves("LEFT"))
+    trainee.press(first)
+    trainee.stall(0s, 1s)
+    trainee.press(late, 100ms)
+    trainee.wait(1s)
+    trainee.press("4")
+    expect screen(trainee.app).contains("{label} (chosen)")
+    trainee.press(left, 1s)
+    expect trainee.commands == ["MOVE LEFT", "STOP"] and trainee.came_after(1, time)
+  })
+}
+
+// Answers a start, and the stop that's typed 20 ms after it, each 300 ms late.
+fn answers_late(start: Str, reply: Str) -> List<ScriptStep> {
+  late: List<ScriptStep> = [
+    :read_until("{start}\r"),
+    :sleep(300ms),
+    :stdout("{reply}\r\n"),
+    :sleep(20ms),
+  ]
+  late + confirms_stop()
+}
+
+test "a step is stopped on time, though its start hasn't been answered" {
+  with_machine(() => {
+    var trainee = Trainee.new(answers_late("MOVE LEFT", "MOVING LEFT"))
+    trainee.press("1")
+    trainee.press(left, 1500ms)
+    expect trainee.commands == ["MOVE LEFT", "STOP"] and trainee.came_after(1, 20ms)
+  })
+}
+
+test "a step's stop is escalated like any other, and a digit counts while the keys are locked" {
+  with_machine(() => {
+    runs_on = starts_left() + [:read_until("\u{3}")] + confirms_stop()
+    var trainee = Trainee.new(runs_on + confirms_stop() + moves("RIGHT"))
+    trainee.press("2")
+    trainee.press(left, 1s)
+    trainee.press(right, 1s)
+    expect trainee.commands == ["MOVE LEFT", "STOP", "\u{3}STOP"]
+    expect 500ms <= trainee.command_times[2] - trainee.command_times[1] <= 505ms
+    expect screen(trainee.app).starts_with(" LOCKED")
+
+    for key in ["1", "\u{12}", "\r"] { trainee.press(key) }
+    trainee.press(right, 1s)
+    expect trainee.commands[3..] == ["STOP", "MOVE RIGHT", "STOP"] and trainee.came_after(5, 20ms)
+  })
+}
+
+test "a step's end doesn't wait for the loop's next tick" {
+  ms = each(10..15)
+  with_machine(() => {
+    write_file("arm.json", profile_with("[{F64(ms) / 20.0}]"))
+    var trainee = Trainee.new(moves("LEFT"), "--profile arm.json")
+    trainee.press("1")
+    trainee.press(left, 700ms)
+    expect trainee.came_after(1, 1ms * ms)
+  })
+}
+
+test "where keys are only judged by rhythm, silence is letting go" {
+  with_machine(() => {
+    steps = moves("LEFT") + moves("LEFT")
+    var trainee = Trainee.new(steps, "--allow-undated", is_answering: false)
+    trainee.press("2")
+    trainee.stall(1s, 1070ms)
+    for _ in 0..2 { trainee.press(left, 2s) }
+    expect trainee.commands == ["MOVE LEFT", "STOP", "MOVE LEFT", "STOP"]
+  })
+}

@@ -48,6 +48,9 @@ const max_steps = 9
 
 type StepTime = Duration where 10ms <= it <= 60s
 
+// A step of one movement.
+pub data Step { digit: Digit, time: Duration }
+
 fn is_line(text: Str) -> Bool {
   not text.is_blank() and not text.char_list().any(c => c.is_unsafe_to_print() or c < ' ')
 }
@@ -156,6 +159,18 @@ pub fn Profile.digit_for(self, key: Keystroke) -> Digit? {
   :char(character) = key.key else return none
   digit = try character.to_digit(10)
   if key.mods is :plain and digit <= steps.size { digit } else { none }
+}
+
+// None if steps are off.
+pub fn Profile.step(self, move: Move, digit: Digit) -> Step? {
+  if digit == 0 { return none }
+  time = @movement(move).time_for(@distance(digit)) else panic("each step's time was checked")
+  Step { digit, time }
+}
+
+pub fn Profile.distance(self, digit: Digit) -> F64 {
+  steps = @steps else panic("no digit is on offer without steps")
+  steps.get(digit - 1) else panic("only a digit on offer is chosen")
 }
 
 pub fn Profile.movement(self, move: Move) -> read Movement {

@@ -128,7 +128,9 @@ pub fn Relay.press(edit self, press: Press) {
   }
 
   if edit @hold is some(hold) {
-    if press.key is some(key) and @profile.move_for(key) is some(move) {
+    pressed = if press.key is some(key) { @profile.move_for(key) } else { none }
+    @stepper.press(press, pressed, hold.rhythm)
+    if pressed is some(move) {
       hold.press(move, press, @max_age)
       @journal.count_if_discarded(press, @max_age)
     } else {
@@ -141,6 +143,11 @@ pub fn Relay.press(edit self, press: Press) {
   } else if @meter.add(press.arrived) is some(rhythm) {
     @hold = Hold.new(rhythm)
   }
+}
+
+// Call it once the keys of a read have been pressed, with the date that the next key would get.
+pub fn Relay.notice_silence(edit self, read_until: Duration?, now: Duration) {
+  if @hold is some(hold) { @stepper.notice_silence(read_until, now, hold.rhythm) }
 }
 
 fn Relay.step_reset(edit self, press: Press) {
@@ -272,9 +279,11 @@ pub fn Relay.decide(edit self, now: Duration) -> Order? {
 
   claim if result == :launch or @interlock.phase is :offline { @journal.current is none }
 
-  held = @grip(now)
+  held = @grip(now).map(grip => @stepper.weaken(grip))
+  step = if held is some(grip) { @profile.step(grip.move, @stepper.chosen) } else { none }
   @journal.observe(@interlock, held, now)
-  order = @interlock.decide(held, now)
+  order = @interlock.decide(held, now, step?.time)
+  if order is some(:start(move)) { @stepper.start(move) }
   if order is some(given) { @journal.record(given, now) }
   if order is some(:launch) {
     @lines = Lines.new()

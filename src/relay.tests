@@ -152,3 +152,23 @@ test "a digit counts while locked and cancels a reset, and the choice outlasts t
   for key in ["ctrl+r", "enter"] { bench.hold(key, 1) }
   expect bench.orders == escalation + [:launch, :stop(:startup)] and bench.relay.stepper.chosen == 2
 }
+
+const one_step: List<Order> = [:start(0), :stop(:step_over)]
+
+test "another key, even a late one, lets a step's key make another" {
+  var bench = Bench.ready()
+  bench.press("1")
+  bench.hold("left", 30)
+  bench.press(each("x", "1", "right"), age: each(0s, 1s))
+  bench.hold("left", 30)
+  expect bench.orders == one_step + one_step
+}
+
+test "a click stops a step, but isn't letting go" {
+  var bench = Bench.ready()
+  bench.press("3")
+  bench.hold("left", 6)
+  bench.relay.press(Press { key: none, arrived: bench.now, typed_after: bench.now, is_alone: true })
+  bench.hold("left", 30)
+  expect bench.orders == [:start(0), :stop(:released)]
+}

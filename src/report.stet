@@ -95,7 +95,7 @@ fn ending(movement: Finished) -> Text {
     some(:start_unacknowledged) => "confirmed, but the start wasn't"
     some(:console_stopped) => "confirmed, arm stopped by itself"
     some(:unexpected_motion) => "confirmed, arm went the wrong way"
-    some(:released | :quit | :startup | :reset) | none => "confirmed"
+    some(:released | :step_over | :quit | :startup | :reset) | none => "confirmed"
   }
 }
 

@@ -94,14 +94,21 @@ pub fn Session.report(self) -> Text { report.text(@relay, @keyboard.dating()) }
 
 fn Session.now(self) -> Duration { Clock.monotonic() - @began }
 
+// A tick is too coarse for a step, so no wait may last past the end of one.
+fn Session.longest_wait(self) -> Duration {
+  end = @relay.interlock.step_deadline() else return tick
+  (end - @now()).clamp(0s, tick)
+}
+
 fn Session.round(edit self, screen: terminal.Screen, signals: SignalQueue) {
   began = @now()
+  wait = @longest_wait()
   var output = List<u8>()
 
   // The sides start from the last, so the keyboard is looked at even if the console never pauses.
   (is_connected, _, signal, input) = tasks.race(
     () => if @simulator is some(simulator) { simulator.read(edit output) } else { idle() },
-    () => tasks.sleep(tick),
+    () => tasks.sleep(wait),
     () => signals.next(),
     () => if @has_keyboard and @owns_terminal { Stdin.read(4096) } else { no_input() },
   )
@@ -146,7 +153,8 @@ fn Session.draw(edit self, screen: terminal.Screen, now: Duration) {
     @outbox.add(probe)
   }
 
-  if not @outbox.send(tick) { @relay.quit() }
+  wait = @longest_wait()
+  if not @outbox.send(wait) { @relay.quit() }
 }
 
 fn idle() -> Bool {
@@ -183,6 +191,7 @@ fn Session.take_input(edit self, input: Stdin.read, began: Duration, now: Durati
   }
 
   for press in presses { @relay.press(press) }
+  @relay.notice_silence(@keyboard.typed_after(), now)
 }
 
 fn Session.carry_out(edit self, order: Order) {

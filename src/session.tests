@@ -147,6 +147,8 @@ fn World.deliver(edit self, pace: Pace) {
       if age <= 200ms { trip.doubt = max(trip.doubt, age) }
     }
   }
+
+  @relay.notice_silence(@keyboard.typed_after(), @now)
 }
 
 fn World.run_console(edit self) {

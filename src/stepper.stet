@@ -1,7 +1,20 @@
-// Keeps the trainee's choice of step.
+// Keeps the trainee's choice of step, and allows one step for each hold.
+import ./hold { Grip, Move }
+import ./keyboard { Press }
 import ./profile { Digit }
+import ./rhythm { Rhythm }
 
-pub type Stepper { pub readonly chosen: Digit = 0 }
+// The most of a silence that the terminal has to vouch for. It's what is left of half a second when
+// the next key may be 200 ms old, and even the slowest rhythm leaves no longer gap.
+const ample_silence = 300ms
+
+pub type Stepper {
+  pub readonly chosen: Digit = 0,
+  // The movement whose key has begun a step, and may have been down ever since.
+  pub readonly spent: Move? = none,
+  // When the last key arrived, however late it was. It wasn't typed after this.
+  pub readonly last_key_at: Duration = 0s,
+}
 
 pub fn Stepper.new() -> Stepper { Stepper {} }
 
@@ -9,4 +22,32 @@ pub fn Stepper.new() -> Stepper { Stepper {} }
 pub fn Stepper.choose(edit self, digit: Digit, is_live: Bool) {
   is_shorter = digit != 0 and (@chosen == 0 or digit < @chosen)
   if is_live or is_shorter { @chosen = digit }
+}
+
+// Call it at each start, whether or not that's a step.
+pub fn Stepper.start(edit self, move: Move) {
+  @spent = if @chosen == 0 { none } else { move }
+}
+
+// A spent key still keeps its step going, but can't start anything.
+pub fn Stepper.weaken(self, grip: Grip) -> Grip {
+  Grip { ..grip, is_firm: grip.is_firm and @spent != grip.move }
+}
+
+// `move` is the movement that the key is for, if any.
+pub fn Stepper.press(edit self, press: Press, move: Move?, rhythm: Rhythm) {
+  @notice_silence(press.typed_after, press.arrived, rhythm)
+
+  // A key goes on repeating through a click or a paste, but not once another key has gone down.
+  if press.key is none { return }
+  if move != @spent { @spent = none }
+  @last_key_at = press.arrived
+}
+
+// Every key that was typed before `read_until` has arrived. Only a silence before then is known to
+// have been at the keyboard, and not in the link.
+pub fn Stepper.notice_silence(edit self, read_until: Duration?, now: Duration, rhythm: Rhythm) {
+  vouched = (read_until else return) - @last_key_at
+  gap = rhythm.release_gap()
+  if now - @last_key_at > gap and vouched > min(gap, ample_silence) { @spent = none }
 }
