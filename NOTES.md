@@ -79,8 +79,8 @@ None.
 - A step's key has been let go once it has been silent for two repeats and 50 ms, and the terminal's
   answers show that the silence was at the keyboard. They have to cover all of it, or 300 ms if that's less.
 - Another key counts as letting go even if it's late. A paste, a click, the wheel or the window losing the
-  focus stops a step, but isn't letting go. Nor is Esc, or what follows it, since that may be a repeat or
-  an answer that the link cut in two.
+  focus stops a step, but isn't letting go. Nor is a repeat or an answer that the link cuts in two, which
+  reads as Esc and other keys. A real Esc with nothing behind it for 50 ms looks the same.
 - A step has run until its time was up if nothing had stopped it by then. So one that a frozen relay ends
   late is full, and the excess is its overrun.
 - A step's start is acknowledged only if the first answer to it is that move's `started` line.

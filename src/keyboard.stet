@@ -14,6 +14,8 @@ pub data Press {
   typed_after: Duration?,
   // No other key came in the same read. Keys only come together if something held them up.
   is_alone: Bool,
+  // It may be the front of a sequence whose rest the link has held up, as a lone Esc may.
+  is_cut_off: Bool = false,
 }
 
 // Whether the key could be more than `max_age` old.
@@ -74,7 +76,7 @@ pub fn Keyboard.receive_nothing(edit self, began: Duration, now: Duration) -> Li
     // A key whose front has arrived is as old as that front, so `empty_at` stays where it is.
     if began - @last_arrival < timeout { return [] }
     @parser.flush()
-    return @take_presses(now)
+    return @take_presses(now).map(press => Press { ..press, is_cut_off: true })
   }
 
   @empty_at = began

@@ -830,3 +830,22 @@ test "where keys are only judged by rhythm, silence is letting go" {
     expect trainee.commands == ["MOVE LEFT", "STOP", "MOVE LEFT", "STOP"]
   })
 }
+
+test "a repeat or an answer that the link cuts in two isn't another key" {
+  (front, rest) = each(("\u{1b}", "[D"), ("\u{1b}[", "D"), ("\u{1b}", "[2;9R"))
+  with_machine(() => {
+    var trainee = Trainee.new(moves("LEFT") + moves("LEFT"))
+    trainee.press("1")
+    trainee.hold(left, 1s)
+    trainee.tick(front)
+    trainee.stall(0s, 70ms)
+    trainee.tick(rest)
+    for _ in 0..30 { trainee.hold(left, 33ms) }
+    expect trainee.commands == ["MOVE LEFT", "STOP"]
+
+    // A real key still counts.
+    trainee.hold("x", 33ms)
+    for _ in 0..30 { trainee.hold(left, 33ms) }
+    expect trainee.commands.size == 4
+  })
+}

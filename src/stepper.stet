@@ -14,6 +14,8 @@ pub type Stepper {
   pub readonly spent: Move? = none,
   // When the last key arrived, however late it was. It wasn't typed after this.
   pub readonly last_key_at: Duration = 0s,
+  // A sequence has been cut off since the spent key last came whole. Its rest reads as other keys.
+  pub readonly is_torn: Bool = false,
 }
 
 pub fn Stepper.new() -> Stepper { Stepper {} }
@@ -27,6 +29,7 @@ pub fn Stepper.choose(edit self, digit: Digit, is_live: Bool) {
 // Call it at each start, whether or not that's a step.
 pub fn Stepper.start(edit self, move: Move) {
   @spent = if @chosen == 0 { none } else { move }
+  @is_torn = false
 }
 
 // A spent key still keeps its step going, but can't start anything.
@@ -39,9 +42,16 @@ pub fn Stepper.press(edit self, press: Press, move: Move?, rhythm: Rhythm) {
   @notice_silence(press.typed_after, press.arrived, rhythm)
 
   // A key goes on repeating through a click or a paste, but not once another key has gone down.
-  if press.key is none { return }
-  if move != @spent { @spent = none }
+  if press.key is none and not press.is_cut_off { return }
+
   @last_key_at = press.arrived
+  if press.is_cut_off {
+    @is_torn = true
+  } else if move == @spent {
+    if press.is_alone { @is_torn = false }
+  } else if not @is_torn {
+    @spent = none
+  }
 }
 
 // Every key that was typed before `read_until` has arrived. Only a silence before then is known to
