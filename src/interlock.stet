@@ -60,14 +60,16 @@ pub type Interlock {
   // A movement that went wrong. It isn't tried again until its key has been let go.
   pub readonly spent: Move? = none,
   pub readonly is_quitting: Bool = false,
-  // The console hasn't answered the last start. It takes its commands in order, so until it has, a
+  // The last start, until the console answers it. It takes its commands in order, so until then a
   // stopped line is only its status from before, and the movement is still to come.
-  awaits_start: Bool = false,
+  pub readonly unanswered: Move? = none,
+  // The answer was that the arm had set off that way.
+  pub readonly is_start_acknowledged: Bool = false,
   // Every order, reply and reset so far.
   pub readonly history: ProofOnly<List<Entry>> = proof_only([]),
 }
-  claim @awaits_start == is_start_pending(@history)
-  claim if @phase is :at_rest { arm_after(@history) is :still and not @awaits_start }
+  claim (@unanswered is not none) == is_start_pending(@history)
+  claim if @phase is :at_rest { arm_after(@history) is :still and @unanswered is none }
   claim if @phase is :stopping | :interrupting { arm_after(@history) is :told_to_stop }
   claim if @phase is :offline | :launch_due { arm_after(@history) is :gone }
   // The keys are locked whenever a reset is owed, unless the console was hung up in order to quit.
@@ -128,7 +130,7 @@ pub fn Interlock.hear(edit self, reply: Reply) {
       @phase = :stop_due(:start_unacknowledged)
     }
     :stopped => match @phase {
-      :stopping | :interrupting if not @awaits_start => @phase = :at_rest
+      :stopping | :interrupting if @unanswered is none => @phase = :at_rest
       :moving(move) => {
         @spent = move
         @phase = :stop_due(:console_stopped)
@@ -145,7 +147,8 @@ pub fn Interlock.hear(edit self, reply: Reply) {
     }
   }
 
-  if reply is :moving(_) | :refused | :ended { @awaits_start = false }
+  if reply is :moving(reported) and @unanswered == reported { @is_start_acknowledged = true }
+  if reply is :moving(_) | :refused | :ended { @unanswered = none }
   @history = proof_only(@history + [Entry.heard(reply)])
 }
 
@@ -210,8 +213,9 @@ pub fn Interlock.decide(
   if grip?.move != @spent { @spent = none }
   order = try @next_order(grip, now)
 
-  if order is :start(_) {
-    @awaits_start = true
+  if order is :start(move) {
+    @unanswered = move
+    @is_start_acknowledged = false
     @step_ends_at = step_time.map(time => now + time)
   }
 

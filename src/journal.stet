@@ -2,22 +2,30 @@
 import ./hold { Grip, Move }
 import ./interlock { Fault, Interlock, Order, StopReason }
 import ./keyboard { Press }
+import ./profile { Step }
 
 // A movement, from its start command on.
 pub data Travel {
   move: Move,
   started_at: Duration,
-  // The last time during the movement that its key was known to be down.
+  // The last time during the movement that its key was known to be down. For a step that ran until
+  // its time was up, it's that time.
   held_until: Duration,
+  step: Step? = none,
   // Why it was first told to stop. None if the console was lost before that.
   stop_reason: StopReason? = none,
   was_interrupted: Bool = false,
 }
 
-// A movement that's over, because its stop was confirmed or else because the console ended.
-pub data Finished { travel: Travel, ended_at: Duration, is_confirmed: Bool }
+// Whether it's a step that has run until its time was up, and whose start has been acknowledged.
+fn Travel.is_full_step(self, interlock: Interlock) -> Bool {
+  @stop_reason is some(:step_over) and interlock.is_start_acknowledged
+}
 
-// The key came up at some time after `held_until`, so this is the most that it can be.
+// A movement that's over, because its stop was confirmed or else because the console ended.
+pub data Finished { travel: Travel, ended_at: Duration, is_confirmed: Bool, is_full_step: Bool }
+
+// The arm was due to stop at some time from `held_until` on, so this is the most that it can be.
 pub fn Finished.overrun(self) -> Duration { @ended_at - @travel.held_until }
 
 pub type Incident = locked(Fault) | ordered(Order) | disconnected | reset
@@ -70,16 +78,26 @@ pub fn Journal.observe(edit self, interlock: Interlock, grip: Grip?, now: Durati
   }
 
   if interlock.phase is :at_rest | :offline {
-    @movements.push(Finished { travel, ended_at: now, is_confirmed: interlock.phase is :at_rest })
+    is_confirmed = interlock.phase is :at_rest
+    is_full_step = travel.is_full_step(interlock)
+    @movements.push(Finished { travel, ended_at: now, is_confirmed, is_full_step })
   } else {
     @current = travel
   }
 }
 
-pub fn Journal.record(edit self, order: Order, now: Duration) {
-  if order is :start(move) { @current = Travel { move, started_at: now, held_until: now } }
+// `step` only matters for a start.
+pub fn Journal.record(edit self, order: Order, step: Step?, now: Duration) {
+  if order is :start(move) {
+    @current = Travel { move, started_at: now, held_until: now, step }
+  }
+
   if edit @current is some(travel) {
     if order is :stop(reason) { travel.stop_reason = travel.stop_reason else reason }
+    if order is :stop(:step_over) and travel.step is some(done) {
+      travel.held_until = travel.started_at + done.time
+    }
+
     if order is :interrupt { travel.was_interrupted = true }
   }
 
@@ -91,6 +109,11 @@ pub fn Journal.record(edit self, order: Order, now: Duration) {
   }
 
   if not is_routine { @incidents.push((now, :ordered(order))) }
+}
+
+pub fn Journal.is_latest_a_full_step(self, interlock: Interlock) -> Bool {
+  if @current is some(travel) { return travel.is_full_step(interlock) }
+  @movements.last()?.is_full_step else false
 }
 
 pub fn Journal.was_ever_locked(self) -> Bool {

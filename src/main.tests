@@ -702,6 +702,19 @@ fn Trainee.came_after(self, command: Int, time: Duration) -> Bool {
   (@command_times[command] - @command_times[command - 1] - time).abs() <= 1ms
 }
 
+// Quits, and returns the cells of the report's table.
+fn Trainee.report(self) -> List<List<Text>> {
+  _ = quit(@app)
+  lines = (read_file("out") else "").split_text("\n\n").list()[1].lines()
+  lines.map(
+    line => line.split_text("  ").filter(cell => not cell.is_blank()).map(cell => copy cell.trim())
+  )
+}
+
+fn is_ms(cell: Str, low: Int, high: Int) -> Bool {
+  cell.strip_suffix(" ms")?.to_int() is some(ms) and low <= ms <= high
+}
+
 fn moves(direction: Str) -> List<ScriptStep> {
   answers("MOVE {direction}", "MOVING {direction}") + confirms_stop()
 }
@@ -712,7 +725,9 @@ test "each hold makes one step of the chosen distance, until steps are turned of
     trainee.press("2")
     trainee.hold(left, 2s)
     expect trainee.commands == ["MOVE LEFT", "STOP"] and trainee.came_after(1, 100ms)
+    expect screen(trainee.app).contains("Step done. Let go of its key.")
     trainee.wait(500ms)
+    expect not screen(trainee.app).contains("Step done")
 
     trainee.press("1")
     for _ in 0..2 { trainee.press("w", 1s) }
@@ -724,6 +739,10 @@ test "each hold makes one step of the chosen distance, until steps are turned of
     expect trainee.commands[6..] == ["MOVE LEFT"]
     trainee.wait(500ms)
     expect trainee.commands[6..] == ["MOVE LEFT", "STOP"]
+
+    rows = trainee.report()
+    expect rows.map(row => row[2]) == ["Step", "5 mm", "1 mm", "1 mm", "-"]
+    expect rows[1] is [_, "left", _, "0.10 s", overrun, _, "confirmed"] and is_ms(overrun, 0, 1)
   })
 }
 
@@ -738,6 +757,10 @@ test "a tap makes no step, and letting go cuts one short" {
     trainee.press("w", 900ms)
     expect trainee.commands == ["MOVE UP", "STOP"]
     expect 116ms < trainee.command_times[1] - last_repeat_at <= 122ms
+
+    // The overrun includes the doubt about the last repeat's age.
+    expect trainee.report() is [_, [_, "raise", "20 mm, cut short", _, overrun, _, "confirmed"]]
+      and is_ms(overrun, 117, 152)
   })
 }
 
@@ -754,6 +777,8 @@ test "a link that stalls doesn't split a hold into several steps" {
 
     trainee.press(key, 2s)
     expect trainee.commands.size == 4 and trainee.came_after(3, time)
+    expect trainee.report()[1..].map(row => row[2]).join("; ")
+      == if digit == "2" { "5 mm; 5 mm" } else { "20 mm, cut short; 20 mm" }
   })
 }
 
@@ -784,11 +809,17 @@ fn answers_late(start: Str, reply: Str) -> List<ScriptStep> {
 }
 
 test "a step is stopped on time, though its start hasn't been answered" {
+  (reply, step) =
+    each(("MOVING LEFT", "1 mm"), ("AT LIMIT", "1 mm, cut short"), ("MOVING UP", "1 mm, cut short"))
   with_machine(() => {
-    var trainee = Trainee.new(answers_late("MOVE LEFT", "MOVING LEFT"))
+    write_file("arm.json", profile_with(`[1], "refused": "AT LIMIT"`))
+    var trainee = Trainee.new(answers_late("MOVE LEFT", reply), "--profile arm.json")
     trainee.press("1")
     trainee.press(left, 1500ms)
     expect trainee.commands == ["MOVE LEFT", "STOP"] and trainee.came_after(1, 20ms)
+    expect trainee.report() is [_, [_, "left", shown, "0.02 s", overrun, _, "confirmed"]]
+      and shown == step
+      and is_ms(overrun, 300, 301)
   })
 }
 
@@ -806,6 +837,8 @@ test "a step's stop is escalated like any other, and a digit counts while the ke
     for key in ["1", "\u{12}", "\r"] { trainee.press(key) }
     trainee.press(right, 1s)
     expect trainee.commands[3..] == ["STOP", "MOVE RIGHT", "STOP"] and trainee.came_after(5, 20ms)
+    expect trainee.report()[1] is [_, _, "5 mm", _, overrun, _, "confirmed after the interrupt key"]
+      and is_ms(overrun, 500, 505)
   })
 }
 
@@ -817,6 +850,7 @@ test "a step's end doesn't wait for the loop's next tick" {
     trainee.press("1")
     trainee.press(left, 700ms)
     expect trainee.came_after(1, 1ms * ms)
+    expect trainee.report()[1][2] == "{["0.5", "0.55", "0.6", "0.65", "0.7"][ms - 10]} mm"
   })
 }
 
@@ -847,5 +881,19 @@ test "a repeat or an answer that the link cuts in two isn't another key" {
     trainee.hold("x", 33ms)
     for _ in 0..30 { trainee.hold(left, 33ms) }
     expect trainee.commands.size == 4
+  })
+}
+
+test "without steps a digit may move the arm, and a session with no step has no column for them" {
+  (options, key) = each(("--profile arm.json", "1"), ("", left))
+  with_machine(() => {
+    write_file("arm.json", profile_with("[]", "1").replace(`"steps": [],`, ""))
+    var trainee = Trainee.new(moves("LEFT"), options)
+    trainee.hold(key, 1500ms)
+    expect trainee.commands == ["MOVE LEFT"]
+    expect screen(trainee.app).lower_ascii().contains("step") == (options == "")
+    trainee.wait(500ms)
+    expect trainee.commands == ["MOVE LEFT", "STOP"]
+    expect trainee.report()[0] == ["Start", "Move", "Held", "Overrun", "Distance", "Stop"]
   })
 }

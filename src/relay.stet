@@ -174,9 +174,10 @@ pub fn Relay.receive(edit self, output: [u8]) {
 
   for line in @lines.push(output) {
     @look_for_ready(line)
-    if replies.acknowledgment(@profile, line, @interlock.current_move()) is some(reply) {
-      @hear(reply)
-    }
+
+    // A step may have been told to stop before its start is answered.
+    expected = @interlock.current_move() else @interlock.unanswered
+    if replies.acknowledgment(@profile, line, expected) is some(reply) { @hear(reply) }
 
     @recent_lines.push(line)
   }
@@ -284,7 +285,7 @@ pub fn Relay.decide(edit self, now: Duration) -> Order? {
   @journal.observe(@interlock, held, now)
   order = @interlock.decide(held, now, step?.time)
   if order is some(:start(move)) { @stepper.start(move) }
-  if order is some(given) { @journal.record(given, now) }
+  if order is some(given) { @journal.record(given, step, now) }
   if order is some(:launch) {
     @lines = Lines.new()
     if @profile.ready is none { @hear(:ready) }

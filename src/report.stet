@@ -52,7 +52,36 @@ pub fn summary(movement: Finished, profile: Profile) -> Text {
 }
 
 fn table_of(movements: [Finished], profile: Profile) -> Text {
-  unicode.format_table(cells(movements, profile), [:right, :left, :right, :right, :right])
+  rows = cells(movements, profile)
+  if movements.all(movement => movement.travel.step is none) {
+    return unicode.format_table(rows, [:right, :left, :right, :right, :right])
+  }
+
+  unicode.format_table(with_steps(rows, movements, profile), [
+    :right,
+    :left,
+    :left,
+    :right,
+    :right,
+    :right,
+  ])
+}
+
+// Adds the column Step, after Move.
+fn with_steps(
+  take rows: List<List<Text>>,
+  movements: [Finished],
+  profile: Profile,
+) -> List<List<Text>> {
+  rows[0].insert(2, "Step")
+  for at, movement in movements { rows[at + 1].insert(2, step(movement, profile)) }
+  rows
+}
+
+fn step(movement: Finished, profile: Profile) -> Text {
+  taken = movement.travel.step else return "-"
+  length = "{profile.distance(taken.digit)} {profile.movement(movement.travel.move).unit}"
+  if movement.is_full_step { length } else { "{length}, cut short" }
 }
 
 fn cells(movements: [Finished], profile: Profile) -> List<List<Text>> {

@@ -1,4 +1,5 @@
 import ./bench { Bench }
+import ./profile { Movement }
 
 test "each movement's overrun runs from its last repeat to its confirmed stop" {
   var bench = Bench.ready()
@@ -67,4 +68,50 @@ test "holding the key again while a stop is pending doesn't shorten the overrun"
 test "a session with no movements says so" {
   expect text(Bench.new(profile.standard()).relay, :by_answers)
     .ends_with("\n\nThe arm wasn't moved.\n")
+}
+
+test "a session with steps has a column for them" {
+  var words = Profile { ..profile.standard(), steps: [0.5, 20.0] }
+  words.moves[1] = Movement { ..words.moves[1], speed: 10.0, unit: "deg" }
+  var bench = Bench.new(words)
+  bench.hold("space", 20)
+  for (digit, key) in [("1", "right"), ("2", "w"), ("0", "left")] {
+    bench.press(digit)
+    bench.hold(key, 10)
+    bench.wait(1s)
+  }
+
+  expect text(bench.relay, :by_answers).cut_text("\n\n").1 == """
+     Start  Move   Step                Held  Overrun  Distance  Stop
+    0.93 s  right  0.5 deg           0.05 s     5 ms   0.1 deg  confirmed
+    2.33 s  raise  20 mm, cut short  0.23 s   140 ms    2.8 mm  confirmed
+    3.73 s  left   -                 0.23 s   140 ms    7.0 mm  confirmed
+
+    Longest overrun: raise, by 140 ms or 2.8 mm (confirmed).
+
+    """
+}
+
+test "a late acknowledgment that the moves share makes a step full" {
+  shared = profile.standard().moves.map(move => Movement { ..move, started: "OK" })
+  var bench = Bench.new(Profile { ..profile.standard(), moves: shared })
+  bench.hold("space", 20)
+  bench.press("1")
+  bench.is_answering = false
+  bench.hold("right", 10)
+  bench.print("OK\r\nSTOPPED")
+  bench.wait(5ms)
+  expect text(bench.relay, :by_answers).contains("right  1 mm  0.02 s")
+}
+
+test "a step that a frozen relay ends late has the excess as its overrun" {
+  (last_words, row) =
+    each(("", "5 mm  0.10 s  1945 ms"), ("STOPPED", "5 mm, cut short  0.00 s  2045 ms"))
+  var bench = Bench.ready()
+  bench.press("2")
+  bench.hold("left", 4)
+  bench.now += 2s
+  bench.print(last_words)
+  bench.wait(10ms)
+  expect text(bench.relay, :by_answers).contains(row)
 }

@@ -4,6 +4,8 @@ import ./keyboard { Dating }
 import ./relay { Relay }
 import ./report
 
+const step_done = "Step done. Let go of its key."
+
 data Status { headline: Text, advice: Text, color: Color }
 
 pub fn frame(relay: Relay, dating: Dating, size: (Int, Int)) -> Frame {
@@ -13,6 +15,11 @@ pub fn frame(relay: Relay, dating: Dating, size: (Int, Int)) -> Frame {
   frame.put(0, 0, " ".repeat(frame.columns), banner)
   frame.put(1, 0, state.headline, banner)
   frame.put(1, 1, state.advice, Style { bold: true })
+
+  // It doesn't take the place of advice about a stop or a lock.
+  if is_step_done(relay) and state.advice != step_done {
+    frame.put(1, 2, step_done, Style { bold: true })
+  }
 
   var lines = wrap(step_labels(relay), frame.columns - 2)
   lines.append(wrap(relay.profile.moves.map(move => "[{move.key}] {move.name}"), frame.columns - 2))
@@ -91,8 +98,16 @@ fn rest_advice(relay: Relay) -> Str {
     return "Hold down the space bar until its rhythm has been measured."
   }
 
-  if relay.interlock.spent is not none { return "That movement was cut short. Let go of its key." }
+  if is_step_done(relay) { return step_done }
+  if relay.interlock.spent is not none or relay.stepper.spent is not none {
+    return "That movement was cut short. Let go of its key."
+  }
+
   "Hold a movement key to move."
+}
+
+fn is_step_done(relay: Relay) -> Bool {
+  relay.stepper.spent is not none and relay.journal.is_latest_a_full_step(relay.interlock)
 }
 
 fn locked_advice(relay: Relay) -> Str {

@@ -61,3 +61,29 @@ test "without steps, the screen says nothing of them" {
   shown = whole(Bench.new(Profile { ..profile.standard(), steps: none }))
   expect shown.lines()[3].starts_with(" [left] left") and not shown.lower_ascii().contains("step")
 }
+
+test "after a step, the screen says how it went until its key is let go" {
+  (reply, advice) = each(
+    ("MOVING LEFT", "Step done. Let go of its key."),
+    ("MOVING RIGHT", "That movement was cut short. Let go of its key."),
+  )
+
+  var bench = Bench.ready()
+  bench.press("1")
+  bench.is_answering = false
+  bench.hold("left", 6)
+  expect not whole(bench).contains("Step done")
+
+  // That doesn't wait for the stop, and isn't hidden by a lock.
+  bench.print(reply)
+  is_locked = each(false, true)
+  if is_locked { bench.hold("left", 12) }
+  expect whole(bench).contains("Step done") == (reply == "MOVING LEFT")
+  bench.print("STOPPED")
+  bench.hold("left", 30)
+  expect whole(bench).count("Step done") == if reply == "MOVING LEFT" { 1 } else { 0 }
+  expect is_locked or top(bench) == "AT REST | {advice}"
+
+  bench.wait(100ms)
+  expect not whole(bench).contains("Let go")
+}
