@@ -14,6 +14,18 @@ table Key | bytes: Str {
   space   | " "
   ctrl_r  | "\u{12}"
   enter   | "\r"
+  zero    | "0"
+  one     | "1"
+  two     | "2"
+  three   | "3"
+}
+
+// The digits from the shortest step to none, and how long each lets the arm go left or right.
+table Choice | key: Key | time: Duration? {
+  short      | :one     | 20ms
+  medium     | :two     | 100ms
+  long       | :three   | 400ms
+  off        | :zero    | none
 }
 
 type Steps = Int where 1 <= it <= 120
@@ -30,19 +42,23 @@ data Stretch { key: Key?, steps: Steps, pace: Pace = :at_once, manner: Manner = 
 
 type Direction = Int where 0 <= it <= 1
 
-// After `recover`, the arm is moving, so what comes next begins in the middle of a movement.
-type Episode = play(Stretch) | reset(Pace) | recover(Direction)
+// After `recover` or `step`, the arm is moving, so what comes next begins in the middle of a
+// movement.
+type Episode = play(Stretch) | reset(Pace) | recover(Direction) | step(Choice, Direction)
 
 // How far the trainee has got with a reset, by the keys that they've really typed.
 type Lock = open | locked | asked
 
 // What the terminal sent in one step.
-data Sent { answers: Text, key: Key?, at: Duration }
+data Sent { answers: Text, key: Key?, at: Duration, hold: Int }
 
 // What really became of a start.
 data Trip {
   move: Move,
   started_at: Duration,
+  hold: Int,
+  // When its time is up, if it's a step.
+  ends_at: Duration?,
   // When the last repeat that reached the relay before the stop was really typed, or else the
   // start.
   last_repeat_at: Duration,
@@ -51,6 +67,8 @@ data Trip {
   doubt: Duration = 0s,
   stop_typed_at: Duration? = none,
   is_start_answered: Bool = false,
+  is_start_acknowledged: Bool = false,
+  was_refused_before_stop: Bool = false,
   // How many steps of the escalation have been taken.
   escalation: Int = 0,
   // When the console said that the arm had stopped, or else ended.
@@ -66,6 +84,12 @@ data World {
   pane: tui.Pane = tui.Pane.new(80, 24, 0),
   in_flight: Deque<Sent> = Deque(),
   last_down: Map<Key, Duration> = Map(),
+  // Holds are numbered as they're typed. One ends at another key, or after 130 ms without its own.
+  hold: Int = 0,
+  last_typed: (Key, Duration) = (:space, 0s),
+  // The hold that the last key to reach the relay was part of.
+  delivered_hold: Int = 0,
+  choice: Choice = :off,
   // The relay has launched a console, and hasn't been told that it has ended.
   has_console: Bool = false,
   has_hung_up: Bool = false,
@@ -104,8 +128,13 @@ fn World.send(edit self, key: Key?) {
   if key is some(down) { @last_down[down] = @now }
   answers = @pane.push(@keyboard.next_probe(@now) else "")
   typed = if @now % 40ms == 0s { key } else { none }
-  @in_flight.push_back(Sent { answers, key: typed, at: @now })
-  if typed is some(pressed) { @lock = lock_after(@lock, pressed) }
+  if typed is some(pressed) {
+    @lock = lock_after(@lock, pressed)
+    if pressed != @last_typed.0 or @now - @last_typed.1 > 130ms { @hold += 1 }
+    @last_typed = (pressed, @now)
+  }
+
+  @in_flight.push_back(Sent { answers, key: typed, at: @now, hold: @hold })
 }
 
 table lock_after(lock: Lock, key: Key) -> Lock {
@@ -128,6 +157,7 @@ fn World.deliver(edit self, pace: Pace) {
     if sent.key is some(key) {
       bytes.add(key.bytes)
       keys.push((key, sent.at))
+      @delivered_hold = sent.hold
     }
   }
 
@@ -141,6 +171,11 @@ fn World.deliver(edit self, pace: Pace) {
   for at, (key, typed_at) in keys {
     expect (presses[at].typed_after else 0s) <= typed_at
     @relay.press(presses[at])
+    if Choice.all.first_where(choice => choice.key == key) is some(choice) {
+      is_live = keys.size == 1 and not presses[at].is_late(200ms)
+      if is_live or Int(choice) < Int(@choice) { @choice = choice }
+    }
+
     if edit @trips.last() is some(trip) and trip.stop_typed_at is none and trip.move == Int(key) {
       trip.last_repeat_at = max(trip.last_repeat_at, typed_at)
       age = @now - (presses[at].typed_after else 0s)
@@ -156,6 +191,11 @@ fn World.run_console(edit self) {
     @relay.receive("{line}\r\n")
     if edit @trips.last() is some(trip) and trip.ended_at is none {
       if line != "STOPPED" {
+        if not trip.is_start_answered {
+          trip.is_start_acknowledged = line == ["MOVING LEFT", "MOVING RIGHT"][trip.move]
+          trip.was_refused_before_stop = line == "AT LIMIT" and trip.stop_typed_at is none
+        }
+
         trip.is_start_answered = true
       } else if trip.is_start_answered and trip.stop_typed_at is not none {
         trip.ended_at = @now
@@ -186,7 +226,17 @@ fn World.carry_out(edit self, order: Order) {
 
     // Least of all does the arm reverse before it has stopped.
     expect @console.is_settled() and @trips.all(trip => trip.ended_at is not none)
-    @trips.push(Trip { move, started_at: @now, last_repeat_at: @now })
+
+    // However the link behaves, a hold that has made a step starts nothing else.
+    expect not @trips.any(trip => trip.ends_at is not none and trip.hold == @delivered_hold)
+    ends_at = @choice.time.map(time => @now + time)
+    @trips.push(Trip {
+      move,
+      started_at: @now,
+      hold: @delivered_hold,
+      ends_at,
+      last_repeat_at: @now,
+    })
   } else if edit @trips.last() is some(trip) and trip.ended_at is none {
     if order is :stop(_) { trip.stop_typed_at = trip.stop_typed_at else @now }
     if order is :interrupt | :hang_up | :kill {
@@ -206,6 +256,7 @@ fn World.check_arm(self) {
   } else {
     // The oldest key that counts is 200 ms old, and it counts for 130 ms.
     expect @now - (@last_down.get(Key.all[trip.move]) else -1h) <= 330ms
+    expect @now < (trip.ends_at else forever)
   }
 }
 
@@ -217,10 +268,25 @@ fn World.reset(edit self, pace: Pace) {
 
 // Whatever has gone wrong, a reset and a held key move the arm once the link and console behave.
 fn World.recover(edit self, direction: Direction) {
-  @play(List.filled(2, Stretch { key: none, steps: 120 }))
-  @reset(:at_once)
+  @prepare(:off)
   @play([Stretch { key: Key.all[direction], steps: 48 }])
   expect @console.moving == direction
+}
+
+// The same, but it returns as soon as the start is typed, and so before even a short step is over.
+fn World.begin_step(edit self, choice: Choice, direction: Direction) {
+  @prepare(choice)
+  (earlier, limit) = (@trips.size, @now + 240ms)
+  while @trips.size == earlier {
+    expect @now < limit
+    @play([Stretch { key: Key.all[direction], steps: 1 }])
+  }
+}
+
+fn World.prepare(edit self, choice: Choice) {
+  @play(List.filled(2, Stretch { key: none, steps: 120 }))
+  @reset(:at_once)
+  if @choice != choice { @play([Stretch { key: choice.key, steps: 8 }]) }
 }
 
 // Ends the session, while the last stretch goes on, and compares the journal with what happened.
@@ -242,7 +308,15 @@ fn World.quit(edit self, last: Stretch = Stretch { key: none, steps: 1 }) {
     row = rows[at]
     expect row.travel.move == trip.move and row.travel.started_at == trip.started_at
     expect row.is_confirmed == trip.is_confirmed and row.ended_at == trip.ended_at
-    expect row.overrun() >= row.ended_at - trip.last_repeat_at
+    expect (row.travel.step is none) == (trip.ends_at is none)
+    if trip.ends_at is some(end)
+        and trip.stop_typed_at == end
+        and not trip.was_refused_before_stop {
+      expect row.is_full_step == trip.is_start_acknowledged and row.overrun() == row.ended_at - end
+      continue
+    }
+
+    expect not row.is_full_step and row.overrun() >= row.ended_at - trip.last_repeat_at
     if trip.stop_typed_at is some(typed_at) {
       expect row.overrun() <= row.ended_at - typed_at + 135ms + trip.doubt
     }
@@ -261,6 +335,7 @@ test "the arm only moves while its key is, or has just been, down" (
       :play(stretch) => world.play([stretch])
       :reset(pace) => world.reset(pace)
       :recover(direction) => world.recover(direction)
+      :step(choice, direction) => world.begin_step(choice, direction)
     }
   }
 
@@ -352,4 +427,37 @@ test "a link that catches up while the space bar is held doesn't spoil the rhyth
   ])
 
   world.recover(0)
+}
+
+test "however the link stalls and drains, a hold makes one step, and the next hold makes another" (
+  stretches: List<(Pace, Steps)>,
+) {
+  held = Stretch { key: :left, steps: 120 }
+  var world = World.ready(prints_status: false)
+  world.begin_step(each(Choice.short, :long), 0)
+  world.play(stretches.map(((pace, steps)) => Stretch { ..held, pace, steps }))
+  world.play([held, Stretch { key: none, steps: 100 }])
+  expect world.trips.size == 1
+  world.play([held])
+  world.quit()
+  expect world.trips.size == 2 and world.relay.journal.movements[1].is_full_step
+}
+
+test "over a link with any steady delay, half a second off the key is enough for another step" (
+  lag: Lag,
+) {
+  let_go = Stretch { key: none, steps: 100, pace: :original }
+  var world = World.ready(prints_status: false)
+  world.play([Stretch { key: none, steps: lag, pace: :stalled }, let_go])
+  for key in [Key.two, :left, :left, :left] { world.play([Stretch { ..let_go, key }, let_go]) }
+  world.quit()
+  expect world.relay.journal.movements.map(row => row.is_full_step) == [true, true, true]
+}
+
+test "whatever the console does with a step, its row says what happened" {
+  var world = World.ready(prints_status: each(false, true))
+  world.begin_step(each(Choice.short, :medium, :long), 1)
+  world.play(List.filled(4, Stretch { key: :right, steps: 120, manner: each(Manner.all) }))
+  world.quit()
+  expect world.trips.size == 1
 }
