@@ -61,3 +61,14 @@ pub spec fn has_console_moved(history: [Entry]) -> Bool {
     else => has_console_moved(history[..history.size - 1])
   }
 }
+
+// Whether the console's first answer to the last start was that the arm had set off that way.
+pub spec fn was_start_acknowledged(history: [Entry]) -> Bool {
+  last = history.last() else return false
+  before = history[..history.size - 1]
+  match last {
+    :ordered(:start(_)) => false
+    :heard(:moving(move)) if is_start_pending(before) => starts_in(before).last() == move
+    else => was_start_acknowledged(before)
+  }
+}

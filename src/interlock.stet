@@ -2,7 +2,9 @@
 //
 // Only `decide` gives orders. So whatever was read before a command was typed has been heard before
 // it too, and can't pass for its acknowledgment.
-import ./history { Entry, arm_after, is_reset_owed, is_start_pending }
+import ./history {
+  Entry, arm_after, is_reset_owed, is_start_pending, starts_in, was_start_acknowledged,
+}
 import ./hold { Grip, Move }
 
 pub data Timeouts {
@@ -69,6 +71,11 @@ pub type Interlock {
   pub readonly history: ProofOnly<List<Entry>> = proof_only([]),
 }
   claim (@unanswered is not none) == is_start_pending(@history)
+  claim if @unanswered is some(move) {
+    starts_in(@history).last() == move and not @is_start_acknowledged
+  }
+  claim @is_start_acknowledged == was_start_acknowledged(@history)
+  claim @phase is not :stop_due(:step_over)
   claim if @phase is :at_rest { arm_after(@history) is :still and @unanswered is none }
   claim if @phase is :stopping | :interrupting { arm_after(@history) is :told_to_stop }
   claim if @phase is :offline | :launch_due { arm_after(@history) is :gone }
@@ -105,8 +112,10 @@ pub fn Interlock.hear(edit self, reply: Reply) {
       or (reply is :stopped and old @phase is :stopping | :interrupting)
   }
 
-  // Nor does it change which key has to be held.
-  claim if @current_move() is some(move) { (old self).current_move() == move }
+  // Nor does it change which key has to be held, or when a step ends.
+  claim if @current_move() is some(move) {
+    (old self).current_move() == move and @step_deadline() == (old self).step_deadline()
+  }
 
   // Once the start has been answered, a stop's confirmation is accepted, even after the interrupt
   // key.
@@ -185,6 +194,11 @@ pub fn Interlock.decide(
   claim if old @phase is :starting(move) | :moving(move) {
     if grip?.move != move or @is_quitting { result is some(:stop(_)) }
   }
+
+  // A step is stopped for its time exactly when that's up, whether or not its start was answered.
+  claim (result == :stop(:step_over)) == ((old self).step_deadline() is some(end) and now >= end)
+  claim if result is some(:start(_)) { @step_deadline() == step_time.map(time => now + time) }
+  claim if result is none { @step_deadline() == (old self).step_deadline() }
 
   // Whatever came before, no decision leaves an arm that may be moving without a stop, unless a key
   // is held or the console can't take commands.

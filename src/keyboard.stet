@@ -95,6 +95,10 @@ pub fn arrives_as_itself(stroke: tui.Keystroke) -> Bool {
 // No key that has yet to be read was typed before this. Until the terminal answers, only the wait
 // in this machine's own queue can be seen.
 pub fn Keyboard.typed_after(self) -> Duration? {
+  claim if (@probes.has_answered or not @allows_undated) and result is some(date) {
+    is_safe_date(date, @probes.answers.size, @probes.answers, @probes.questions)
+  }
+
   if @allows_undated and not @probes.has_answered { @empty_at } else { @probes.confirmed }
 }
 

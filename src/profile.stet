@@ -163,6 +163,9 @@ pub fn Profile.digit_for(self, key: Keystroke) -> Digit? {
 
 // None if steps are off.
 pub fn Profile.step(self, move: Move, digit: Digit) -> Step? {
+  claim (result is none) == (digit == 0)
+  claim if result is some(step) { step.digit == digit and step.time >= 10ms }
+
   if digit == 0 { return none }
   time = @movement(move).time_for(@distance(digit)) else panic("each step's time was checked")
   Step { digit, time }

@@ -1,6 +1,6 @@
 // All of a session's rules in one value, which takes key presses and the console's output, and
 // gives orders. It uses no ports.
-import ./history { Arm, Entry, arm_after, has_console_moved, starts_in }
+import ./history { Arm, Entry, arm_after, has_console_moved, starts_in, was_start_acknowledged }
 import ./hold { Grip, Hold }
 import ./interlock { Interlock, Order, Reply, Timeouts }
 import ./journal { Journal, Travel }
@@ -36,8 +36,15 @@ pub type Relay {
   // A movement gets its row before a reset is offered, so another console can't confirm its stop.
   claim if @journal.current is not none {
     has_console_moved(@interlock.history)
-      and @interlock.phase is not :launch_due
+      and @interlock.phase is not :launch_due | :launching
       and @reset_step is :unavailable
+  }
+
+  // A movement that nothing has stopped yet is timed by the step that the journal has for it.
+  claim if @interlock.current_move() is not none {
+    @journal.current is some(travel)
+      and travel.stop_reason is none
+      and @interlock.step_deadline() == travel.step.map(step => travel.started_at + step.time)
   }
 
   // The limits stay as the user gave them.
@@ -49,6 +56,14 @@ pub type Relay {
   claim every method {
     if (old @interlock).is_finished() { @interlock.is_finished() }
   }
+
+// Whether the keyboard is known to have left out a repeat, since the last key that arrived.
+spec fn Relay.was_silent(self, read_until: Duration?, now: Duration) -> Bool {
+  @hold is some(hold)
+    and read_until is some(time)
+    and time - @stepper.last_key_at > hold.rhythm.interval * 3 / 2
+    and now - @stepper.last_key_at > hold.rhythm.interval * 2 + 50ms
+}
 
 pub fn Relay.new(take profile: Profile, timeouts: Timeouts, max_age: Duration) -> Relay {
   claim result.max_age == max_age and result.interlock.timeouts == timeouts
@@ -114,6 +129,18 @@ pub fn Relay.press(edit self, press: Press) {
     @stepper.chosen == was_chosen
   }
 
+  // A step's key stays spent until another key comes, or a silence that wasn't the link's. Even a
+  // late or bunched repeat breaks a silence.
+  claim if (old @stepper).spent is some(move) and @stepper.spent != move {
+    (old self).was_silent(press.typed_after, press.arrived)
+      or (press.key is some(key)
+        and @profile.move_for(key) != move
+        and not press.is_cut_off
+        and not (old @stepper).is_torn)
+  }
+
+  claim if old @hold is not none and press.key is not none { @stepper.last_key_at == press.arrived }
+
   // Only a decision changes what's recorded of a movement.
   claim @journal.current == (old @journal).current
   claim @journal.movements == (old @journal).movements
@@ -147,6 +174,16 @@ pub fn Relay.press(edit self, press: Press) {
 
 // Call it once the keys of a read have been pressed, with the date that the next key would get.
 pub fn Relay.notice_silence(edit self, read_until: Duration?, now: Duration) {
+  claim @interlock == old @interlock and @journal == old @journal and @hold == old @hold
+  claim @reset_step == old @reset_step
+  claim @stepper == old @stepper
+    or ((old self).was_silent(read_until, now) and @stepper.chosen == (old @stepper).chosen)
+
+  // Half a second is enough at any rhythm, if the next key would be under 200 ms old.
+  claim if @hold is not none and read_until is some(time) and now - time < 200ms {
+    if now - @stepper.last_key_at >= 500ms { @stepper.spent is none }
+  }
+
   if @hold is some(hold) { @stepper.notice_silence(read_until, now, hold.rhythm) }
 }
 
@@ -167,7 +204,7 @@ fn Relay.step_reset(edit self, press: Press) {
 // Takes what the console has printed.
 pub fn Relay.receive(edit self, output: [u8]) {
   claim if old @interlock.fault is not none { @interlock.fault is not none }
-  claim @reset_step == old @reset_step and @hold == old @hold
+  claim @reset_step == old @reset_step and @hold == old @hold and @stepper == old @stepper
 
   // Nothing that it prints moves a deadline.
   claim @interlock.deadline == (old @interlock).deadline
@@ -194,13 +231,14 @@ fn Relay.look_for_ready(edit self, text: Str) {
 
 pub fn Relay.hear(edit self, reply: Reply) {
   claim @interlock.history == (old @interlock).history + [Entry.heard(reply)]
-  claim @hold == old @hold
+  claim @hold == old @hold and @stepper == old @stepper
 
   @interlock.hear(reply)
 }
 
 pub fn Relay.quit(edit self) {
   claim @interlock.is_quitting and @interlock.fault == (old @interlock).fault
+  claim @stepper == old @stepper
   claim if (old @interlock).is_escalating() {
     @interlock.phase == (old @interlock).phase and @interlock.deadline == (old @interlock).deadline
   }
@@ -241,6 +279,24 @@ pub fn Relay.decide(edit self, now: Duration) -> Order? {
     result is some(:stop(_))
   }
 
+  // A spent key starts nothing, and a step spends its key.
+  claim @stepper.chosen == (old @stepper).chosen
+  claim if result is some(:start(move)) {
+    (old @stepper).spent != move and (@stepper.spent == move) == (@stepper.chosen != 0)
+  } else {
+    @stepper == old @stepper
+  }
+
+  // Once a step has started, no decision leaves the arm without a stop when its time is up, unless
+  // the console can't take commands.
+  claim if result is not some(:start(_))
+      and @journal.current is some(travel)
+      and travel.step is some(step) {
+    if now >= travel.started_at + step.time and arm_after(@interlock.history) is :maybe_moving {
+      @interlock.phase is :hanging_up | :killing
+    }
+  }
+
   // Each step of the escalation is ordered exactly when the last one's time is up.
   spec is_overdue = now >= (old @interlock).deadline
   claim (result == :interrupt) == ((old @interlock).phase is :stopping and is_overdue)
@@ -251,12 +307,27 @@ pub fn Relay.decide(edit self, now: Duration) -> Order? {
     @interlock.deadline == now + @interlock.timeouts.reply
   }
 
-  // A movement is recorded from its start, and as held only until it's told to stop.
+  // A movement is recorded from its start, as the step that's chosen then. It's recorded as held
+  // only until it's told to stop, and as having had its time only if nothing stopped it sooner.
   claim if result is some(:start(move)) {
-    @journal.current == Travel { move, started_at: now, held_until: now }
+    @journal.current == Travel {
+      move,
+      started_at: now,
+      held_until: now,
+      step: @profile.step(move, @stepper.chosen),
+    }
+  } else if result is some(:stop(:step_over)) {
+    (old @journal).current is some(before)
+      and before.stop_reason is none
+      and before.step is some(step)
+      and now >= before.started_at + step.time
+      and @journal.current
+        == Travel { ..before, held_until: before.started_at + step.time, stop_reason: :step_over }
   } else if @journal.current is some(travel) {
     (old @journal).current is some(before)
       and travel.started_at == before.started_at
+      and travel.step == before.step
+      and (travel.stop_reason == :step_over) == (before.stop_reason == :step_over)
       and travel.held_until
         == if @grip(now) is some(grip) and (old @interlock).current_move() == grip.move {
           max(before.held_until, grip.down_at)
@@ -274,6 +345,7 @@ pub fn Relay.decide(edit self, now: Duration) -> Order? {
       and row.travel == travel
       and row.overrun() == now - travel.held_until
       and arm_after(past) == if row.is_confirmed { Arm.still } else { :gone }
+      and row.is_full_step == (travel.stop_reason == :step_over and was_start_acknowledged(past))
   } else {
     @journal.movements == (old @journal).movements
   }

@@ -73,12 +73,24 @@ fn with_steps(
   movements: [Finished],
   profile: Profile,
 ) -> List<List<Text>> {
+  proved require rows.size == movements.size + 1 and every row in rows { row.size == 6 }
+
+  // Each movement's step goes in its own row, and the other cells stay as they were.
+  claim result.size == movements.size + 1
+  claim every at, movement in movements {
+    result[at + 1] == (old rows)[at + 1][..2] + [step(movement, profile)] + (old rows)[at + 1][2..]
+  }
+
   rows[0].insert(2, "Step")
   for at, movement in movements { rows[at + 1].insert(2, step(movement, profile)) }
   rows
 }
 
 fn step(movement: Finished, profile: Profile) -> Text {
+  claim if movement.travel.step is not none and not movement.is_full_step {
+    result.ends_with(", cut short")
+  }
+
   taken = movement.travel.step else return "-"
   length = "{profile.distance(taken.digit)} {profile.movement(movement.travel.move).unit}"
   if movement.is_full_step { length } else { "{length}, cut short" }
