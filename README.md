@@ -25,6 +25,33 @@ doesn't change an earlier report.
 `tmp/held --help` lists the time limits. The exit code is 1 if the keys were ever locked, 2 if the
 session was refused or its console couldn't start, and 3 if the report couldn't be printed or saved.
 
+## Steps
+To line the arm up, press `1`, `2` or `3` for steps of 1, 5 or 20 mm. Each hold then moves the arm that
+far and stops it, and letting go stops it sooner. `0` turns steps off, which is how a session begins. A
+digit that's late or came in a bunch may shorten the step, but never lengthens it or turns steps off.
+
+For another step, let go of the key and hold it again. A link that stalls isn't letting go, and if the
+terminal's answers leave it in doubt, the key is taken to be still down. On a healthy link, half a second
+off the key is enough, and so is pressing another key.
+
+If the session had a step, the report has a column for it:
+
+     Start  Move   Step                Held  Overrun  Distance  Stop
+    2.28 s  left   5 mm              0.10 s     2 ms    0.1 mm  confirmed
+    4.76 s  raise  20 mm, cut short  0.28 s   140 ms    2.8 mm  confirmed
+    7.24 s  left   -                 1.04 s   150 ms    7.5 mm  confirmed
+
+A step is full if it ran until its time was up and the console acknowledged its start, however late. For
+one that ran until its time was up, Held is that time, and the overrun runs from then.
+
+Steps have three limits:
+- A step is timed and not measured, so it's only as true as the speed that the profile states. On an idle
+  machine, the time from typing the start to typing the stop is right to within 5 ms.
+- A frozen relay can't end a step. The arm runs on until it wakes, which the report shows as overrun.
+- Where keys are only judged by rhythm, as behind tmux or screen or with a terminal that doesn't answer, a
+  stall can't be told from a release. Two repeats and 50 ms of silence then count as letting go, so a hold
+  can make another step after each such stall.
+
 ## Your own simulator
 Copy [demo/profile.json](demo/profile.json), which is the default, and pass it as `--profile`.
 
@@ -35,6 +62,7 @@ Copy [demo/profile.json](demo/profile.json), which is the default, and pass it a
 | `refused` | Optional. The line with which the console turns down a start. It mustn't be printed for anything else |
 | `ready` | Optional. Text to wait for before anything is typed at a new console |
 | `prompt` | Optional. The console's prompt, to skip at the front of a line |
+| `steps` | Optional. One to nine distances, each larger than the last, in each move's own unit. Each has to take from 10 ms to 60 s for every move. The digits from `1` up choose them, so no move may have one of those or `0` as its key |
 
 An acknowledgment has to match a whole line, or the front of one if it ends in `*`. Every start has to
 get its `started` line or the `refused` one. Until it does, no stop is confirmed, so a console that
@@ -52,9 +80,10 @@ These may be used:
 | `backspace` | `alt` or none |
 | `enter`, `space` | `alt` |
 
-The exceptions are `ctrl+c` and `ctrl+r`, which the relay needs, and `alt+[`, `alt+]`, `alt+_`,
-`alt+shift+o` and `alt+shift+p`, which like `esc` look like the front of a longer sequence. The relay
-can't tell if your terminal or desktop keeps a key for itself, as many do `shift+insert` and `alt+tab`.
+The exceptions are `ctrl+c`, `ctrl+r` and any digits for steps, which the relay needs, and `alt+[`,
+`alt+]`, `alt+_`, `alt+shift+o` and `alt+shift+p`, which like `esc` look like the front of a longer
+sequence. The relay can't tell if your terminal or desktop keeps a key for itself, as many do
+`shift+insert` and `alt+tab`.
 
 ## How late keys are found
 Keys carry no time, so the relay keeps asking the terminal where its cursor is. A key that follows an
@@ -102,11 +131,22 @@ These hold for the relay's decisions, given the keys and the acknowledgments tha
   Enter that was typed after it. Nothing that the console prints lifts the lock.
 - A session doesn't finish until its console has ended.
 
+**Steps**
+- A step is told to stop at the first decision once its time is up, or sooner, even if its start is
+  unanswered. If the console has gone, it's hung up instead. Working out that time is only tested.
+- Once a step has begun, its key starts nothing until another key comes, or until it has been silent for
+  two repeats and 50 ms, and the keys' dates show that a repeat was left out at the keyboard. Those dates
+  are as sure as the first rule under Keys says.
+- A key that's late or came in a bunch never lengthens the step or turns steps off.
+
 **The report**
 - By then each movement that was started has one row, in order, and there are no others.
 - A row's overrun runs until the decision at which the stop had been confirmed or the console had
   ended. It begins at the start command, or no later than one of its key's repeats could have been typed.
-  That it doesn't begin needlessly early is only tested.
+  That it doesn't begin needlessly early is only tested. For a step that ran until its time was up, it
+  begins exactly then.
+- A step is recorded as full just if nothing stopped it before its time was up, and the console's first
+  answer to its start acknowledged it. Any other is worded as cut short.
 - A row says "confirmed" only if its own console confirmed the stop.
 - With `--report`, no session runs until the path has been checked. What that check finds is only tested.
 
@@ -121,12 +161,15 @@ there's a console to give an order to. A wrong one would end the program, and th
 - Recognizing the acknowledgments in the console's output, and noticing that it has gone.
 - Carrying out the orders, with the console's own interrupt key, and doing so on time, even if the
   terminal stalls or the relay wakes from a freeze.
+- Which steps a profile may have, which digit chooses each, and ending one within 5 ms.
+- That half a second off the key, or another key, allows another step, and that a sequence which the link
+  cuts in two doesn't.
 - Ending in order at a signal, and saving the report.
 - Telling whether a report can be saved, and that a refusal changes no file.
-- The report's distances, incidents and layout, the way it writes a time, the terminal's line, and the
-  screen.
+- The report's distances, incidents and layout, when it has the Step column, the way it writes a time, the
+  terminal's line, and the screen.
 
 The tests in src/ use simulated time. They include generated sessions, in which the link stalls and the
-console is slow, refuses, runs away, hangs, exits or prints its status. Those compare each start, lock,
-reset, quit and row with what the keys and the arm really did. The scripts in test/ need Python 3, and
-use real terminals, processes and signals.
+console is slow, refuses, runs away, hangs, exits or prints its status. Those compare each start, step,
+lock, reset, quit and row with what the keys and the arm really did. The scripts in test/ need Python 3,
+and use real terminals, processes and signals.
