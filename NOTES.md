@@ -82,6 +82,7 @@ None.
   focus stops a step, but isn't letting go. Nor is a repeat or an answer that the link cuts in two, which
   reads as Esc and other keys. A real Esc with nothing behind it for 50 ms looks the same.
 - A step has run until its time was up if nothing had stopped it by then. So one that a frozen relay ends
-  late is full, and the excess is its overrun.
+  late is full, and the excess is its overrun. But it's cut short if the console has meanwhile stopped or
+  gone, since that may have come first.
 - A step's start is acknowledged only if the first answer to it is that move's `started` line.
 - After a step that was cut short, the screen says so until its key has been let go.

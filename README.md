@@ -145,7 +145,7 @@ These hold for the relay's decisions, given the keys and the acknowledgments tha
   ended. It begins at the start command, or no later than one of its key's repeats could have been typed.
   That it doesn't begin needlessly early is only tested. For a step that ran until its time was up, it
   begins exactly then.
-- A step is recorded as full just if nothing stopped it before its time was up, and the console's first
+- A step is recorded as full only if nothing stopped it before its time was up, and the console's first
   answer to its start acknowledged it. Any other is worded as cut short.
 - A row says "confirmed" only if its own console confirmed the stop.
 - With `--report`, no session runs until the path has been checked. What that check finds is only tested.
