@@ -24,6 +24,11 @@ None.
     frozen relay can't end a step, as README.md says.
 12. A late or bunched key never lengthens the step or turns steps off.
 13. The report never shows a step as full unless it was.
+14. Suspending and resuming loses nothing: the console, the rhythm, the step, a lock and the report's rows
+    are all kept.
+15. While it's suspended, the relay reads nothing from my terminal and writes nothing to it.
+16. The relay suspends only once the arm has been confirmed stopped or the console has ended, since it
+    can't keep rules 1 and 4 while it's suspended.
 
 ## Other rules
 - A profile gives the console's words. Each command is one line, acknowledged by one line, in order, and
@@ -59,7 +64,7 @@ None.
 - If the console reports motion while the arm should be at rest, a stop is typed.
 - Ctrl-C, a closed terminal and any signal that would end a program and can be caught all stop the arm,
   with the usual escalation, and then hang up. Repeating one doesn't hurry that, and the report is still
-  written. SIGTSTP, the request to suspend, is ignored.
+  written.
 - After a freeze, the relay leaves the terminal alone until the arm has stopped or the console has
   ended. So it reads no keys and draws nothing until then.
 - An overrun is the most that the arm can have run on. It lasts from the earliest that the last repeat
@@ -86,3 +91,15 @@ None.
   gone, since that may have come first.
 - A step's start is acknowledged only if the first answer to it is that move's `started` line.
 - After a step that was cut short, the screen says so until its key has been let go.
+- Ctrl-Z and SIGTSTP stop a movement, and wait for the confirmation. If none comes, the usual escalation runs
+  first, so that console may be hung up. They also wait for a new console to confirm its first stop, and
+  for a stalled terminal to take output.
+- From Ctrl-Z or SIGTSTP until the relay suspends, keys are taken to be meant for the shell. They move
+  nothing, choose no step and reset nothing, and the shell doesn't get them. Ctrl-C still quits, in place
+  of suspending, and a relay that's quitting doesn't suspend.
+- SIGTSTP cancels a reset that's waiting for Enter, as Ctrl-Z does. It isn't letting go of a step's key, and
+  nor is the time spent suspended.
+- After `bg`, the shell lists the job as stopped again. "resumed" is when the relay has the terminal back.
+- `kill %1`, or closing the terminal, ends a suspended session without `fg`. The report is then saved and
+  printed as usual, with no "resumed". A signal other than SIGTERM, SIGHUP or SIGQUIT waits for `fg`.
+- Where nothing could resume the relay, Ctrl-Z still stops a movement, and the screen is drawn again.
