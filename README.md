@@ -80,8 +80,8 @@ These may be used:
 | `backspace` | `alt` or none |
 | `enter`, `space` | `alt` |
 
-The exceptions are `ctrl+c`, `ctrl+r` and any digits for steps, which the relay needs, and `alt+[`,
-`alt+]`, `alt+_`, `alt+shift+o` and `alt+shift+p`, which like `esc` look like the front of a longer
+The exceptions are `ctrl+c`, `ctrl+r`, `ctrl+z` and any digits for steps, which the relay needs, and
+`alt+[`, `alt+]`, `alt+_`, `alt+shift+o` and `alt+shift+p`, which like `esc` look like the front of a longer
 sequence. The relay can't tell if your terminal or desktop keeps a key for itself, as many do
 `shift+insert` and `alt+tab`.
 

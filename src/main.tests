@@ -573,6 +573,15 @@ test "a profile is refused if a move's key wouldn't arrive as itself" {
   })
 }
 
+test "a profile is refused if it gives Ctrl-Z to a move" {
+  with_machine(() => {
+    app = launch_with_keys("ctrl+z")
+    expect app.exit_code() == 2 and Exec.calls.is_empty() and read_file("out") is none
+    expect app.terminal_output()
+      == "held: can't use the profile: left: the relay needs ctrl+z for itself\r\n"
+  })
+}
+
 test "any other key moves the arm" {
   (key, sent) = each(
     ("tab", "\t"),
@@ -580,6 +589,8 @@ test "any other key moves the arm" {
     ("ctrl+h", "\u{8}"),
     ("ctrl+j", "\n"),
     ("alt+a", "\u{1b}a"),
+    ("ctrl+alt+z", "\u{1b}\u{1a}"),
+    ("z", "z"),
     ("A", "A"),
     ("shift+a", "A"),
     ("shift+left", "\u{1b}[1;2D"),

@@ -9,6 +9,7 @@ pub const measure_key = Keystroke { key: :char(' ') }
 pub const reset_key = Keystroke { key: :char('r'), mods: :ctrl }
 pub const confirm_key = Keystroke { key: :enter }
 pub const quit_key = Keystroke { key: :char('c'), mods: :ctrl }
+pub const suspend_key = Keystroke { key: :char('z'), mods: :ctrl }
 
 type Line = Text where is_line(it), "has to be one line of text"
 
@@ -87,7 +88,7 @@ fn Profile.problem(self) -> Text? {
   }
 
   for at, move in @moves {
-    if [measure_key, reset_key, confirm_key, quit_key].has(move.key) {
+    if [measure_key, reset_key, confirm_key, quit_key, suspend_key].has(move.key) {
       return "{move.name}: the relay needs {move.key} for itself"
     }
 

@@ -118,7 +118,7 @@ test "each key that a profile may name moves the arm its own way, whichever othe
 // The keys that README.md lists.
 fn is_listed(stroke: Keystroke) -> Bool {
   mods = stroke.mods
-  left_out = "space enter ctrl+c ctrl+r alt+[ alt+] alt+_ alt+shift+o alt+shift+p"
+  left_out = "space enter ctrl+c ctrl+r ctrl+z alt+[ alt+] alt+_ alt+shift+o alt+shift+p"
   if mods.has_super or left_out.words().has("{stroke}") { return false }
 
   match stroke.key {
