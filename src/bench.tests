@@ -65,3 +65,11 @@ pub fn Bench.hold(edit self, key: Str, repeats: Int, age: Duration = 0s) {
     @wait(interval)
   }
 }
+
+// Lets time pass with the relay suspended, so that it decides nothing.
+pub fn Bench.suspend(edit self, time: Duration) {
+  expect @relay.can_suspend()
+  @relay.record_suspension(@now)
+  @now += time
+  @relay.resume(@now)
+}

@@ -28,7 +28,7 @@ pub data Finished { travel: Travel, ended_at: Duration, is_confirmed: Bool, is_f
 // The arm was due to stop at some time from `held_until` on, so this is the most that it can be.
 pub fn Finished.overrun(self) -> Duration { @ended_at - @travel.held_until }
 
-pub type Incident = locked(Fault) | ordered(Order) | disconnected | reset
+pub type Incident = locked(Fault) | ordered(Order) | disconnected | reset | suspended | resumed
 
 pub type Journal {
   pub readonly movements: List<Finished> = [],
@@ -109,6 +109,13 @@ pub fn Journal.record(edit self, order: Order, step: Step?, now: Duration) {
   }
 
   if not is_routine { @incidents.push((now, :ordered(order))) }
+}
+
+pub fn Journal.suspend(edit self, time: Duration) { @incidents.push((time, :suspended)) }
+
+// If the relay couldn't be suspended, there's nothing to record.
+pub fn Journal.resume(edit self, now: Duration) {
+  if @incidents.last() is some((_, :suspended)) { @incidents.push((now, :resumed)) }
 }
 
 pub fn Journal.is_latest_a_full_step(self, interlock: Interlock) -> Bool {

@@ -23,6 +23,8 @@ pub type Relay {
   pub readonly hold: Hold? = none,
   pub readonly stepper: Stepper = Stepper.new(),
   pub readonly reset_step: ResetStep = :unavailable,
+  // From a request to suspend until the session goes on.
+  pub readonly is_suspending: Bool = false,
   pub readonly journal: Journal = Journal.new(),
   // The latest lines that the console has printed, to show the trainee.
   pub readonly recent_lines: List<Text> = [],
@@ -122,8 +124,11 @@ pub fn Relay.press(edit self, press: Press) {
     0 < @stepper.chosen <= was_chosen
   }
 
-  // Otherwise a digit that's on offer is taken, and no other key changes the choice.
-  claim if press.key is some(key) and @profile.digit_for(key) is some(digit) {
+  // Otherwise a digit that's on offer is taken, unless it was meant for the shell, and no other key
+  // changes the choice.
+  claim if not old @is_suspending
+      and press.key is some(key)
+      and @profile.digit_for(key) is some(digit) {
     @stepper.chosen == digit or (@stepper.chosen == was_chosen and not press.is_live(@max_age))
   } else {
     @stepper.chosen == was_chosen
@@ -145,18 +150,21 @@ pub fn Relay.press(edit self, press: Press) {
   claim @journal.current == (old @journal).current
   claim @journal.movements == (old @journal).movements
 
-  @step_reset(press)
-
   // Stopping is always safe, so a late key may still quit, or end a hold.
   if press.key == quit_key { @interlock.quit() }
 
+  pressed = if press.key is some(key) { @profile.move_for(key) } else { none }
+  if @hold is some(hold) { @stepper.press(press, pressed, hold.rhythm) }
+
+  // What's typed after a request to suspend is meant for the shell.
+  if @is_suspending { return }
+
+  @step_reset(press)
   if press.key is some(key) and @profile.digit_for(key) is some(digit) {
     @stepper.choose(digit, press.is_live(@max_age))
   }
 
   if edit @hold is some(hold) {
-    pressed = if press.key is some(key) { @profile.move_for(key) } else { none }
-    @stepper.press(press, pressed, hold.rhythm)
     if pressed is some(move) {
       hold.press(move, press, @max_age)
       @journal.count_if_discarded(press, @max_age)
@@ -244,6 +252,31 @@ pub fn Relay.quit(edit self) {
   }
 
   @interlock.quit()
+}
+
+// Ends any hold, so that the arm is stopped, and cancels a reset that's waiting for Enter.
+pub fn Relay.ask_to_suspend(edit self) {
+  @is_suspending = true
+  if edit @hold is some(hold) { hold.release() }
+  if @reset_step is :asked(since) { @reset_step = :offered(since) }
+}
+
+// A suspended relay can't stop the arm, so it has to wait until the last movement is over.
+pub fn Relay.can_suspend(self) -> Bool {
+  @is_suspending
+    and not @interlock.is_quitting
+    and @interlock.phase is :at_rest | :offline
+    and @journal.current is none
+}
+
+// Call it on waking, since only then is it known that the relay really was suspended.
+pub fn Relay.record_suspension(edit self, began: Duration) { @journal.suspend(began) }
+
+// Goes on with the session, whether or not it could be suspended.
+pub fn Relay.resume(edit self, now: Duration) {
+  @is_suspending = false
+  @stepper.restart_silence(now)
+  @journal.resume(now)
 }
 
 pub fn Relay.grip(self, now: Duration) -> Grip? {

@@ -1,4 +1,4 @@
-import ./bench { Bench }
+import ./bench { Bench, interval }
 
 test "a held key moves the arm until it's let go" {
   var bench = Bench.ready()
@@ -171,4 +171,94 @@ test "a click stops a step, but isn't letting go" {
   bench.relay.press(Press { key: none, arrived: bench.now, typed_after: bench.now, is_alone: true })
   bench.hold("left", 30)
   expect bench.orders == [:start(0), :stop(:released)]
+}
+
+test "a request to suspend stops the arm, though its key is held, and waits for the confirmation" {
+  var bench = Bench.ready()
+  bench.hold("left", 10)
+  bench.is_answering = false
+  bench.relay.ask_to_suspend()
+  bench.wait(5ms)
+  expect bench.orders == [:start(0), :stop(:released)]
+  bench.hold("left", 10)
+  expect not bench.relay.can_suspend()
+
+  bench.print("STOPPED")
+  bench.hold("left", 10)
+  expect bench.relay.can_suspend() and bench.orders.size == 2
+
+  bench.is_answering = true
+  bench.suspend(1m)
+  bench.hold("right", 10)
+  expect bench.orders[2..] == [:start(1)]
+  expect bench.relay.journal.movements is [row] and row.overrun() < 500ms
+}
+
+test "a request to suspend waits for the whole escalation, and the lock outlasts it" {
+  var bench = Bench.ready()
+  bench.hold("left", 10)
+  bench.is_answering = false
+  bench.relay.ask_to_suspend()
+  for _ in 0..400 {
+    bench.wait(5ms)
+    expect not bench.relay.can_suspend()
+  }
+
+  bench.relay.hear(:ended)
+  bench.wait(5ms)
+  bench.suspend(1m)
+  bench.hold("left", 10)
+  expect bench.orders == escalation + [:hang_up, :kill] and bench.relay.interlock.fault is not none
+}
+
+test "a request to suspend waits for a new console's first stop" {
+  var bench = Bench.new(profile.standard())
+  bench.is_answering = false
+  bench.relay.ask_to_suspend()
+  for _ in 0..400 {
+    expect not bench.relay.can_suspend()
+    bench.wait(5ms)
+  }
+
+  bench.print("STOPPED")
+  expect bench.relay.can_suspend()
+}
+
+test "keys that were meant for the shell choose no step and reset nothing, but Ctrl-C quits" {
+  var bench = Bench.locked()
+  bench.hold("2", 1)
+  bench.relay.ask_to_suspend()
+  for key in ["0", "1", "ctrl+r", "enter"] { bench.hold(key, 1) }
+  expect bench.relay.stepper.chosen == 2 and bench.relay.interlock.fault is not none
+  expect bench.relay.can_suspend()
+
+  bench.press("ctrl+c")
+  expect bench.relay.interlock.is_quitting and not bench.relay.can_suspend()
+}
+
+test "suspending cancels a reset that's waiting for Enter" {
+  var bench = Bench.locked()
+  bench.hold("ctrl+r", 1)
+  bench.relay.ask_to_suspend()
+  bench.suspend(3s)
+  bench.hold("enter", 1)
+  expect bench.relay.interlock.fault is not none
+  for key in ["ctrl+r", "enter"] { bench.hold(key, 1) }
+  expect bench.relay.interlock.fault is none
+}
+
+test "a step's key that's held through a suspension makes no other step" {
+  var bench = Bench.ready()
+  bench.press("1")
+  bench.hold("left", 10)
+  bench.relay.ask_to_suspend()
+  bench.hold("left", 10)
+  bench.suspend(3s)
+  bench.wait(interval)
+  bench.hold("left", 30)
+  expect bench.orders == one_step
+
+  bench.wait(500ms)
+  bench.hold("left", 30)
+  expect bench.orders == one_step + one_step
 }

@@ -151,6 +151,8 @@ fn describe(incident: Incident) -> Text {
     :locked(fault) => "locked, as {explain(fault)}"
     :disconnected => "the console closed its terminal"
     :reset => "reset by the trainee"
+    :suspended => "suspended"
+    :resumed => "resumed"
     :ordered(:stop(_)) => "stopped a movement that nobody asked for"
     :ordered(:interrupt) => "typed the interrupt key"
     :ordered(:hang_up) => "hung up"

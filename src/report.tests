@@ -115,3 +115,23 @@ test "a step that a frozen relay ends late has the excess as its overrun" {
   bench.wait(10ms)
   expect text(bench.relay, :by_answers).contains(row)
 }
+
+test "a suspension is reported with both of its times, unless it couldn't take place" {
+  var bench = Bench.ready()
+  for _ in 0..2 {
+    bench.relay.ask_to_suspend()
+    bench.suspend(3s)
+    bench.relay.ask_to_suspend()
+    bench.wait(1s)
+    bench.relay.resume(bench.now)
+  }
+
+  expect text(bench.relay, :by_answers).cut_text("moved.\n\n").1 == """
+    Incidents:
+        0.80 s  suspended
+        3.80 s  resumed
+        4.80 s  suspended
+        7.80 s  resumed
+
+    """
+}

@@ -54,6 +54,9 @@ pub fn Stepper.press(edit self, press: Press, move: Move?, rhythm: Rhythm) {
   }
 }
 
+// Call it when keys may have gone to the shell, since a spent key's repeats could be among them.
+pub fn Stepper.restart_silence(edit self, now: Duration) { @last_key_at = now }
+
 // Every key that was typed before `read_until` has arrived. Only a silence before then is known to
 // have been at the keyboard, and not in the link.
 pub fn Stepper.notice_silence(edit self, read_until: Duration?, now: Duration, rhythm: Rhythm) {
