@@ -908,3 +908,74 @@ test "without steps a digit may move the arm, and a session with no step has no 
     expect trainee.report()[0] == ["Start", "Move", "Held", "Overrun", "Distance", "Stop"]
   })
 }
+
+// The simulated machine has no shell, so nothing there is really suspended. See test/suspend.py.
+const leaves_screen = "\u{1b}[?1049l"
+
+fn ask_to_suspend(app: HostProcess, is_signal: Bool) {
+  if is_signal { app.signal(:tstp) } else { app.type_text("\u{1a}") }
+}
+
+test "where nothing could resume it, the session carries on, with no incidents" {
+  is_signal = each(false, true)
+  with_machine(() => {
+    var trainee = Trainee.new(moves("LEFT"))
+    ask_to_suspend(trainee.app, is_signal)
+    trainee.wait(100ms)
+    expect trainee.app.terminal_output().count(leaves_screen) == 1
+    expect screen(trainee.app).starts_with(" AT REST")
+    trainee.press(left, 1s)
+    expect trainee.commands == ["MOVE LEFT", "STOP"] and quit(trainee.app) == 0
+    expect read_file("out") is some(saved) and not saved.contains("Incidents")
+  })
+}
+
+test "the screen isn't given up until the arm has stopped, however much that takes" {
+  is_signal = each(false, true)
+  slow: List<ScriptStep> = [:read_until("STOP\r"), :sleep(400ms), :stdout("STOPPED\r\n")]
+  runaway = answers("\u{3}STOP", "STOPPED")
+  (ending, wait, commands) =
+    each((slow, 400ms, 2), (runaway, 500ms, 3), (List<ScriptStep>(), 1s, 3))
+
+  with_machine(() => {
+    var trainee = Trainee.new(starts_left() + ending)
+    trainee.hold(left, 1s)
+    ask_to_suspend(trainee.app, is_signal)
+    trainee.wait(2ms)
+    expect trainee.commands == ["MOVE LEFT", "STOP"]
+    trainee.wait(wait - 10ms)
+    expect not trainee.app.terminal_output().contains(leaves_screen)
+    trainee.wait(100ms)
+    expect trainee.app.terminal_output().contains(leaves_screen)
+    expect trainee.commands.size == commands
+  })
+}
+
+test "the screen isn't given up while an answer is on its way, unless it's 300 ms late" {
+  (stall, wait) = each((200ms, 200ms), (2s, 350ms))
+  with_machine(() => {
+    var trainee = Trainee.new([])
+    trainee.stall(0s, stall)
+    trainee.wait(50ms)
+    trainee.app.signal(:tstp)
+    trainee.wait(wait - 55ms)
+    expect not trainee.app.terminal_output().contains(leaves_screen)
+    trainee.wait(15ms)
+    expect trainee.app.terminal_output().contains(leaves_screen)
+  })
+}
+
+test "Ctrl-C or a signal ends a session that's waiting to suspend" {
+  signal: unix.SignalKind? = each(none, :term, :int)
+  with_machine(() => {
+    var trainee = Trainee.new([])
+    trainee.stall(0s, 2s)
+    trainee.wait(50ms)
+    trainee.app.signal(:tstp)
+    trainee.wait(50ms)
+    if signal is some(kind) { trainee.app.signal(kind) } else { trainee.app.type_text("\u{3}") }
+    expect trainee.app.wait_for_exit(1s) == Int(signal?.exit_code() else 0)
+    expect read_file("out") is not none
+    expect trainee.app.terminal_output().count(leaves_screen) == 1
+  })
+}

@@ -5,7 +5,7 @@ import ./hold { Grip, Hold }
 import ./interlock { Interlock, Order, Reply, Timeouts }
 import ./journal { Journal, Travel }
 import ./keyboard { Press }
-import ./profile { Profile, confirm_key, measure_key, quit_key, reset_key }
+import ./profile { Profile, confirm_key, measure_key, quit_key, reset_key, suspend_key }
 import ./replies { Lines }
 import ./rhythm { Meter }
 import ./stepper { Stepper }
@@ -178,6 +178,8 @@ pub fn Relay.press(edit self, press: Press) {
   } else if @meter.add(press.arrived) is some(rhythm) {
     @hold = Hold.new(rhythm)
   }
+
+  if press.key == suspend_key { @ask_to_suspend() }
 }
 
 // Call it once the keys of a read have been pressed, with the date that the next key would get.

@@ -262,3 +262,10 @@ test "a step's key that's held through a suspension makes no other step" {
   bench.hold("left", 30)
   expect bench.orders == one_step + one_step
 }
+
+test "Ctrl-Z counts even if it's late or came in a bunch, while locked or with no rhythm" {
+  var bench = each(Bench.new(profile.standard()), Bench.ready(), Bench.locked())
+  bench.press("ctrl+z", age: each(0s, 1h), is_alone: each(true, false))
+  bench.wait(50ms)
+  expect bench.relay.can_suspend()
+}

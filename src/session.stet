@@ -11,6 +11,7 @@ import ./keyboard { Keyboard }
 import ./outbox { Outbox }
 import ./relay { Relay }
 import ./report
+import ./signals { stop_job, with_suspend_requests }
 import ./simulator { CannotStart, Simulator }
 import ./view
 
@@ -19,7 +20,7 @@ const tick = 5ms
 
 const frame_period = 40ms
 
-// How long to stay after the console has ended, for an answer that the terminal still owes.
+// How long to stay before leaving the terminal to the shell, for an answer that it still owes.
 const last_answer_wait = 300ms
 
 pub type Session {
@@ -69,25 +70,73 @@ pub fn Session.run(edit self, screen: terminal.Screen, signals: SignalQueue) {
   // By then every movement that was started has its row.
   claim @relay.journal.movements.map(row => row.travel.move) == starts_in(@relay.interlock.history)
 
-  // Only the outbox writes to the terminal, since any other write could wait for it.
-  claim never uses Stdout except [Outbox.send]
+  // Only the outbox writes to the terminal, since any other write could wait for it. Suspending
+  // may, as the arm can't be moving then.
+  claim never uses Stdout except [Outbox.send, Session.suspend]
 
-  while not @relay.interlock.is_quitting and not tasks.is_canceled() { @round(screen, signals) }
+  loop {
+    with_suspend_requests(requests => @attend(screen, signals, requests))
+    if @relay.interlock.is_finished() { return }
+    @suspend(screen)
+  }
+}
+
+// Runs until the session has finished, or is ready to be suspended.
+fn Session.attend(edit self, screen: terminal.Screen, signals: SignalQueue, requests: SignalQueue) {
+  claim @relay.interlock.is_finished() or @relay.can_suspend()
+
+  while not @relay.interlock.is_quitting and not tasks.is_canceled() {
+    @round(screen, signals, requests)
+
+    // Suspending would wait for a terminal that takes no output, with nothing watching the console.
+    if @relay.can_suspend() and @outbox.is_empty() {
+      @release_terminal(screen, signals, requests)
+      if @relay.can_suspend() and @outbox.is_empty() and not tasks.is_canceled() { return }
+    }
+  }
 
   @relay.quit()
   tasks.uncanceled(forever, () => {
-    while not @relay.interlock.is_finished() { @round(screen, signals) }
-
-    leave_at = @now() + last_answer_wait
-    while @has_keyboard and @keyboard.probes.expects_answer() and @now() < leave_at {
-      invariant @relay.interlock.is_finished()
-
-      @round(screen, signals)
-    }
-
-    @outbox.add(@display.restore())
-    _ = @outbox.send(tick)
+    while not @relay.interlock.is_finished() { @round(screen, signals, requests) }
+    @release_terminal(screen, signals, requests)
   })
+}
+
+// Leaves nothing on its way from the terminal, which the shell would get.
+fn Session.release_terminal(
+  edit self,
+  screen: terminal.Screen,
+  signals: SignalQueue,
+  requests: SignalQueue,
+) {
+  leave_at = @now() + last_answer_wait
+  while @has_keyboard
+      and @keyboard.probes.expects_answer()
+      and @now() < leave_at
+      and not tasks.is_canceled() {
+    @round(screen, signals, requests)
+  }
+
+  if not @has_keyboard { return }
+  @outbox.add(@display.restore())
+  _ = @outbox.send(@longest_wait())
+}
+
+// Returns once the relay has the terminal again, or knows that it never will.
+fn Session.suspend(edit self, screen: terminal.Screen) {
+  proved require @relay.can_suspend()
+
+  began = @now()
+  if stop_job(screen) { @relay.record_suspension(began) }
+
+  if Terminal.set_input_mode(:full_screen) is :done(_) {
+    @relay.resume(@now())
+  } else {
+    // The terminal has gone, or the relay was told to end while the shell had it.
+    @owns_terminal = false
+    @has_keyboard = false
+    @relay.quit()
+  }
 }
 
 pub fn Session.report(self) -> Text { report.text(@relay, @keyboard.dating()) }
@@ -100,21 +149,23 @@ fn Session.longest_wait(self) -> Duration {
   (end - @now()).clamp(0s, tick)
 }
 
-fn Session.round(edit self, screen: terminal.Screen, signals: SignalQueue) {
+fn Session.round(edit self, screen: terminal.Screen, signals: SignalQueue, requests: SignalQueue) {
   began = @now()
   wait = @longest_wait()
   var output = List<u8>()
 
   // The sides start from the last, so the keyboard is looked at even if the console never pauses.
-  (is_connected, _, signal, input) = tasks.race(
+  (is_connected, _, request, signal, input) = tasks.race(
     () => if @simulator is some(simulator) { simulator.read(edit output) } else { idle() },
     () => tasks.sleep(wait),
+    () => requests.next(),
     () => signals.next(),
     () => if @has_keyboard and @owns_terminal { Stdin.read(4096) } else { no_input() },
   )
 
   now = @now()
   if @owns_terminal { @take_input(input, began, now) }
+  if request is not none { @relay.ask_to_suspend() }
   if signal is some(received) { @take_signal(received) }
   @relay.receive(output)
   if not is_connected { @relay.hear(:disconnected) }
@@ -149,9 +200,8 @@ fn Session.draw(edit self, screen: terminal.Screen, now: Duration) {
     @outbox.add(@display.draw(view.frame(@relay, @keyboard.dating(), screen.size())))
   }
 
-  if not @relay.interlock.is_quitting and @keyboard.next_probe(now) is some(probe) {
-    @outbox.add(probe)
-  }
+  is_leaving = @relay.interlock.is_quitting or @relay.is_suspending
+  if not is_leaving and @keyboard.next_probe(now) is some(probe) { @outbox.add(probe) }
 
   wait = @longest_wait()
   if not @outbox.send(wait) { @relay.quit() }
@@ -169,7 +219,6 @@ fn no_input() -> Stdin.read {
 
 fn Session.take_signal(edit self, signal: SignalKind) {
   match signal {
-    :tstp => {}  // A request to suspend is dropped.
     :winch => @display.invalidate()
     :cont => @owns_terminal = false
     else => {

@@ -23,7 +23,7 @@ pub fn frame(relay: Relay, dating: Dating, size: (Int, Int)) -> Frame {
 
   var lines = wrap(step_labels(relay), frame.columns - 2)
   lines.append(wrap(relay.profile.moves.map(move => "[{move.key}] {move.name}"), frame.columns - 2))
-  lines.extend(["Any other key stops the arm. Ctrl-C quits.", ""])
+  lines.extend(["Any other key stops the arm. Ctrl-C quits. Ctrl-Z suspends.", ""])
   lines.push(report.rhythm(relay))
   lines.push(report.terminal(dating))
   lines.push(report.discards(relay))
@@ -77,6 +77,10 @@ fn status(relay: Relay) -> Status {
 
   if interlock.is_quitting {
     return Status { headline: "QUITTING", advice: "Waiting for the console.", color: :yellow }
+  }
+
+  if relay.is_suspending {
+    return Status { headline: "SUSPENDING", advice: "Waiting for the console.", color: :yellow }
   }
 
   match interlock.phase {

@@ -21,6 +21,15 @@ test "the top of the screen follows a movement" {
   expect top(bench).ends_with("| The arm may be moving. Trying the interrupt key.")
 }
 
+test "the screen offers Ctrl-Z, and says when that's waiting for the console" {
+  var bench = Bench.ready()
+  expect whole(bench).contains("Ctrl-C quits. Ctrl-Z suspends.\n")
+  bench.hold("w", 10)
+  bench.is_answering = false
+  bench.hold("ctrl+z", 1)
+  expect top(bench) == "SUSPENDING | Waiting for the console."
+}
+
 test "a locked screen says how to reset" {
   var bench = Bench.locked()
   expect top(bench)

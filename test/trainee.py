@@ -45,12 +45,18 @@ class Session:
 
     def __enter__(self):
         try:
-            self.wait_until(lambda: self.log() == ["STOP"])
-            self.wait_until(lambda: b"silence" in self.output, holding=b" ")
+            self.begin()
         except BaseException:
             self.__exit__()
             raise
         return self
+
+    def begin(self):
+        self.wait_until(lambda: self.log() == ["STOP"])
+        self.measure()
+
+    def measure(self):
+        self.wait_until(lambda: b"silence" in self.output, holding=b" ")
 
     def __exit__(self, *_):
         if not self.has_exited():
