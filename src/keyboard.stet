@@ -83,6 +83,9 @@ pub fn Keyboard.receive_nothing(edit self, began: Duration, now: Duration) -> Li
   []
 }
 
+// Forgets a sequence or a paste that has begun, since its end may have gone to the shell.
+pub fn Keyboard.drop_unfinished(edit self) { @parser = tui.InputParser.new(max_sequence_bytes) }
+
 // Whether each of the key's repeats on an xterm is read as that key, as soon as it arrives. One
 // that could be the front of a sequence, as Esc could, has to wait for more, which spoils its
 // rhythm.

@@ -127,7 +127,10 @@ fn Session.suspend(edit self, screen: terminal.Screen) {
   proved require @relay.can_suspend()
 
   began = @now()
-  if stop_job(screen) { @relay.record_suspension(began) }
+  if stop_job(screen) {
+    @relay.record_suspension(began)
+    @keyboard.drop_unfinished()
+  }
 
   if Terminal.set_input_mode(:full_screen) is :done(_) {
     @relay.resume(@now())

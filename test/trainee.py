@@ -32,6 +32,7 @@ class Session:
         shutil.rmtree("session", ignore_errors=True)
         os.mkdir("session")
         self.answers, self.is_reading = answers, True
+        self.lag = 0  # How long the terminal takes over each answer.
         self.output, self.answered, self.status = b"", 0, None
         program = os.path.abspath(os.environ["PROGRAM"])
         self.pid, self.terminal = pty.fork()
@@ -93,6 +94,7 @@ class Session:
                 self.is_reading = False
             for question in QUESTION.finditer(self.output, self.answered) if self.answers else []:
                 self.answered = question.end()
+                time.sleep(self.lag)
                 self.type(b"\x1b[%sR" % question[1])
 
     def wait_until(self, is_done, holding=b""):
