@@ -49,6 +49,12 @@ pub type Relay {
       and @interlock.step_deadline() == travel.step.map(step => travel.started_at + step.time)
   }
 
+  // While it's waiting to suspend, no key counts as held, so nothing starts and the arm is stopped.
+  // Nor can an Enter finish a reset afterward.
+  claim if @is_suspending {
+    @reset_step is not :asked(_) and every now: Duration { @grip(now) is none }
+  }
+
   // The limits stay as the user gave them.
   claim every method {
     @max_age == old @max_age and @interlock.timeouts == (old @interlock).timeouts
@@ -65,6 +71,16 @@ spec fn Relay.was_silent(self, read_until: Duration?, now: Duration) -> Bool {
     and read_until is some(time)
     and time - @stepper.last_key_at > hold.rhythm.interval * 3 / 2
     and now - @stepper.last_key_at > hold.rhythm.interval * 2 + 50ms
+}
+
+// Whether the console's state, any lock, the rhythm, the step and the report's rows are as before.
+pub spec fn Relay.has_kept(self, before: Relay) -> Bool {
+  @interlock == before.interlock
+    and @hold?.rhythm == before.hold?.rhythm
+    and @stepper.chosen == before.stepper.chosen
+    and @stepper.spent == before.stepper.spent
+    and @journal.movements == before.journal.movements
+    and @journal.incidents.starts_with(before.journal.incidents)
 }
 
 pub fn Relay.new(take profile: Profile, timeouts: Timeouts, max_age: Duration) -> Relay {
@@ -146,6 +162,12 @@ pub fn Relay.press(edit self, press: Press) {
 
   claim if old @hold is not none and press.key is not none { @stepper.last_key_at == press.arrived }
 
+  // Ctrl-Z asks to suspend, however it came. No key after it lifts a lock or measures a rhythm.
+  claim @is_suspending == (old @is_suspending or press.key == suspend_key)
+  claim if old @is_suspending {
+    @interlock.fault == (old @interlock).fault and @hold == old @hold
+  }
+
   // Only a decision changes what's recorded of a movement.
   claim @journal.current == (old @journal).current
   claim @journal.movements == (old @journal).movements
@@ -198,6 +220,8 @@ pub fn Relay.notice_silence(edit self, read_until: Duration?, now: Duration) {
 }
 
 fn Relay.step_reset(edit self, press: Press) {
+  proved require not @is_suspending
+
   :offered(since) | :asked(since) = @reset_step else return
   is_deliberate = press.is_live(@max_age) and press.typed_after is some(typed) and typed >= since
   is_asked = @reset_step is :asked(_)
@@ -258,6 +282,8 @@ pub fn Relay.quit(edit self) {
 
 // Ends any hold, so that the arm is stopped, and cancels a reset that's waiting for Enter.
 pub fn Relay.ask_to_suspend(edit self) {
+  claim @is_suspending and @has_kept(old self)
+
   @is_suspending = true
   if edit @hold is some(hold) { hold.release() }
   if @reset_step is :asked(since) { @reset_step = :offered(since) }
@@ -265,6 +291,13 @@ pub fn Relay.ask_to_suspend(edit self) {
 
 // A suspended relay can't stop the arm, so it has to wait until the last movement is over.
 pub fn Relay.can_suspend(self) -> Bool {
+  claim if result { arm_after(@interlock.history) is :still | :gone }
+
+  // Each movement has its row by then, so no overrun includes the time away.
+  claim if result {
+    @journal.movements.map(row => row.travel.move) == starts_in(@interlock.history)
+  }
+
   @is_suspending
     and not @interlock.is_quitting
     and @interlock.phase is :at_rest | :offline
@@ -272,10 +305,23 @@ pub fn Relay.can_suspend(self) -> Bool {
 }
 
 // Call it on waking, since only then is it known that the relay really was suspended.
-pub fn Relay.record_suspension(edit self, began: Duration) { @journal.suspend(began) }
+pub fn Relay.record_suspension(edit self, began: Duration) {
+  claim @has_kept(old self)
+
+  @journal.suspend(began)
+}
 
 // Goes on with the session, whether or not it could be suspended.
 pub fn Relay.resume(edit self, now: Duration) {
+  claim not @is_suspending and @has_kept(old self)
+
+  // A key that was down before doesn't count as held, and the time away isn't silence.
+  claim if old @is_suspending {
+    every time: Duration { @grip(time) is none }
+  }
+
+  claim @stepper.last_key_at == now
+
   @is_suspending = false
   @stepper.restart_silence(now)
   @journal.resume(now)

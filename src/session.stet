@@ -126,6 +126,15 @@ fn Session.release_terminal(
 fn Session.suspend(edit self, screen: terminal.Screen) {
   proved require @relay.can_suspend()
 
+  claim before terminal.Screen.suspend(_) {
+    arm_after((old @relay).interlock.history) is :still | :gone
+  }
+
+  // The console is left alone, and unless the session has to end, nothing is lost.
+  claim never uses programs
+  claim never uses network
+  claim if last Terminal.set_input_mode(_) returned :done(_) { @relay.has_kept(old @relay) }
+
   began = @now()
   if stop_job(screen) {
     @relay.record_suspension(began)
