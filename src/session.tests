@@ -18,6 +18,7 @@ table Key | bytes: Str {
   one     | "1"
   two     | "2"
   three   | "3"
+  ctrl_z  | "\u{1a}"
 }
 
 // The digits from the shortest step to none, and how long each lets the arm go left or right.
@@ -44,7 +45,7 @@ type Direction = Int where 0 <= it <= 1
 
 // After `recover` or `step`, the arm is moving, so what comes next begins in the middle of a
 // movement.
-type Episode = play(Stretch) | reset(Pace) | recover(Direction) | step(Choice, Direction)
+type Episode = play(Stretch) | reset(Pace) | recover(Direction) | step(Choice, Direction) | sigtstp
 
 // How far the trainee has got with a reset, by the keys that they've really typed.
 type Lock = open | locked | asked
@@ -97,6 +98,9 @@ data World {
   lock: Lock = :open,
   was_ever_locked: Bool = false,
   is_quitting: Bool = false,
+  // Ctrl-Z or SIGTSTP has reached the relay, which hasn't suspended yet.
+  is_suspending: Bool = false,
+  suspensions: Int = 0,
 }
 
 // Returns a world whose rhythm has been measured, and whose arm is at rest.
@@ -118,9 +122,29 @@ fn World.play(edit self, stretches: [Stretch]) {
       if @relay.decide(@now) is some(order) { @carry_out(order) }
       @check_arm()
       expect @lock is :open or @relay.interlock.fault is not none
+      @suspend_if_due()
       @now += step_time
     }
   }
+}
+
+fn World.send_sigtstp(edit self) {
+  @relay.ask_to_suspend()
+  @is_suspending = true
+}
+
+// A key that's down stays down, while the shell gets its repeats.
+fn World.suspend_if_due(edit self) {
+  if not @relay.can_suspend() { return }
+  expect @is_suspending and not @is_quitting
+  expect @console.is_settled() and @trips.all(trip => trip.ended_at is not none)
+
+  @relay.record_suspension(@now)
+  @now += 4s
+  @last_typed.1 += 4s
+  @relay.resume(@now)
+  @is_suspending = false
+  @suspensions += 1
 }
 
 // The terminal answers any question, and repeats the key that's down every 40 ms.
@@ -171,7 +195,8 @@ fn World.deliver(edit self, pace: Pace) {
   for at, (key, typed_at) in keys {
     expect (presses[at].typed_after else 0s) <= typed_at
     @relay.press(presses[at])
-    if Choice.all.first_where(choice => choice.key == key) is some(choice) {
+    if key is :ctrl_z { @is_suspending = true }
+    if not @is_suspending and Choice.all.first_where(choice => choice.key == key) is some(choice) {
       is_live = keys.size == 1 and not presses[at].is_late(200ms)
       if is_live or Int(choice) < Int(@choice) { @choice = choice }
     }
@@ -222,7 +247,7 @@ fn World.carry_out(edit self, order: Order) {
   if order is :interrupt { @expect_lock() }
 
   if order is :start(move) {
-    expect @lock is :open and not @is_quitting
+    expect @lock is :open and not @is_quitting and not @is_suspending
 
     // Least of all does the arm reverse before it has stopped.
     expect @console.is_settled() and @trips.all(trip => trip.ended_at is not none)
@@ -336,6 +361,7 @@ test "the arm only moves while its key is, or has just been, down" (
       :reset(pace) => world.reset(pace)
       :recover(direction) => world.recover(direction)
       :step(choice, direction) => world.begin_step(choice, direction)
+      :sigtstp => world.send_sigtstp()
     }
   }
 
@@ -460,4 +486,21 @@ test "whatever the console does with a step, its row says what happened" {
   world.play(List.filled(4, Stretch { key: :right, steps: 120, manner: each(Manner.all) }))
   world.quit()
   expect world.trips.size == 1
+}
+
+test "whatever the console does, a movement is over before the relay suspends, which it does" {
+  var world = World.ready(prints_status: each(false, true))
+  world.begin_step(each(Choice.off, :short, :long), 0)
+  manner = each(Manner.all)
+  if each(false, true) {
+    world.send_sigtstp()
+  } else {
+    world.play([Stretch { key: :ctrl_z, steps: 8, manner }])
+  }
+
+  world.play(List.filled(4, Stretch { key: none, steps: 120, manner }))
+  expect world.suspensions == 1
+  world.recover(1)
+  world.quit()
+  expect world.trips.size == 2
 }
