@@ -953,14 +953,17 @@ test "the screen isn't given up until the arm has stopped, however much that tak
 
 test "the screen isn't given up while an answer is on its way, unless it's 300 ms late" {
   (stall, wait) = each((200ms, 200ms), (2s, 350ms))
+
+  // At the end of a session, that wait only begins once the console has been hung up and has ended.
+  (signal, hang_up_time) = each((unix.SignalKind.tstp, 0ms), (unix.SignalKind.term, 10ms))
   with_machine(() => {
     var trainee = Trainee.new([])
     trainee.stall(0s, stall)
     trainee.wait(50ms)
-    trainee.app.signal(:tstp)
+    trainee.app.signal(signal)
     trainee.wait(wait - 55ms)
     expect not trainee.app.terminal_output().contains(leaves_screen)
-    trainee.wait(15ms)
+    trainee.wait(15ms + hang_up_time)
     expect trainee.app.terminal_output().contains(leaves_screen)
   })
 }
