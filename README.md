@@ -8,7 +8,7 @@ commands into keys that move the arm only while they're held. It's for Linux.
 
 demo/arm.py stands in for a simulator. Hold the space bar for a second or two, so that the relay can
 measure your keyboard's rhythm. Then hold an arrow key, `w` or `s` to move, and let go to stop.
-Ctrl-C quits, and prints a report like this one:
+Ctrl-Z suspends. Ctrl-C quits, and prints a report like this one:
 
      Start  Move     Held  Overrun  Distance  Stop
     3.33 s  left   1.04 s   150 ms    7.5 mm  confirmed
@@ -51,6 +51,20 @@ Steps have three limits:
 - Where keys are only judged by rhythm, as behind tmux or screen or with a terminal that doesn't answer, a
   stall can't be told from a release. Two repeats and 50 ms of silence then count as letting go, so a hold
   can make another step after each such stall.
+
+## Suspending
+Ctrl-Z or SIGTSTP gives you your shell back, and `fg` goes on with the same console, rhythm, step, lock and
+rows. The report's incidents say when it was suspended and resumed. After `bg`, the relay leaves the
+terminal alone until `fg`. Where nothing could resume it, the session carries on.
+
+A suspended relay can't stop the arm, so it stops any movement first, and waits for the confirmation. If
+none comes, the usual escalation runs to its end before you get the shell.
+
+Suspending has two limits:
+- The console runs on, but nothing reads it. If it exits or reports motion, that's only dealt with after
+  `fg`, and one that prints a great deal has to wait until then.
+- The relay relies on SIGTTOU to hold it in the background, as an editor does. If it was started with that
+  signal ignored, `bg` lets it draw over the shell.
 
 ## Your own simulator
 Copy [demo/profile.json](demo/profile.json), which is the default, and pass it as `--profile`.
@@ -139,6 +153,13 @@ These hold for the relay's decisions, given the keys and the acknowledgments tha
   are as sure as the first rule under Keys says.
 - A key that's late or came in a bunch never lengthens the step or turns steps off.
 
+**Suspending**
+- Ctrl-Z asks to suspend, even if it's late or came in a bunch. From then until the session goes on, nothing
+  starts, a movement is told to stop at the next decision, and no key changes the step or lifts a lock.
+- The relay suspends itself only once the arm has been confirmed stopped or the console has ended, and each
+  movement has its row.
+- Suspending and resuming does nothing to the console, and keeps the rhythm, the step, a lock and the rows.
+
 **The report**
 - By then each movement that was started has one row, in order, and there are no others.
 - A row's overrun runs until the decision at which the stop had been confirmed or the console had
@@ -164,12 +185,14 @@ there's a console to give an order to. A wrong one would end the program, and th
 - Which steps a profile may have, which digit chooses each, and ending one within 5 ms.
 - That half a second off the key, or another key, allows another step, and that a sequence which the link
   cuts in two doesn't.
-- Ending in order at a signal, and saving the report.
+- That the job really is suspended and resumed, that SIGTSTP asks for it, what the shell gets, and that the
+  terminal is left alone meanwhile.
+- Ending in order at a signal, even while suspended, and saving the report.
 - Telling whether a report can be saved, and that a refusal changes no file.
 - The report's distances, incidents and layout, when it has the Step column, the way it writes a time, the
   terminal's line, and the screen.
 
 The tests in src/ use simulated time. They include generated sessions, in which the link stalls and the
 console is slow, refuses, runs away, hangs, exits or prints its status. Those compare each start, step,
-lock, reset, quit and row with what the keys and the arm really did. The scripts in test/ need Python 3,
-and use real terminals, processes and signals.
+lock, reset, suspension, quit and row with what the keys and the arm really did. The scripts in test/ need
+Python 3 and bash, and use real terminals, processes and signals.
