@@ -207,7 +207,7 @@ pub fn Relay.press(edit self, press: Press) {
 // Call it once the keys of a read have been pressed, with the date that the next key would get.
 pub fn Relay.notice_silence(edit self, read_until: Duration?, now: Duration) {
   claim @interlock == old @interlock and @journal == old @journal and @hold == old @hold
-  claim @reset_step == old @reset_step
+  claim @reset_step == old @reset_step and @is_suspending == old @is_suspending
   claim @stepper == old @stepper
     or ((old self).was_silent(read_until, now) and @stepper.chosen == (old @stepper).chosen)
 
@@ -239,6 +239,7 @@ fn Relay.step_reset(edit self, press: Press) {
 pub fn Relay.receive(edit self, output: [u8]) {
   claim if old @interlock.fault is not none { @interlock.fault is not none }
   claim @reset_step == old @reset_step and @hold == old @hold and @stepper == old @stepper
+  claim @is_suspending == old @is_suspending
 
   // Nothing that it prints moves a deadline.
   claim @interlock.deadline == (old @interlock).deadline
@@ -265,7 +266,7 @@ fn Relay.look_for_ready(edit self, text: Str) {
 
 pub fn Relay.hear(edit self, reply: Reply) {
   claim @interlock.history == (old @interlock).history + [Entry.heard(reply)]
-  claim @hold == old @hold and @stepper == old @stepper
+  claim @hold == old @hold and @stepper == old @stepper and @is_suspending == old @is_suspending
 
   @interlock.hear(reply)
 }
@@ -341,7 +342,7 @@ pub fn Relay.decide(edit self, now: Duration) -> Order? {
   }
 
   claim if @reset_step is :asked(_) { @reset_step == old @reset_step }
-  claim @hold == old @hold
+  claim @hold == old @hold and @is_suspending == old @is_suspending
 
   // The orders that go out are those that the interlock's claims are about.
   spec past = (old @interlock).history
