@@ -121,7 +121,10 @@ There are three limits:
   takes the console with it.
 
 ## What's proved
-These hold for the relay's decisions, given the keys and the acknowledgments that it has read.
+About every 5 ms, unless it's frozen or suspended, the relay decides what to tell the console. These rules
+hold for those decisions, given the keys and the acknowledgments that it has read. Reading them rightly, and
+deciding and acting on time, is only tested. So a "key" here may not have been pressed: a sequence that the
+link cuts in two is read as several keys, and a digit among them can change the step.
 
 **Keys**
 - A key is never taken for younger than it is, however long the link holds things up. So if it's really
@@ -134,10 +137,10 @@ These hold for the relay's decisions, given the keys and the acknowledgments tha
   seen down, or that follows any other key.
 
 **Stops**
-- No movement starts, in any direction, until a stop has been ordered and then confirmed. A `stopped`
-  line confirms nothing while a start is unanswered, however late the console is.
+- Before each movement, in any direction, a stop has been ordered and then confirmed. A `stopped` line
+  confirms nothing while a start is unanswered, however late the console is.
 - A stop that isn't confirmed in time is followed by the interrupt key, a hang-up and a kill, each
-  when the step before has had its time. No key puts that off, and nor does anything else that the
+  when the one before has had its time. No key puts that off, and nor does anything else that the
   console prints.
 - A console that goes away before it's hung up locks the keys, whether the arm was moving, waiting to
   stop or at rest.
@@ -148,9 +151,9 @@ These hold for the relay's decisions, given the keys and the acknowledgments tha
 **Steps**
 - A step is told to stop at the first decision once its time is up, or sooner, even if its start is
   unanswered. If the console has gone, it's hung up instead. Working out that time is only tested.
-- Once a step has begun, its key starts nothing until another key comes, or until it has been silent for
-  two repeats and 50 ms, and the keys' dates show that a repeat was left out at the keyboard. Those dates
-  are as sure as the first rule under Keys says.
+- Once a step has begun, its key starts nothing more until it's let go. That takes either another key, or
+  two repeats and 50 ms of silence in which the keyboard, and not just the link, left out a repeat. Telling
+  those apart has the same limits as the first rule under Keys.
 - A key that's late or came in a bunch never lengthens the step or turns steps off.
 
 **Suspending**
@@ -158,16 +161,20 @@ These hold for the relay's decisions, given the keys and the acknowledgments tha
   starts, a movement is told to stop at the next decision, and no key changes the step or lifts a lock.
 - The relay suspends itself only once the arm has been confirmed stopped or the console has ended, and each
   movement has its row.
-- Suspending and resuming does nothing to the console, and keeps the rhythm, the step, a lock and the rows.
+- Suspending and resuming keeps the rhythm, the step, a lock and the rows, and the relay does nothing to
+  the console in between. That the session then goes on with the same console is only tested.
 
 **The report**
-- By then each movement that was started has one row, in order, and there are no others.
-- A row's overrun runs until the decision at which the stop had been confirmed or the console had
-  ended. It begins at the start command, or no later than one of its key's repeats could have been typed.
-  That it doesn't begin needlessly early is only tested. For a step that ran until its time was up, it
-  begins exactly then.
-- A step is recorded as full only if nothing stopped it before its time was up, and the console's first
-  answer to its start acknowledged it. Any other is worded as cut short.
+
+What's proved is each row's record and wording. That the printed table shows those rows is only tested.
+- When the session ends, each movement that the relay started has one row, in order, and there are no others.
+- A row's overrun ends at the first decision after the stop was confirmed or the console ended.
+- The overrun begins at the start command, or else no later than its key's last repeat was typed. That it
+  doesn't begin needlessly early is only tested. For a step that ran until its time was up, it begins
+  exactly then.
+- A step is called full only if nothing stopped it before its time was up, and the console's first answer
+  to its start acknowledged it. Any other is called cut short. Full doesn't mean that the arm went that
+  far, since a console that's slow to start may hardly move it.
 - A row says "confirmed" only if its own console confirmed the stop.
 - With `--report`, no session runs until the path has been checked. What that check finds is only tested.
 
