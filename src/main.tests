@@ -982,3 +982,66 @@ test "Ctrl-C or a signal ends a session that's waiting to suspend" {
     expect trainee.app.terminal_output().count(leaves_screen) == 1
   })
 }
+
+const goes_on_left: List<ScriptStep> = [:sleep(100ms), :stdout("MOVING LEFT\r\n")]
+
+// The incidents in the saved report, without their times.
+fn incidents() -> List<Text> {
+  listed = (read_file("out") else "").cut_text("Incidents:\n").1.map(text => copy text) else ""
+  listed.lines().map(line => copy line[12..])
+}
+
+const unasked = "stopped a movement that nobody asked for"
+
+test "a console that says STOPPED and runs on is interrupted, and then hung up" {
+  obeys_interrupt = each(true, false)
+  with_machine(() => {
+    var steps = moves("LEFT") + goes_on_left + confirms_stop() + goes_on_left + confirms_stop()
+    if not obeys_interrupt { steps.extend(goes_on_left) }
+    var trainee = Trainee.new(steps)
+    trainee.press(left, 1s)
+    trainee.press(right, 1s)
+    expect trainee.commands == ["MOVE LEFT", "STOP", "STOP", "\u{3}STOP"]
+    expect trainee.came_after(2, 100ms) and trainee.came_after(3, 100ms)
+    expect screen(trainee.app).starts_with(" LOCKED")
+
+    expect trainee.report() is [_, [_, "left", _, overrun, _, stop]]
+      and if obeys_interrupt {
+        stop == "confirmed after the interrupt key" and is_ms(overrun, 220, 360)
+      } else {
+        stop == "NOT CONFIRMED, console ended" and is_ms(overrun, 420, 460)
+      }
+
+    expect trainee.app.exit_code() == 1
+    escalation: List<Text> = [
+      unasked,
+      "typed the interrupt key",
+      "locked, as a stop wasn't acknowledged",
+      "hung up",
+    ]
+    expect incidents() == escalation[..if obeys_interrupt { 3 } else { 4 }]
+  })
+}
+
+test "an arm that runs on until a second stop says so in its row, and locks nothing" {
+  with_machine(() => {
+    runs_on = goes_on_left + confirms_stop()
+    var trainee = Trainee.new(moves("LEFT") + runs_on + moves("RIGHT") + runs_on)
+    for key in [left, right] { trainee.press(key, 1s) }
+    expect trainee.commands == ["MOVE LEFT", "STOP", "STOP", "MOVE RIGHT", "STOP", "STOP"]
+    rows = trainee.report()[1..]
+    expect rows.size == 2 and trainee.app.exit_code() == 0
+    expect rows.all(row => row[5] == "confirmed, but the arm ran on" and is_ms(row[3], 217, 252))
+  })
+}
+
+test "an arm that sets off by itself later is stopped, and the row before stays as it was" {
+  with_machine(() => {
+    var trainee = Trainee.new(moves("LEFT") + [:sleep(1900ms)] + goes_on_left + confirms_stop())
+    trainee.press(left, 1s)
+    trainee.wait(2s)
+    expect trainee.commands == ["MOVE LEFT", "STOP", "STOP"]
+    expect trainee.report() is [_, [_, _, _, overrun, _, "confirmed"]] and is_ms(overrun, 117, 152)
+    expect incidents() == [unasked] and trainee.app.exit_code() == 0
+  })
+}
