@@ -18,17 +18,31 @@ pub spec fn is_start_pending(history: [Entry]) -> Bool {
 }
 
 // The arm is known to be still only if it was told to stop, then said that it had with no start
-// pending, and hasn't been started or reported any motion since.
+// pending, and hasn't been started, been reset or reported any motion since.
 pub spec fn arm_after(history: [Entry]) -> Arm {
   last = history.last() else return :gone
   before = arm_after(history[..history.size - 1])
   match last {
     :ordered(:launch) | :ordered(:start(_)) => :maybe_moving
-    :ordered(:stop(_)) => :told_to_stop
+    :ordered(:stop(_) | :interrupt) => :told_to_stop  // The stop is typed after the interrupt key.
     :heard(:stopped) if before is :told_to_stop and not is_start_pending(history) => :still
-    :heard(:moving(_)) if before is :still => :maybe_moving
+    :heard(:moving(_)) | :reset if before is :still => :maybe_moving
     :heard(:ended) => :gone
     else => before
+  }
+}
+
+// How often the console has reported motion while the arm should have been at rest, since the last
+// start or reset.
+pub spec fn strays_in(history: [Entry]) -> Int {
+  claim result >= 0
+
+  last = history.last() else return 0
+  before = history[..history.size - 1]
+  match last {
+    :ordered(:start(_)) | :reset => 0
+    :heard(:moving(_)) if arm_after(before) is :still => strays_in(before) + 1
+    else => strays_in(before)
   }
 }
 

@@ -3,7 +3,7 @@
 // Only `decide` gives orders. So whatever was read before a command was typed has been heard before
 // it too, and can't pass for its acknowledgment.
 import ./history {
-  Entry, arm_after, is_reset_owed, is_start_pending, starts_in, was_start_acknowledged,
+  Entry, arm_after, is_reset_owed, is_start_pending, starts_in, strays_in, was_start_acknowledged,
 }
 import ./hold { Grip, Move }
 
@@ -208,6 +208,20 @@ pub fn Interlock.decide(
   }
 
   claim if old @phase is :hang_up_due { result == :hang_up }
+
+  // Motion at rest gets a stop the first time, the interrupt key the second and the hang-up the
+  // third, each at once. From the second on the keys are locked, whatever the console has
+  // confirmed.
+  spec strays = strays_in(old @history)
+  claim if (old self).is_connected() and strays > 0 and arm_after(old @history) is :maybe_moving {
+    match strays {
+      1 => result is some(:stop(_))
+      2 => result == :interrupt
+      else => result == :hang_up
+    }
+  }
+
+  claim if (old self).is_connected() and strays >= 2 { @fault is not none }
 
   // Each step of the escalation follows the last, exactly when that one's time is up.
   claim (result == :interrupt) == (old @phase is :stopping and now >= old @deadline)

@@ -1,0 +1,60 @@
+// Consoles whose words don't add up, and what the relay then does and prints.
+import ./bench { Bench }
+import ./report
+
+// A wait, in the bench's steps of 5 ms. The reply timeout is 100 of them.
+type Ticks = Int where 0 <= it <= 120
+
+// The cells of the report's last row.
+fn Bench.last_row(self) -> List<Text> {
+  printed = report.text(@relay, :by_answers)
+  row = printed.split_text("\n\n").list()[1].lines().last() else panic("there's no table")
+  row.split_text("  ").filter(cell => not cell.is_blank()).map(cell => copy cell.trim())
+}
+
+// Holds the left arrow, and returns as soon as the console has said STOPPED.
+fn Bench.move_left(edit self) {
+  @orders.clear()
+  @hold("left", 10)
+  @wait(95ms)
+  expect @orders == [:start(0), :stop(:released)]
+}
+
+test "however an arm runs on after STOPPED, it's escalated, and its row lasts until it's over" (
+  movements: List<List<(Ticks, Bool)>>,
+) {
+  var bench = Bench.ready()
+  for reports in movements {
+    bench.move_left()
+    var overrun = 140ms, stop = "confirmed", is_over = false
+    for count, (ticks, is_same_way) in reports.first_items(3) {
+      // With no wait, the report is read along with the confirmation.
+      bench.wait(5ms * ticks)
+      bench.orders.clear()
+      bench.print(if is_same_way { "MOVING LEFT" } else { "MOVING UP" })
+      bench.wait(5ms)
+      expect bench.orders == [[Order.stop(:unexpected_motion), :interrupt, :hang_up][count]]
+      expect (bench.relay.interlock.fault is none) == (count == 0)
+      if count == 2 { bench.relay.hear(:ended) } else if count == 1 { bench.print("STOPPED") }
+
+      if ticks > 100 { is_over = true }
+      if is_over { continue }
+      overrun += 5ms * (ticks + 1)
+      stop = [
+        "confirmed, but the arm ran on",
+        "confirmed after the interrupt key",
+        "NOT CONFIRMED, console ended",
+      ][count]
+    }
+
+    bench.wait(200ms)
+    expect bench.last_row() is [_, "left", _, shown, _, ending]
+      and shown == "{overrun.ms()} ms"
+      and ending == stop
+
+    // A reset begins the count again, as the next start does.
+    for key in ["ctrl+r", "enter"] { bench.hold(key, 1) }
+  }
+
+  expect bench.relay.journal.movements.size == movements.size
+}
