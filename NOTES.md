@@ -29,6 +29,8 @@ None.
 15. While it's suspended, the relay reads nothing from my terminal and writes nothing to it.
 16. The relay suspends only once the arm has been confirmed stopped or the console has ended, since it
     can't keep rules 1 and 4 while it's suspended.
+17. A console that keeps reporting motion after it says that it stopped is interrupted and then hung up, and
+    the keys lock.
 
 ## Other rules
 - A profile gives the console's words. Each command is one line, acknowledged by one line, in order, and
@@ -61,7 +63,10 @@ None.
   case it's started again. Any key between Ctrl-R and Enter cancels it.
 - If a start is refused or isn't acknowledged in time, or the console reports that the arm has stopped
   by itself or is going another way, a stop is typed. That key then does nothing until it's let go.
-- If the console reports motion while the arm should be at rest, a stop is typed.
+- The arm should be at rest from a stop's confirmation until the next start, reset or report of motion. So
+  motion that's reported while a stop is awaited isn't counted, and that stop has its usual time.
+- An arm that runs on has the reply timeout counted from each new confirmation of its stop. A report that
+  comes later, or from another console, is an incident and changes no row.
 - Ctrl-C, a closed terminal and any signal that would end a program and can be caught all stop the arm,
   with the usual escalation, and then hang up. Repeating one doesn't hurry that, and the report is still
   written.

@@ -19,6 +19,12 @@ movement keys stay locked until you press Ctrl-R and then Enter. To practice tha
 
     tmp/held --report tmp/report.txt python3 demo/arm.py --ignore stop
 
+A console may say that it has stopped, and then report motion. Counting from the last start or reset, the
+first such report gets a stop, the second the interrupt key and a lock, and the third the hang-up. If one is
+read within `--reply-timeout` of a movement's confirmed stop, that movement wasn't over. Its overrun lasts
+until the next confirmation or the console's end, and its row reads "confirmed, but the arm ran on". A console
+that runs on silently can't be noticed.
+
 A report path that can't be saved to is refused at the start. Checking it leaves nothing behind, and
 doesn't change an earlier report.
 
@@ -142,6 +148,8 @@ link cuts in two is read as several keys, and a digit among them can change the 
 - A stop that isn't confirmed in time is followed by the interrupt key, a hang-up and a kill, each
   when the one before has had its time. No key puts that off, and nor does anything else that the
   console prints.
+- Motion that's reported at rest gets a stop, then the interrupt key and a lock, and then the hang-up, each at
+  the next decision.
 - A console that goes away before it's hung up locks the keys, whether the arm was moving, waiting to
   stop or at rest.
 - After that, or an unacknowledged stop, nothing starts until a reset. A reset takes Ctrl-R and then an
@@ -168,7 +176,9 @@ link cuts in two is read as several keys, and a digit among them can change the 
 
 What's proved is each row's record and wording. That the printed table shows those rows is only tested.
 - When the session ends, each movement that the relay started has one row, in order, and there are no others.
-- A row's overrun ends at the first decision after the stop was confirmed or the console ended.
+- A row's overrun ends at the first decision after the stop was confirmed or the console ended. If the same
+  console reports motion within `--reply-timeout` of that, the movement is under way again, and is recorded
+  as having run on.
 - The overrun begins at the start command, or else no later than its key's last repeat was typed. That it
   doesn't begin needlessly early is only tested. For a step that ran until its time was up, it begins
   exactly then.

@@ -3,7 +3,8 @@
 // Only `decide` gives orders. So whatever was read before a command was typed has been heard before
 // it too, and can't pass for its acknowledgment.
 import ./history {
-  Entry, arm_after, is_reset_owed, is_start_pending, starts_in, strays_in, was_start_acknowledged,
+  Entry, arm_after, has_console_moved, is_reset_owed, is_start_pending, starts_in, strays_in,
+  was_start_acknowledged,
 }
 import ./hold { Grip, Move }
 
@@ -28,7 +29,8 @@ pub type StopReason =
   | step_over  // The step's time was up.
   | start_unacknowledged
   | console_stopped
-  | unexpected_motion
+  | wrong_way
+  | unexpected_motion  // The console has reported motion while the arm should be at rest.
   | reset
   | quit
 
@@ -62,6 +64,10 @@ pub type Interlock {
   // A movement that went wrong. It isn't tried again until its key has been let go.
   pub readonly spent: Move? = none,
   pub readonly is_quitting: Bool = false,
+  // The last movement that this console was told to start.
+  pub readonly last_start: Move? = none,
+  // How often it has reported motion at rest, since the last start or reset.
+  pub readonly strays: Size = 0,
   // The last start, until the console answers it. It takes its commands in order, so until then a
   // stopped line is only its status from before, and the movement is still to come.
   pub readonly unanswered: Move? = none,
@@ -75,15 +81,32 @@ pub type Interlock {
     starts_in(@history).last() == move and not @is_start_acknowledged
   }
   claim @is_start_acknowledged == was_start_acknowledged(@history)
+  claim @last_start == if has_console_moved(@history) { starts_in(@history).last() } else { none }
   claim @phase is not :stop_due(:step_over)
-  claim if @phase is :at_rest { arm_after(@history) is :still and @unanswered is none }
-  claim if @phase is :stopping | :interrupting { arm_after(@history) is :told_to_stop }
+  claim if @phase is :at_rest { @unanswered is none }
+  claim if @is_connected() {
+    (@phase is :at_rest) == (arm_after(@history) is :still)
+      and (@phase is :stopping | :interrupting) == (arm_after(@history) is :told_to_stop)
+  }
   claim if @phase is :offline | :launch_due { arm_after(@history) is :gone }
   // The keys are locked whenever a reset is owed, unless the console was hung up in order to quit.
   claim if is_reset_owed(@history)
       or @phase is :interrupting | :hang_up_due | :hanging_up | :killing {
         @fault is not none or (@is_quitting and @phase is :hanging_up | :killing | :offline)
       }
+
+  // Each report of motion at rest is counted, and from the second on the keys are locked.
+  claim if @is_connected() or @phase is :launch_due {
+    @strays == strays_in(@history)
+      and if @strays == 0 {
+        @phase is not :stop_due(:unexpected_motion)
+      } else {
+        @phase is :at_rest | :stop_due(:unexpected_motion) | :stopping | :interrupting
+      }
+  }
+  claim if @is_connected() and @strays >= 2 {
+    @fault is not none or (@strays == 2 and @phase is :stop_due(:unexpected_motion))
+  }
 
 // Whether a stop or a step of its escalation is waiting for its deadline.
 pub spec fn Interlock.is_escalating(self) -> Bool {
@@ -129,9 +152,12 @@ pub fn Interlock.hear(edit self, reply: Reply) {
       :starting(move) | :moving(move) if move == reported => @phase = :moving(move)
       :starting(move) | :moving(move) => {
         @spent = move
+        @phase = :stop_due(:wrong_way)
+      }
+      :at_rest => {
+        @strays += 1
         @phase = :stop_due(:unexpected_motion)
       }
-      :at_rest => @phase = :stop_due(:unexpected_motion)
       else => {}
     }
     :refused => if @phase is :starting(move) {
@@ -223,8 +249,10 @@ pub fn Interlock.decide(
 
   claim if (old self).is_connected() and strays >= 2 { @fault is not none }
 
-  // Each step of the escalation follows the last, exactly when that one's time is up.
-  claim (result == :interrupt) == (old @phase is :stopping and now >= old @deadline)
+  // Otherwise each step of the escalation follows the last, exactly when that one's time is up.
+  claim (result == :interrupt)
+    == ((old @phase is :stopping and now >= old @deadline)
+      or (old @phase is :stop_due(:unexpected_motion) and strays == 2))
   claim if old @phase is :interrupting { (result == :hang_up) == (now >= old @deadline) }
   claim if old @phase is :hanging_up { (result == :kill) == (now >= old @deadline) }
   claim if result is some(:start(move)) { @current_move() == move }
@@ -241,7 +269,10 @@ pub fn Interlock.decide(
   if grip?.move != @spent { @spent = none }
   order = try @next_order(grip, now)
 
+  if order is :launch { @last_start = none }
   if order is :start(move) {
+    @last_start = move
+    @strays = 0
     @unanswered = move
     @is_start_acknowledged = false
     @step_ends_at = step_time.map(time => now + time)
@@ -272,6 +303,9 @@ fn Interlock.next_order(self, grip: Grip?, now: Duration) -> Order? {
     :starting(_) | :moving(_) if @is_quitting => :stop(:quit)
     :starting(move) | :moving(move) if grip?.move != move => :stop(:released)
     :starting(_) => if is_overdue { :stop(:start_unacknowledged) } else { none }
+    // This console's confirmations have proved worthless, so there's nothing to wait for.
+    :stop_due(:unexpected_motion) if @strays == 2 => :interrupt
+    :stop_due(:unexpected_motion) if @strays > 2 => :hang_up
     :stop_due(reason) => :stop(reason)
     :stopping => if is_overdue { :interrupt } else { none }
     :interrupting => if is_overdue { :hang_up } else { none }
@@ -313,6 +347,7 @@ pub fn Interlock.reset(edit self) {
   proved require @can_reset()
 
   @fault = none
+  @strays = 0
   @phase = if @phase is :offline { :launch_due } else { :stop_due(:reset) }
   @history = proof_only(@history + [Entry.reset])
 }

@@ -115,8 +115,7 @@ test "a console that only prints its status, and never gets to the start, is hun
 }
 
 test "an arm that stops by itself, or goes the wrong way, isn't started again by the same hold" {
-  (reply, reason) =
-    each((Reply.stopped, StopReason.console_stopped), (:moving(1), :unexpected_motion))
+  (reply, reason) = each((Reply.stopped, StopReason.console_stopped), (:moving(1), :wrong_way))
   var interlock = moving_left()
   interlock.hear(reply)
   interlock.hear(:stopped)  // This came before the stop was typed, so it doesn't count.

@@ -15,6 +15,8 @@ pub data Travel {
   // Why it was first told to stop. None if the console was lost before that.
   stop_reason: StopReason? = none,
   was_interrupted: Bool = false,
+  // The console confirmed its stop, and then reported motion within the reply timeout.
+  ran_on: Bool = false,
 }
 
 // Whether it's a step that has run until its time was up, and whose start has been acknowledged.
@@ -39,8 +41,13 @@ pub type Journal {
   pub readonly current: Travel? = none,
   is_locked: Bool = false,
 }
-  // A row is never changed or dropped.
-  claim every method { @movements.starts_with(old @movements) }
+  // A row is never changed or dropped, except that the last is under way again if its arm runs on.
+  claim every method {
+    @movements.starts_with(old @movements)
+      or (@current is some(travel)
+        and travel.ran_on
+        and @movements == (old @movements)[..(old @movements).size - 1])
+  }
 
 // The movements that have a row, or are waiting for one.
 pub spec fn Journal.moves(self) -> [Move] {
@@ -61,7 +68,7 @@ pub fn Journal.observe(edit self, interlock: Interlock, grip: Grip?, now: Durati
     @movements.size == (old @movements).size + 1
       and @movements.starts_with(old @movements)
       and @movements.last()?.is_confirmed == (interlock.phase is :at_rest)
-  } else {
+  } else if not (old self).is_last_row_belied(interlock, now) {
     @movements == old @movements
   }
 
@@ -72,7 +79,10 @@ pub fn Journal.observe(edit self, interlock: Interlock, grip: Grip?, now: Durati
 
   if interlock.phase is :hang_up_due { @incidents.push((now, :disconnected)) }
 
+  if @is_last_row_belied(interlock, now) { @current = @movements.pop()?.travel }
+
   var travel = @current.take() else return
+  if interlock.phase is :stop_due(:unexpected_motion) { travel.ran_on = true }
   if grip is some(held) and interlock.current_move() == held.move {
     travel.held_until = max(travel.held_until, held.down_at)
   }
@@ -84,6 +94,15 @@ pub fn Journal.observe(edit self, interlock: Interlock, grip: Grip?, now: Durati
   } else {
     @current = travel
   }
+}
+
+// Whether the console has just reported motion so soon after a row's stop that it wasn't over.
+fn Journal.is_last_row_belied(self, interlock: Interlock, now: Duration) -> Bool {
+  interlock.phase is :stop_due(:unexpected_motion)
+    and interlock.last_start is not none
+    and @current is none
+    and @movements.last() is some(row)
+    and now - row.ended_at <= interlock.timeouts.reply
 }
 
 // `step` only matters for a start.
@@ -103,7 +122,7 @@ pub fn Journal.record(edit self, order: Order, step: Step?, now: Duration) {
 
   is_routine = match order {
     :launch | :start(_) => true
-    :stop(reason) => reason is not :unexpected_motion
+    :stop(reason) => reason is not :wrong_way | :unexpected_motion
     :hang_up => not @is_locked  // Every session ends with one.
     :interrupt | :kill => false
   }

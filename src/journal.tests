@@ -58,3 +58,31 @@ test "however an arm runs on after STOPPED, it's escalated, and its row lasts un
 
   expect bench.relay.journal.movements.size == movements.size
 }
+
+test "a new console's motion doesn't belong to the last console's row, however soon it comes" {
+  var bench = Bench.ready()
+  bench.move_left()
+  bench.wait(5ms)
+  bench.relay.hear(:ended)
+  bench.wait(5ms)
+  for key in ["ctrl+r", "enter"] { bench.hold(key, 1) }
+  bench.print("MOVING LEFT")
+  bench.wait(50ms)
+  expect bench.orders[2..] == [:launch, :stop(:startup), :stop(:unexpected_motion)]
+  expect bench.last_row()[3..] == ["140 ms", "7.0 mm", "confirmed"]
+}
+
+test "a console that's slow over the second stop has its time, though it reports motion meanwhile" {
+  var bench = Bench.ready()
+  bench.move_left()
+  bench.is_answering = false
+  for _ in 0..4 {
+    bench.print("MOVING LEFT")
+    bench.wait(100ms)
+  }
+
+  bench.print("STOPPED")
+  bench.wait(1s)
+  expect bench.orders[2..] == [:stop(:unexpected_motion)]
+  expect bench.last_row()[3..] == ["540 ms", "27.0 mm", "confirmed, but the arm ran on"]
+}

@@ -104,8 +104,8 @@ fn main() -> u8 {
     timeouts.reply,
   )
 
-  // After a signal, there has to be time for the whole escalation.
-  grace = timeouts.startup + timeouts.reply * 4 + 5s
+  // After a signal, there has to be time for the whole escalation, even of an arm that runs on.
+  grace = timeouts.startup + timeouts.reply * 6 + 5s
   var save_error: io.Error? = none
   (_, signal) = terminal.full_screen(grace, screen => {
     signals.with_queue(queue => {

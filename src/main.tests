@@ -1013,13 +1013,8 @@ test "a console that says STOPPED and runs on is interrupted, and then hung up" 
       }
 
     expect trainee.app.exit_code() == 1
-    escalation: List<Text> = [
-      unasked,
-      "typed the interrupt key",
-      "locked, as a stop wasn't acknowledged",
-      "hung up",
-    ]
-    expect incidents() == escalation[..if obeys_interrupt { 3 } else { 4 }]
+    expect incidents()
+      == [unasked, "typed the interrupt key", "locked, as a stop wasn't acknowledged", "hung up"]
   })
 }
 

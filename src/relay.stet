@@ -1,6 +1,8 @@
 // All of a session's rules in one value, which takes key presses and the console's output, and
 // gives orders. It uses no ports.
-import ./history { Arm, Entry, arm_after, has_console_moved, starts_in, was_start_acknowledged }
+import ./history {
+  Arm, Entry, arm_after, has_console_moved, starts_in, strays_in, was_start_acknowledged,
+}
 import ./hold { Grip, Hold }
 import ./interlock { Interlock, Order, Reply, Timeouts }
 import ./journal { Journal, Travel }
@@ -294,7 +296,7 @@ pub fn Relay.ask_to_suspend(edit self) {
 pub fn Relay.can_suspend(self) -> Bool {
   claim if result { arm_after(@interlock.history) is :still | :gone }
 
-  // Each movement has its row by then, so no overrun includes the time away.
+  // Each movement has its row by then, so the time away is no overrun, unless the arm runs on.
   claim if result {
     @journal.movements.map(row => row.travel.move) == starts_in(@interlock.history)
   }
@@ -379,15 +381,31 @@ pub fn Relay.decide(edit self, now: Duration) -> Order? {
     }
   }
 
-  // Each step of the escalation is ordered exactly when the last one's time is up.
+  // Each step of the escalation is ordered exactly when the last one's time is up, or the console
+  // has reported motion at rest again.
   spec is_overdue = now >= (old @interlock).deadline
-  claim (result == :interrupt) == ((old @interlock).phase is :stopping and is_overdue)
+  spec has_strayed = (old @interlock).phase is :stop_due(:unexpected_motion)
+  claim (result == :interrupt)
+    == (((old @interlock).phase is :stopping and is_overdue)
+      or (has_strayed and strays_in(past) == 2))
+  claim if has_strayed and strays_in(past) > 2 { result == :hang_up }
   claim if (old @interlock).phase is :interrupting { (result == :hang_up) == is_overdue }
   claim if (old @interlock).phase is :hanging_up { (result == :kill) == is_overdue }
   claim if result is none { @interlock.deadline == (old @interlock).deadline }
   claim if result is some(order) and order is not :launch | :stop(:startup) {
     @interlock.deadline == now + @interlock.timeouts.reply
   }
+
+  // Motion within the reply timeout of a row's stop, from the same console, means that it wasn't
+  // over.
+  spec rows = (old @journal).movements
+  spec is_reopened = has_strayed
+    and (old @journal).current is none
+    and has_console_moved(past)
+    and rows.last() is some(row)
+    and now - row.ended_at <= (old @interlock).timeouts.reply
+  spec under_way = if is_reopened { rows.last()?.travel } else { (old @journal).current }
+  claim if under_way is not none and has_strayed { @journal.current?.ran_on == true }
 
   // A movement is recorded from its start, as the step that's chosen then. It's recorded as held
   // only until it's told to stop, and as having had its time only if nothing stopped it sooner.
@@ -406,7 +424,8 @@ pub fn Relay.decide(edit self, now: Duration) -> Order? {
       and @journal.current
         == Travel { ..before, held_until: before.started_at + step.time, stop_reason: :step_over }
   } else if @journal.current is some(travel) {
-    (old @journal).current is some(before)
+    under_way is some(before)
+      and travel.ran_on == (before.ran_on or has_strayed)
       and travel.started_at == before.started_at
       and travel.step == before.step
       and (travel.stop_reason == :step_over) == (before.stop_reason == :step_over)
@@ -429,7 +448,7 @@ pub fn Relay.decide(edit self, now: Duration) -> Order? {
       and arm_after(past) == if row.is_confirmed { Arm.still } else { :gone }
       and row.is_full_step == (travel.stop_reason == :step_over and was_start_acknowledged(past))
   } else {
-    @journal.movements == (old @journal).movements
+    @journal.movements == if is_reopened { rows[..rows.size - 1] } else { rows }
   }
 
   claim if result == :launch or @interlock.phase is :offline { @journal.current is none }

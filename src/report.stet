@@ -132,11 +132,13 @@ fn ending(movement: Finished) -> Text {
 
   if not movement.is_confirmed { return "NOT CONFIRMED, console ended" }
   if movement.travel.was_interrupted { return "confirmed after the interrupt key" }
+  if movement.travel.stop_reason == :wrong_way { return "confirmed, arm went the wrong way" }
+  if movement.travel.ran_on { return "confirmed, but the arm ran on" }
   match movement.travel.stop_reason {
     some(:start_unacknowledged) => "confirmed, but the start wasn't"
     some(:console_stopped) => "confirmed, arm stopped by itself"
-    some(:unexpected_motion) => "confirmed, arm went the wrong way"
-    some(:released | :step_over | :quit | :startup | :reset) | none => "confirmed"
+    some(:released | :step_over | :wrong_way | :unexpected_motion | :quit | :startup | :reset)
+      | none => "confirmed"
   }
 }
 
