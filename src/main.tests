@@ -1040,3 +1040,61 @@ test "an arm that sets off by itself later is stopped, and the row before stays 
     expect incidents() == [unasked] and trainee.app.exit_code() == 0
   })
 }
+
+// Delivers the front of a sequence, and after a stall the rest, a byte at a time. Whatever the
+// terminal sends meanwhile waits behind it.
+fn Trainee.cut(edit self, sequence: Str, at: Size, stall: Duration) {
+  @stall(0s, stall + 1ms * (sequence.size - at))
+  @app.type_text(sequence[..at])
+  @wait(stall)
+  for next in at..sequence.size {
+    @app.type_text(sequence[next..next + 1])
+    @wait(1ms)
+  }
+}
+
+test "an answer that the link cuts in two leaves the step as it was" {
+  answer = "\u{1b}[2;1R"
+  (at, stall) = (each(1..answer.size), each(100ms, 2s))
+  (digit, label) = each(("3", "[3] 20 mm"), ("0", "[0] steps off"))
+  with_machine(() => {
+    var trainee = Trainee.new(moves("LEFT"))
+    trainee.press(digit)
+
+    // The stall catches the terminal's next answer, whose place the pieces take.
+    trainee.stall(0s, 35ms)
+    while trainee.in_flight.is_empty() { trainee.wait(1ms) }
+    expect replace(edit trainee.in_flight, "") == answer
+    trainee.cut(answer, at, stall)
+    trainee.wait(500ms)
+    expect screen(trainee.app).contains("{label} (chosen)")
+
+    trainee.press(left, 1500ms)
+    expect trainee.commands == ["MOVE LEFT", "STOP"]
+    expect trainee.came_after(1, 400ms) == (digit == "3")
+  })
+}
+
+test "a click or a paste that the link cuts in two leaves the step as it was" {
+  (digit, sequence, time) =
+    each(("1", "\u{1b}[<0;40;10M", 20ms), ("3", "\u{1b}[200~30\u{1b}[201~", 400ms))
+  with_machine(() => {
+    var trainee = Trainee.new(moves("LEFT"))
+    trainee.press(digit)
+    trainee.cut(sequence, 1, 80ms)
+    trainee.wait(500ms)
+    trainee.press(left, 1500ms)
+    expect trainee.commands == ["MOVE LEFT", "STOP"] and trainee.came_after(1, time)
+  })
+}
+
+test "a digit that's typed after a real Esc still chooses its step" {
+  (first, pause) = (each("0", "1", "3"), each(0..6))
+  with_machine(() => {
+    var trainee = Trainee.new([])
+    trainee.press(first)
+    trainee.wait(5ms * pause)  // It may come at any time between two answers.
+    for key in ["\u{1b}", "2"] { trainee.press(key) }
+    expect screen(trainee.app).contains("[2] 5 mm (chosen)")
+  })
+}
