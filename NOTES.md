@@ -31,6 +31,7 @@ None.
     can't keep rules 1 and 4 while it's suspended.
 17. A console that keeps reporting motion after it says that it stopped is interrupted and then hung up, and
     the keys lock.
+18. Only a digit that I typed changes the step.
 
 ## Other rules
 - A profile gives the console's words. Each command is one line, acknowledged by one line, in order, and

@@ -50,7 +50,10 @@ If the session had a step, the report has a column for it:
 A step is full if it ran until its time was up and the console acknowledged its start, however late. For
 one that ran until its time was up, Held is that time, and the overrun runs from then.
 
-Steps have three limits:
+Steps have four limits:
+- An answer, a click, a paste or another key's sequence never changes the step, even if the link cuts it in
+  two. So a digit is ignored if it could be the rest of one, as it could straight after Esc or Alt-[. The
+  terminal's next answer ends that doubt, and if it doesn't answer, so does an arrow key.
 - A step is timed and not measured, so it's only as true as the speed that the profile states. On an idle
   machine, the time from typing the start to typing the stop is right to within 5 ms.
 - A frozen relay can't end a step. The arm runs on until it wakes, which the report shows as overrun.
@@ -130,7 +133,7 @@ There are three limits:
 About every 5 ms, unless it's frozen or suspended, the relay decides what to tell the console. These rules
 hold for those decisions, given the keys and the acknowledgments that it has read. Reading them rightly, and
 deciding and acting on time, is only tested. So a "key" here may not have been pressed: a sequence that the
-link cuts in two is read as several keys, and a digit among them can change the step.
+link cuts in two is read as several keys.
 
 **Keys**
 - A key is never taken for younger than it is, however long the link holds things up. So if it's really
@@ -163,6 +166,8 @@ link cuts in two is read as several keys, and a digit among them can change the 
   two repeats and 50 ms of silence in which the keyboard, and not just the link, left out a repeat. Telling
   those apart has the same limits as the first rule under Keys.
 - A key that's late or came in a bunch never lengthens the step or turns steps off.
+- Only a digit changes the step, and not one that was found to be a possible piece of a sequence. Finding
+  those is only tested.
 
 **Suspending**
 - Ctrl-Z asks to suspend, even if it's late or came in a bunch. From then until the session goes on, nothing

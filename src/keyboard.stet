@@ -3,6 +3,7 @@
 //
 // Here and in the other rules, a time is a Duration since the session began.
 import extra/tui
+import ./framing { Framing }
 import ./link { could_answer, could_follow, is_safe_date }
 import ./probes { Probes }
 
@@ -16,6 +17,8 @@ pub data Press {
   is_alone: Bool,
   // It may be the front of a sequence whose rest the link has held up, as a lone Esc may.
   is_cut_off: Bool = false,
+  // It may be a piece of the rest, and no key at all.
+  is_fragment: Bool = false,
 }
 
 // Whether the key could be more than `max_age` old.
@@ -40,6 +43,8 @@ pub type Keyboard {
   is_multiplexed: Bool,
   pub readonly probes: Probes = Probes.new(),
   parser: tui.InputParser,
+  // Where the events that the parser has given out leave off.
+  framing: Framing = :between,
   last_arrival: Duration = 0s,
   // When the terminal's input queue was last known to be empty.
   empty_at: Duration? = none,
@@ -83,8 +88,12 @@ pub fn Keyboard.receive_nothing(edit self, began: Duration, now: Duration) -> Li
   []
 }
 
-// Forgets a sequence or a paste that has begun, since its end may have gone to the shell.
-pub fn Keyboard.drop_unfinished(edit self) { @parser = tui.InputParser.new(max_sequence_bytes) }
+// Stops waiting for a sequence or a paste that has begun, since its end may have gone to the shell.
+// It may also be still to come.
+pub fn Keyboard.drop_unfinished(edit self) {
+  if @parser.is_waiting() or @parser.bytes_to_end_paste() is not none { @framing = :in_text }
+  @parser = tui.InputParser.new(max_sequence_bytes)
+}
 
 // Whether each of the key's repeats on an xterm is read as that key, as soon as it arrives. One
 // that could be the front of a sequence, as Esc could, has to wait for more, which spoils its
@@ -106,9 +115,16 @@ pub fn Keyboard.typed_after(self) -> Duration? {
 }
 
 fn Keyboard.take_presses(edit self, now: Duration) -> List<Press> {
-  var events = List<tui.Event>()
-  while @parser.next() is some(event) { events.push(event) }
-  @date(events, now)
+  var events = List<tui.Event>(), are_fragments = List<Bool>()
+  while @parser.next() is some(event) {
+    are_fragments.push(@framing.could_continue(@parser.last_bytes()))
+
+    // The parser finds a paste's ends however it's cut, and doesn't give out its bytes.
+    if event is :paste(_) { @framing = :between } else { @framing.pass(@parser.last_bytes()) }
+    events.push(event)
+  }
+
+  @date(events, are_fragments, now)
 }
 
 spec fn is_press(event: tui.Event) -> Bool { event is not :answer(_, _) | :focus_gained }
@@ -123,7 +139,14 @@ spec fn Keyboard.is_dated_safely(self, press: Press, answers_ahead: Int) -> Bool
 }
 
 // Takes the events of one read, in the order that the terminal sent them.
-fn Keyboard.date(edit self, events: [tui.Event], now: Duration) -> List<Press> {
+fn Keyboard.date(
+  edit self,
+  events: [tui.Event],
+  are_fragments: [Bool],
+  now: Duration,
+) -> List<Press> {
+  proved require are_fragments.size == events.size
+
   spec earlier = (old @probes).answers.size
   claim result.size == events.count(is_press)
   claim @allows_undated == old @allows_undated
@@ -162,7 +185,13 @@ fn Keyboard.date(edit self, events: [tui.Event], now: Duration) -> List<Press> {
       :focus_gained => {}
       :key(_, _) | :mouse(_) | :paste(_) | :focus_lost | :unknown(_) => {
         key = tui.Keystroke.from_event(event)
-        presses.push(Press { key, arrived: now, typed_after: @typed_after(), is_alone: false })
+        presses.push(Press {
+          key,
+          arrived: now,
+          typed_after: @typed_after(),
+          is_alone: false,
+          is_fragment: are_fragments[done],
+        })
       }
     }
   }

@@ -82,3 +82,19 @@ test "a key is still alone if an answer comes with it" {
   _ = keyboard.next_probe(1s)
   expect keyboard.receive("{answer}a", 1002ms)[0].is_live(max_age)
 }
+
+test "a digit straight after Esc could be the rest of Alt and that digit, but the next one can't" {
+  var keyboard = idle_at(1s)
+  _ = keyboard.receive("\u{1b}", 1s)
+  _ = keyboard.receive_nothing(2s, 2s)
+  expect keyboard.receive("22", 2s).map(press => press.is_fragment) == [true, false]
+}
+
+test "what was left unfinished at a suspension may go on, until another sequence begins" {
+  front = each("", "\u{1b}", "\u{1b}[2;", "\u{1b}[200~", "\u{1b}[200~a", "\u{1b}[200~a\u{1b}[2")
+  var keyboard = idle_at(1s)
+  _ = keyboard.receive(front, 1s)
+  keyboard.drop_unfinished()
+  expect keyboard.receive("1x1", 2s).all(press => press.is_fragment == (front != ""))
+  expect not keyboard.receive(each(answer, "\u{1b}[D") + "1", 2s).any(press => press.is_fragment)
+}

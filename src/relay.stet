@@ -142,9 +142,10 @@ pub fn Relay.press(edit self, press: Press) {
     0 < @stepper.chosen <= was_chosen
   }
 
-  // Otherwise a digit that's on offer is taken, unless it was meant for the shell, and no other key
-  // changes the choice.
+  // Otherwise a digit that's on offer is taken, unless it was meant for the shell or may be a piece
+  // of a sequence, and no other key changes the choice.
   claim if not old @is_suspending
+      and not press.is_fragment
       and press.key is some(key)
       and @profile.digit_for(key) is some(digit) {
     @stepper.chosen == digit or (@stepper.chosen == was_chosen and not press.is_live(@max_age))
@@ -184,7 +185,7 @@ pub fn Relay.press(edit self, press: Press) {
   if @is_suspending { return }
 
   @step_reset(press)
-  if press.key is some(key) and @profile.digit_for(key) is some(digit) {
+  if not press.is_fragment and press.key is some(key) and @profile.digit_for(key) is some(digit) {
     @stepper.choose(digit, press.is_live(@max_age))
   }
 
