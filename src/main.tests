@@ -1098,3 +1098,69 @@ test "a digit that's typed after a real Esc still chooses its step" {
     expect screen(trainee.app).contains("[2] 5 mm (chosen)")
   })
 }
+
+const wrong_way = "confirmed, arm went the wrong way"
+
+test "a step that goes the wrong way says so, though its time was up before the console answered" {
+  with_machine(() => {
+    late: List<ScriptStep> = [:read_until("MOVE LEFT\r"), :sleep(50ms), :stdout("MOVING RIGHT\r\n")]
+    step = late + [:sleep(20ms)] + confirms_stop()
+    var trainee = Trainee.new(step + step + step)
+    trainee.press("1")
+    for _ in 0..3 { trainee.press(left, 1s) }
+    expect trainee.commands.size == 6
+    rows = trainee.report()[1..]
+    expect rows.map(row => "{row[2]}; {row[6]}") == List.filled(3, "1 mm, cut short; {wrong_way}")
+    expect incidents() == [unasked, unasked, unasked]
+  })
+}
+
+test "a line that the moves share never counts as the wrong way, however late or often it comes" {
+  digit = each("0", "1")
+  with_machine(() => {
+    var shared = profile_with("[1, 5, 20]")
+    for way in "LEFT RIGHT OUT IN UP DOWN".words() {
+      shared = shared.replace("MOVING {way}", "MOVING*")
+    }
+
+    write_file("arm.json", shared)
+    moving: List<ScriptStep> = [:stdout("MOVING\r\n"), :sleep(75ms)]
+    steps = [ScriptStep.read_until("MOVE RIGHT\r"), :sleep(150ms)]
+      + moving
+      + moving
+      + answers("STOP", "MOVING")
+      + [:sleep(50ms), :stdout("STOPPED\r\n")]
+    var trainee = Trainee.new(steps, "--profile arm.json")
+    trainee.press(digit)
+    trainee.press(right, 1s)
+    expect trainee.report() is [_, row] and row.last() == "confirmed" and incidents() == []
+  })
+}
+
+fn refusing_profile() -> Text { profile_with(`[1, 5, 20], "refused": "REFUSED*"`) }
+
+test "a start that's refused has no overrun" {
+  with_machine(() => {
+    write_file("arm.json", refusing_profile())
+    steps = answers("MOVE RIGHT", "REFUSED: at the limit") + confirms_stop()
+    var trainee = Trainee.new(steps + moves("LEFT") + steps, "--profile arm.json")
+    for key in [right, left, right] { trainee.press(key, 1500ms) }
+    expect screen(trainee.app).contains("Last overrun: left")
+    expect trainee.report() is [_, refused, [_, "left", _, _, _, "confirmed"], _]
+      and refused[3..] == ["-", "-", "confirmed, start refused"]
+    expect (read_file("out") else "").contains("Longest overrun: left")
+  })
+}
+
+test "nor has a step that's refused after its time was up, so there's no longest or last" {
+  with_machine(() => {
+    write_file("arm.json", refusing_profile())
+    var trainee = Trainee.new(answers_late("MOVE RIGHT", "REFUSED"), "--profile arm.json")
+    trainee.press("1")
+    trainee.press(right, 1500ms)
+    expect not screen(trainee.app).contains("Last overrun")
+    expect trainee.report()
+      is [_, [_, "right", "1 mm, cut short", "0.02 s", "-", "-", "confirmed, start refused"]]
+    expect (read_file("out") else "").ends_with("start refused\n")
+  })
+}
