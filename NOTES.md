@@ -32,6 +32,7 @@ None.
 17. A console that keeps reporting motion after it says that it stopped is interrupted and then hung up, and
     the keys lock.
 18. Only a digit that I typed changes the step.
+19. A row never reads plain "confirmed" if the console said that the arm went another way, ran on or was refused.
 
 ## Other rules
 - A profile gives the console's words. Each command is one line, acknowledged by one line, in order, and
@@ -77,7 +78,9 @@ None.
   which counted could have been typed, or the start command if that's later, until the stop was
   confirmed or else the console ended. So it may be too long by a repeat and the doubt about that
   repeat's age, which is about 30 ms on a local terminal and at most `--max-age`. But if a step ran until
-  its time was up, its overrun lasts from then, even if its start was refused or its key had come up.
+  its time was up, its overrun lasts from then, even if its key had come up.
+- A line that matches the last start's `started` is never the wrong way, even if other moves share it.
+- A wrong way that's reported once the stop has been typed gets its incident, but no other stop.
 - The count of discarded keys leaves out those that were only out of rhythm, as every hold's first are.
 - A refusal is one line on standard error, and comes before the screen is taken over. No report is
   printed or saved. `--help` is never refused.

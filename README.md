@@ -25,6 +25,19 @@ read within `--reply-timeout` of a movement's confirmed stop, that movement wasn
 until the next confirmation or the console's end, and its row reads "confirmed, but the arm ran on". A console
 that runs on silently can't be noticed.
 
+The Stop column has the first of these that fits:
+
+| Stop | What happened |
+|-|-|
+| NOT CONFIRMED, console ended | The console ended without confirming the stop |
+| confirmed after the interrupt key | It took the interrupt key to stop the arm |
+| confirmed, arm went the wrong way | The console reported another direction, at any time before it first confirmed the stop |
+| confirmed, but the arm ran on | It reported motion soon after confirming the stop |
+| confirmed, start refused | It turned the start down, however late, and reported no motion. Overrun and Distance are `-`, and the row is never the longest or last overrun |
+| confirmed, arm stopped by itself | It reported a stop before it was told to |
+| confirmed, but the start wasn't | It didn't answer the start in time, or it both turned it down and reported motion |
+| confirmed | None of those |
+
 A report path that can't be saved to is refused at the start. Checking it leaves nothing behind, and
 doesn't change an earlier report.
 
@@ -190,7 +203,9 @@ What's proved is each row's record and wording. That the printed table shows tho
 - A step is called full only if nothing stopped it before its time was up, and the console's first answer
   to its start acknowledged it. Any other is called cut short. Full doesn't mean that the arm went that
   far, since a console that's slow to start may hardly move it.
-- A row says "confirmed" only if its own console confirmed the stop.
+- A row says "confirmed" only if its own console confirmed the stop. It says more than that if the console
+  reported another direction or a refusal before its first confirmation, or if the arm was recorded as having
+  run on. Which of the endings it then gets is only tested.
 - With `--report`, no session runs until the path has been checked. What that check finds is only tested.
 
 A few assumptions are only checked at run time, such as that a movement is in the profile and that
@@ -211,8 +226,8 @@ there's a console to give an order to. A wrong one would end the program, and th
   terminal is left alone meanwhile.
 - Ending in order at a signal, even while suspended, and saving the report.
 - Telling whether a report can be saved, and that a refusal changes no file.
-- The report's distances, incidents and layout, when it has the Step column, the way it writes a time, the
-  terminal's line, and the screen.
+- The report's distances, incidents and layout, which rows have an overrun, the longest of them, when it has
+  the Step column, the way it writes a time, the terminal's line, and the screen.
 
 The tests in src/ use simulated time. They include generated sessions, in which the link stalls and the
 console is slow, refuses, runs away, hangs, exits or prints its status. Those compare each start, step,

@@ -1,7 +1,7 @@
 // The terms in which the interlock's claims are stated. They look only at what was done to the
 // console and what it said, and know nothing of the interlock's phases.
 import ./hold { Move }
-import ./interlock { Order, Reply }
+import ./interlock { Account, Order, Reply }
 
 pub type Entry = ordered(Order) | heard(Reply) | reset
 
@@ -85,4 +85,32 @@ pub spec fn was_start_acknowledged(history: [Entry]) -> Bool {
     :heard(:moving(move)) if is_start_pending(before) => starts_in(before).last() == move
     else => was_start_acknowledged(before)
   }
+}
+
+// Whether the last movement's console is still there, and has yet to confirm any stop since its
+// start.
+pub spec fn is_unconfirmed(history: [Entry]) -> Bool {
+  last = history.last() else return false
+  last is :ordered(:start(_))
+    or (is_unconfirmed(history[..history.size - 1]) and arm_after(history) is not :still | :gone)
+}
+
+// All that the console said between the last start and that confirmation.
+pub spec fn replies_to_start(history: [Entry]) -> [Reply] {
+  last = history.last() else return []
+  before = history[..history.size - 1]
+  match last {
+    :ordered(:start(_)) => []
+    :heard(reply) if is_unconfirmed(before) => replies_to_start(before) + [reply]
+    else => replies_to_start(before)
+  }
+}
+
+// Whether the account has those replies, and no others.
+pub spec fn is_true_account(account: Account, history: [Entry]) -> Bool {
+  replies = replies_to_start(history)
+  move = starts_in(history).last()
+  account.was_refused == replies.has(:refused)
+    and account.has_moved == replies.any(reply => reply is :moving(_))
+    and account.went_wrong_way == replies.any(reply => reply is :moving(way) and move != way)
 }

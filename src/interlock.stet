@@ -3,8 +3,8 @@
 // Only `decide` gives orders. So whatever was read before a command was typed has been heard before
 // it too, and can't pass for its acknowledgment.
 import ./history {
-  Entry, arm_after, has_console_moved, is_reset_owed, is_start_pending, starts_in, strays_in,
-  was_start_acknowledged,
+  Entry, arm_after, has_console_moved, is_reset_owed, is_start_pending, is_true_account,
+  is_unconfirmed, starts_in, strays_in, was_start_acknowledged,
 }
 import ./hold { Grip, Move }
 
@@ -39,6 +39,13 @@ pub type Order = launch | start(Move) | stop(StopReason) | interrupt | hang_up |
 // Why the movement keys are locked.
 pub type Fault = stop_unacknowledged | never_ready | console_lost
 
+// What the console has said of a movement, from its start until a stop is first confirmed.
+pub data Account {
+  has_moved: Bool = false,
+  went_wrong_way: Bool = false,
+  was_refused: Bool = false,
+}
+
 pub type Phase =
   | launch_due
   | launching
@@ -66,6 +73,10 @@ pub type Interlock {
   pub readonly is_quitting: Bool = false,
   // The last movement that this console was told to start.
   pub readonly last_start: Move? = none,
+  pub readonly account: Account = Account {},
+  // No stop has been confirmed since that start, so what the console says still goes in the
+  // account.
+  is_account_open: Bool = false,
   // How often it has reported motion at rest, since the last start or reset.
   pub readonly strays: Size = 0,
   // The last start, until the console answers it. It takes its commands in order, so until then a
@@ -94,6 +105,11 @@ pub type Interlock {
       or @phase is :interrupting | :hang_up_due | :hanging_up | :killing {
         @fault is not none or (@is_quitting and @phase is :hanging_up | :killing | :offline)
       }
+
+  // Nothing that a console says of a movement is left out of the account, however late it comes.
+  claim if @is_connected() and @last_start is not none {
+    @is_account_open == is_unconfirmed(@history) and is_true_account(@account, @history)
+  }
 
   // Each report of motion at rest is counted, and from the second on the keys are locked.
   claim if @is_connected() or @phase is :launch_due {
@@ -180,6 +196,16 @@ pub fn Interlock.hear(edit self, reply: Reply) {
       if @is_connected() { lock(edit @fault, :console_lost) }
       if @phase is not :launch_due { @phase = :offline }
     }
+  }
+
+  if @phase is :at_rest | :offline { @is_account_open = false }
+  if @is_account_open {
+    if reply is :moving(reported) {
+      @account.has_moved = true
+      if @last_start != reported { @account.went_wrong_way = true }
+    }
+
+    if reply is :refused { @account.was_refused = true }
   }
 
   if reply is :moving(reported) and @unanswered == reported { @is_start_acknowledged = true }
@@ -272,6 +298,8 @@ pub fn Interlock.decide(
   if order is :launch { @last_start = none }
   if order is :start(move) {
     @last_start = move
+    @account = Account {}
+    @is_account_open = true
     @strays = 0
     @unanswered = move
     @is_start_acknowledged = false

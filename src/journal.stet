@@ -1,6 +1,6 @@
 // Keeps a record of each movement and of everything that went wrong, for the report.
 import ./hold { Grip, Move }
-import ./interlock { Fault, Interlock, Order, StopReason }
+import ./interlock { Account, Fault, Interlock, Order, StopReason }
 import ./keyboard { Press }
 import ./profile { Step }
 
@@ -15,6 +15,7 @@ pub data Travel {
   // Why it was first told to stop. None if the console was lost before that.
   stop_reason: StopReason? = none,
   was_interrupted: Bool = false,
+  account: Account = Account {},
   // The console confirmed its stop, and then reported motion within the reply timeout.
   ran_on: Bool = false,
 }
@@ -30,7 +31,44 @@ pub data Finished { travel: Travel, ended_at: Duration, is_confirmed: Bool, is_f
 // The arm was due to stop at some time from `held_until` on, so this is the most that it can be.
 pub fn Finished.overrun(self) -> Duration { @ended_at - @travel.held_until }
 
-pub type Incident = locked(Fault) | ordered(Order) | disconnected | reset | suspended | resumed
+pub type Ending =
+  | not_confirmed
+  | interrupted
+  | wrong_way
+  | ran_on
+  | refused
+  | start_unacknowledged
+  | console_stopped
+  | confirmed
+
+// The worst thing that there is to say of the movement.
+pub fn Finished.ending(self) -> Ending {
+  if not @is_confirmed { return :not_confirmed }
+  if @travel.was_interrupted { return :interrupted }
+
+  account = @travel.account
+  if account.went_wrong_way { return :wrong_way }
+  if @travel.ran_on { return :ran_on }
+  if account.was_refused and not account.has_moved { return :refused }
+  if @travel.stop_reason == :console_stopped { return :console_stopped }
+  if account.was_refused or @travel.stop_reason == :start_unacknowledged {
+    return :start_unacknowledged
+  }
+
+  :confirmed
+}
+
+// An arm that never moved has none to report.
+pub fn Finished.has_overrun(self) -> Bool { @ending() is not :refused }
+
+pub type Incident =
+  | locked(Fault)
+  | ordered(Order)
+  | wrong_way
+  | disconnected
+  | reset
+  | suspended
+  | resumed
 
 pub type Journal {
   pub readonly movements: List<Finished> = [],
@@ -83,6 +121,11 @@ pub fn Journal.observe(edit self, interlock: Interlock, grip: Grip?, now: Durati
 
   var travel = @current.take() else return
   if interlock.phase is :stop_due(:unexpected_motion) { travel.ran_on = true }
+  if interlock.account.went_wrong_way and not travel.account.went_wrong_way {
+    @incidents.push((now, :wrong_way))
+  }
+
+  travel.account = interlock.account
   if grip is some(held) and interlock.current_move() == held.move {
     travel.held_until = max(travel.held_until, held.down_at)
   }
@@ -122,7 +165,7 @@ pub fn Journal.record(edit self, order: Order, step: Step?, now: Duration) {
 
   is_routine = match order {
     :launch | :start(_) => true
-    :stop(reason) => reason is not :wrong_way | :unexpected_motion
+    :stop(reason) => reason is not :unexpected_motion
     :hang_up => not @is_locked  // Every session ends with one.
     :interrupt | :kill => false
   }

@@ -820,17 +820,22 @@ fn answers_late(start: Str, reply: Str) -> List<ScriptStep> {
 }
 
 test "a step is stopped on time, though its start hasn't been answered" {
-  (reply, step) =
-    each(("MOVING LEFT", "1 mm"), ("AT LIMIT", "1 mm, cut short"), ("MOVING UP", "1 mm, cut short"))
+  (reply, step, ending) = each(
+    ("MOVING LEFT", "1 mm", "confirmed"),
+    ("AT LIMIT", "1 mm, cut short", "confirmed, start refused"),
+    ("MOVING UP", "1 mm, cut short", "confirmed, arm went the wrong way"),
+  )
+
   with_machine(() => {
     write_file("arm.json", profile_with(`[1], "refused": "AT LIMIT"`))
     var trainee = Trainee.new(answers_late("MOVE LEFT", reply), "--profile arm.json")
     trainee.press("1")
     trainee.press(left, 1500ms)
     expect trainee.commands == ["MOVE LEFT", "STOP"] and trainee.came_after(1, 20ms)
-    expect trainee.report() is [_, [_, "left", shown, "0.02 s", overrun, _, "confirmed"]]
+    expect trainee.report() is [_, [_, "left", shown, "0.02 s", overrun, _, stop]]
       and shown == step
-      and is_ms(overrun, 300, 301)
+      and stop == ending
+      and if reply == "AT LIMIT" { overrun == "-" } else { is_ms(overrun, 300, 301) }
   })
 }
 

@@ -1,7 +1,8 @@
 // All of a session's rules in one value, which takes key presses and the console's output, and
 // gives orders. It uses no ports.
 import ./history {
-  Arm, Entry, arm_after, has_console_moved, starts_in, strays_in, was_start_acknowledged,
+  Arm, Entry, arm_after, has_console_moved, is_true_account, starts_in, strays_in,
+  was_start_acknowledged,
 }
 import ./hold { Grip, Hold }
 import ./interlock { Interlock, Order, Reply, Timeouts }
@@ -250,8 +251,8 @@ pub fn Relay.receive(edit self, output: [u8]) {
   for line in @lines.push(output) {
     @look_for_ready(line)
 
-    // A step may have been told to stop before its start is answered.
-    expected = @interlock.current_move() else @interlock.unanswered
+    // The console may answer a start, or repeat that answer, after it has been told to stop.
+    expected = @interlock.last_start
     if replies.acknowledgment(@profile, line, expected) is some(reply) { @hear(reply) }
 
     @recent_lines.push(line)
@@ -422,8 +423,12 @@ pub fn Relay.decide(edit self, now: Duration) -> Order? {
       and before.stop_reason is none
       and before.step is some(step)
       and now >= before.started_at + step.time
-      and @journal.current
-        == Travel { ..before, held_until: before.started_at + step.time, stop_reason: :step_over }
+      and @journal.current == Travel {
+        ..before,
+        held_until: before.started_at + step.time,
+        stop_reason: :step_over,
+        account: (old @interlock).account,
+      }
   } else if @journal.current is some(travel) {
     under_way is some(before)
       and travel.ran_on == (before.ran_on or has_strayed)
@@ -439,12 +444,14 @@ pub fn Relay.decide(edit self, now: Duration) -> Order? {
   }
 
   // It gets its row as soon as it's over, with an overrun that lasts until then. Its stop is called
-  // confirmed only if it was, and otherwise the console has gone.
+  // confirmed only if it was, and otherwise the console has gone. A confirmed row has all that the
+  // console said of it.
   claim if (old @journal).current is some(travel)
       and (old @interlock).phase is :at_rest | :offline {
     @journal.movements.size == (old @journal).movements.size + 1
       and @journal.movements.last() is some(row)
-      and row.travel == travel
+      and row.travel == Travel { ..travel, account: row.travel.account }
+      and (not row.is_confirmed or is_true_account(row.travel.account, past))
       and row.overrun() == now - travel.held_until
       and arm_after(past) == if row.is_confirmed { Arm.still } else { :gone }
       and row.is_full_step == (travel.stop_reason == :step_over and was_start_acknowledged(past))

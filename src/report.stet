@@ -1,7 +1,7 @@
 // Words the session's report.
 import unicode
 import ./interlock { Fault }
-import ./journal { Finished, Incident }
+import ./journal { Ending, Finished, Incident }
 import ./keyboard { Dating }
 import ./profile { Profile }
 import ./relay { Relay }
@@ -13,11 +13,15 @@ pub fn text(relay: Relay, dating: Dating) -> Text {
 
   journal = relay.journal
   var report = "{rhythm(relay)}\n{terminal(dating)}\n{discards(relay)}\n\n"
-  if journal.movements.max_by(movement => movement.overrun()) is some(worst) {
-    report.add(table_of(journal.movements, relay.profile))
-    report.add("\nLongest overrun: {summary(worst, relay.profile)}\n")
-  } else {
+  if journal.movements.is_empty() {
     report.add("The arm wasn't moved.\n")
+  } else {
+    report.add(table_of(journal.movements, relay.profile))
+  }
+
+  overran = journal.movements.filter(movement => movement.has_overrun())
+  if overran.max_by(movement => movement.overrun()) is some(worst) {
+    report.add("\nLongest overrun: {summary(worst, relay.profile)}\n")
   }
 
   if not journal.incidents.is_empty() { report.add("\nIncidents:\n") }
@@ -102,7 +106,7 @@ fn cells(movements: [Finished], profile: Profile) -> List<List<Text>> {
   claim every at, movement in movements {
     result[at + 1] is [_, name, _, overrun, _, stop]
       and name == profile.movement(movement.travel.move).name
-      and overrun == millis(movement.overrun())
+      and overrun == (if movement.has_overrun() { millis(movement.overrun()) } else { "-" })
       and stop == ending(movement)
   }
 
@@ -113,8 +117,8 @@ fn cells(movements: [Finished], profile: Profile) -> List<List<Text>> {
       seconds(travel.started_at),
       profile.movement(travel.move).name,
       seconds(travel.held_until - travel.started_at),
-      millis(movement.overrun()),
-      distance(movement, profile),
+      if movement.has_overrun() { millis(movement.overrun()) } else { "-" },
+      if movement.has_overrun() { distance(movement, profile) } else { "-" },
       ending(movement),
     ])
   }
@@ -130,16 +134,25 @@ fn distance(movement: Finished, profile: Profile) -> Text {
 fn ending(movement: Finished) -> Text {
   claim result.starts_with(if movement.is_confirmed { "confirmed" } else { "NOT CONFIRMED" })
 
-  if not movement.is_confirmed { return "NOT CONFIRMED, console ended" }
-  if movement.travel.was_interrupted { return "confirmed after the interrupt key" }
-  if movement.travel.stop_reason == :wrong_way { return "confirmed, arm went the wrong way" }
-  if movement.travel.ran_on { return "confirmed, but the arm ran on" }
-  match movement.travel.stop_reason {
-    some(:start_unacknowledged) => "confirmed, but the start wasn't"
-    some(:console_stopped) => "confirmed, arm stopped by itself"
-    some(:released | :step_over | :wrong_way | :unexpected_motion | :quit | :startup | :reset)
-      | none => "confirmed"
+  // It's never plain "confirmed" if the console said that the arm went another way, ran on or was
+  // refused.
+  spec travel = movement.travel
+  claim if result == "confirmed" {
+    not travel.account.went_wrong_way and not travel.ran_on and not travel.account.was_refused
   }
+
+  wording(movement.ending())
+}
+
+table wording(how: Ending) -> Str {
+  :not_confirmed        => "NOT CONFIRMED, console ended"
+  :interrupted          => "confirmed after the interrupt key"
+  :wrong_way            => "confirmed, arm went the wrong way"
+  :ran_on               => "confirmed, but the arm ran on"
+  :refused              => "confirmed, start refused"
+  :start_unacknowledged => "confirmed, but the start wasn't"
+  :console_stopped      => "confirmed, arm stopped by itself"
+  :confirmed            => "confirmed"
 }
 
 pub table explain(fault: Fault) -> Str {
@@ -155,7 +168,7 @@ fn describe(incident: Incident) -> Text {
     :reset => "reset by the trainee"
     :suspended => "suspended"
     :resumed => "resumed"
-    :ordered(:stop(_)) => "stopped a movement that nobody asked for"
+    :ordered(:stop(_)) | :wrong_way => "stopped a movement that nobody asked for"
     :ordered(:interrupt) => "typed the interrupt key"
     :ordered(:hang_up) => "hung up"
     :ordered(:kill) => "killed the console"

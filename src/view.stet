@@ -27,7 +27,7 @@ pub fn frame(relay: Relay, dating: Dating, size: (Int, Int)) -> Frame {
   lines.push(report.rhythm(relay))
   lines.push(report.terminal(dating))
   lines.push(report.discards(relay))
-  if relay.journal.movements.last() is some(last) {
+  if relay.journal.movements.last_where(movement => movement.has_overrun()) is some(last) {
     lines.push("Last overrun: {report.summary(last, relay.profile)}")
   }
 
