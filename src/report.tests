@@ -1,5 +1,6 @@
 import ./bench { Bench }
 import ./profile { Movement }
+import ./view
 
 test "each movement's overrun runs from its last repeat to its confirmed stop" {
   var bench = Bench.ready()
@@ -134,4 +135,44 @@ test "a suspension is reported with both of its times, unless it couldn't take p
         7.80 s  resumed
 
     """
+}
+
+// Returns a bench whose moves all have this speed, and whose arm has overrun to the left by 140 ms
+// and then `delay`.
+fn overrun_at(speed: F64, unit: Str, delay: Duration = 0s) -> Bench {
+  moves = profile.standard().moves.map(move => Movement { ..move, speed, unit })
+  var bench = Bench.new(Profile { ..profile.standard(), moves })
+  bench.hold("space", 20)
+  bench.hold("left", 10)
+  bench.is_answering = false
+  bench.wait(95ms + delay)
+  bench.print("STOPPED")
+  bench.wait(5ms)
+  bench
+}
+
+test "the slower the move, the more decimals its overrun has, in the report and on the screen" {
+  (speed, unit, delay, shown) = each(
+    (0.05, "m", 500ms, "0.0320 m"),
+    (0.02, "m", 0s, "0.0028 m"),
+    (10.0, "deg", 0s, "1.4 deg"),
+    (5.0, "deg", 0s, "0.70 deg"),
+    (0.5, "deg", 0s, "0.070 deg"),
+    (50.0, "mm", 0s, "7.0 mm"),
+  )
+
+  bench = overrun_at(speed, unit, delay)
+  printed = text(bench.relay, :by_answers)
+  expect printed.contains("ms  {shown.pad_start(8)}  confirmed")
+    and printed.contains(" or {shown} (")
+  expect view.frame(bench.relay, :by_answers, (80, 24)).text().contains(" or {shown} (")
+}
+
+test "a step in meters reads as the profile gave it" {
+  moves = profile.standard().moves.map(move => Movement { ..move, speed: 0.05, unit: "m" })
+  var bench = Bench.new(Profile { ..profile.standard(), moves, steps: [0.001, 0.005, 0.02] })
+  bench.hold("space", 20)
+  bench.press("2")
+  bench.hold("left", 10)
+  expect text(bench.relay, :by_answers).contains("left  0.005 m  0.10 s")
 }
