@@ -176,3 +176,19 @@ test "a step in meters reads as the profile gave it" {
   bench.hold("left", 10)
   expect text(bench.relay, :by_answers).contains("left  0.005 m  0.10 s")
 }
+
+// A speed's three digits, and the power of ten of the first. A profile's speeds go up to 1e9.
+type Digits = Int where 100 <= it <= 999
+type Power = Int where -12 <= it <= 8
+
+test "in any unit, a distance is right to within 5 ms of travel, as far as nine decimals allow" (
+  digits: Digits,
+  power: Power,
+) {
+  speed = "{each(100, 999, digits)}e{power - 2}".to_float() else panic("it's a number")
+  printed = text(overrun_at(speed, "u").relay, :by_answers)
+  (_, some(rest)) = printed.cut_text(" ms or ") else panic("no overrun")
+  shown = rest.cut(' ').0
+  expect shown.cut('.').1?.size == (2 - power).clamp(1, 9)
+  expect shown.to_float() is some(far) and (far - speed * 0.14).abs() <= max(speed * 0.005, 5.1e-10)
+}
