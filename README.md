@@ -25,6 +25,8 @@ read within `--reply-timeout` of a movement's confirmed stop, that movement wasn
 until the next confirmation or the console's end, and its row reads "confirmed, but the arm ran on". A console
 that runs on silently can't be noticed.
 
+A distance has one decimal if its move's speed is 10 or more, two from 1, three from 0.1, and so on, up to nine.
+
 The Stop column has the first of these that fits:
 
 | Stop | What happened |

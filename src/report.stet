@@ -126,9 +126,13 @@ fn cells(movements: [Finished], profile: Profile) -> List<List<Text>> {
   rows
 }
 
+// A distance gets another decimal for each of these speeds that its move is slower than.
+const decades: List<F64> = [10.0, 1.0, 0.1, 0.01, 1e-3, 1e-4, 1e-5, 1e-6]
+
 fn distance(movement: Finished, profile: Profile) -> Text {
   move = profile.movement(movement.travel.move)
-  "{(move.speed * movement.overrun().float_seconds()).to_fixed(1)} {move.unit}"
+  decimals = 1 + decades.count(speed => move.speed < speed)
+  "{(move.speed * movement.overrun().float_seconds()).to_fixed(decimals)} {move.unit}"
 }
 
 fn ending(movement: Finished) -> Text {
