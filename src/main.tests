@@ -1169,3 +1169,48 @@ test "nor has a step that's refused after its time was up, so there's no longest
     expect (read_file("out") else "").ends_with("start refused\n")
   })
 }
+
+const script = "#!/bin/sh\n"
+
+// Puts a simulator's script in bin/arm, with other ways to it, and an earlier report beside it.
+fn install_script() {
+  write_file("bin/arm", script)
+  write_file("old.txt", "an earlier report")
+  main_host().run_function(() => {
+    file_details.chmod("bin/arm", 0o755)
+    file_details.make_symlink("bin/arm", "soft")
+    file_details.make_symlink("bin", "tools")
+    file_details.make_hard_link("bin/arm", "hard")
+  })
+
+  for program in ["arm", "sh"] {
+    Exec.register(program, Script { steps: confirms_stop() + [:read_to_end] })
+  }
+}
+
+test "a report that would replace the simulator's script is refused" {
+  command = each(
+    "--report bin/arm sh bin/arm",
+    "--report soft sh bin/arm",
+    "--report bin/arm bin/arm",
+    "PATH=bin --report bin/arm arm",
+  )
+
+  with_machine(() => {
+    install_script()
+    app = start_command(command, has_terminal: true)
+    expect app.wait_for_exit(1s) == 2 and Exec.calls.is_empty() and read_file("bin/arm") == script
+    expect app.terminal_output().lines() is [line] and line.contains("report")
+  })
+}
+
+test "an earlier report is still replaced, and a device may also be an argument" {
+  path = each("old.txt", "/dev/null")
+  with_machine(() => {
+    install_script()
+    app = start_command("--report {path} sh bin/arm /dev/null", has_terminal: true)
+    _ = tasks.sleep(100ms)
+    expect quit(app) == 0
+    expect (read_file("old.txt") else "").contains("wasn't moved") == (path == "old.txt")
+  })
+}
