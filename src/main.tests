@@ -1214,3 +1214,31 @@ test "an earlier report is still replaced, and a device may also be an argument"
     expect (read_file("old.txt") else "").contains("wasn't moved") == (path == "old.txt")
   })
 }
+
+const script_names = "bin/arm ./bin/arm bin/../bin/arm tools/arm soft hard"
+
+test "whatever names they go by, a session is refused just when its report is a file that it runs" {
+  path = each((script_names + " old.txt arm").words().list())
+  command = each(
+    script_names.words()
+        .list()
+        .flat_map(name => ["./{name}", "sh {name}", "sh -e no/such . {name} --fast"])
+      + ["arm", "arm old"]
+  )
+
+  with_machine(() => {
+    install_script()
+
+    // It has the program's name, but isn't the one on the PATH.
+    write_file("arm", "an earlier report")
+    before = disk_contents()
+    app = start_command("PATH=/nowhere:tools --report {path} {command}", has_terminal: true)
+    _ = tasks.sleep(100ms)
+    if path is "old.txt" | "arm" {
+      expect Exec.calls.size == 1
+    } else {
+      expect app.exit_code() == 2 and Exec.calls.is_empty() and disk_contents() == before
+      expect app.terminal_output().lines() is [line] and line.contains("report")
+    }
+  })
+}
