@@ -41,7 +41,9 @@ The Stop column has the first of these that fits:
 | confirmed | None of those |
 
 A report path that can't be saved to is refused at the start. Checking it leaves nothing behind, and
-doesn't change an earlier report.
+doesn't change an earlier report. It's also refused if it's the same regular file, by any name or link, as the
+program to be run or one of its arguments. A name inside a longer argument goes unnoticed, as in
+`--script=arm.py`, and so does a file that the console looks up for itself, as in `python3 -m arm`.
 
 `tmp/held --help` lists the time limits. The exit code is 1 if the keys were ever locked, 2 if the
 session was refused or its console couldn't start, and 3 if the report couldn't be printed or saved.
@@ -227,7 +229,7 @@ there's a console to give an order to. A wrong one would end the program, and th
 - That the job really is suspended and resumed, that SIGTSTP asks for it, what the shell gets, and that the
   terminal is left alone meanwhile.
 - Ending in order at a signal, even while suspended, and saving the report.
-- Telling whether a report can be saved, and that a refusal changes no file.
+- Telling whether a report can be saved or would replace the simulator, and that a refusal changes no file.
 - The report's distances, incidents and layout, which rows have an overrun, the longest of them, when it has
   the Step column, the way it writes a time, the terminal's line, and the screen.
 

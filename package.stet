@@ -2,8 +2,10 @@ stet 55 sha384:26ddffcae810c9e652173bd82c143449b901fbec22662ef3d37be99e9c436ea6b
 
 // All that this program may access. If its code needs more, stet check says what to add.
 limits src/main.stet
-  may read $--profile
+  // To tell if the report is the simulator's own file, which may be anywhere on the PATH.
+  may read anything
   may edit $--report
   may run $1 *
+  only src/main, src/destination may use files
   only src/main may use exec.any_program
   only src/destination may use file_details.resolve_link

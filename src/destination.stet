@@ -1,12 +1,27 @@
-// Finds out, before the session, whether its report could be saved.
+// Finds out, before the session, whether its report could be saved, and what it would replace.
 //
 // A save that fails for a bad link or a read-only folder logs a hint of its own. A refusal has to
 // be one line, so those two are looked for first.
+import exec
 import file_details
 import io
-import system
+import system { Setting }
 
 type Abandoned {}
+
+// Whether it's a regular file that the console's command names, as its program or as an argument.
+pub fn is_in_command(file: Path, program: Setting, arguments: [Setting]) -> Bool {
+  report = io.stat(file) else return false
+  if report.kind is not :file { return false }
+  if arguments.any(argument => leads_to("{argument}", report)) { return true }
+  if program.contains("/") { return leads_to("{program}", report) }
+  exec.which(program) is some(found) and leads_to(found, report)
+}
+
+// An argument may be any text. If it can't be looked up, it leads the console to no file either.
+fn leads_to(path: Path, file: io.Stat) -> Bool {
+  (io.stat(path) catch _ { return false }) is some(found) and found.is_same_file(file)
+}
 
 // Fails if `io.save` would, as far as that can be known without changing what's there.
 pub fn check(file: Path) {

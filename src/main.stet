@@ -66,9 +66,11 @@ fn main() -> u8 {
     last cli.read<Options> returned given and (given.allow_undated or found_no_multiplexer())
   }
 
-  // Nor is there one whose report path hasn't passed its check.
+  // Nor is there one whose report path hasn't passed its checks.
   claim before Session.run(_, _, _) {
-    last cli.read<Options> returned given and (given.report is none or destination.check returned _)
+    last cli.read<Options> returned given
+      and (given.report is none
+        or (destination.check returned _ and destination.is_in_command returned false))
   }
 
   options = cli.read<Options>("held") catch e { return cli.report(e) }
@@ -90,8 +92,15 @@ fn main() -> u8 {
   }
 
   if report_file is some(file) {
-    destination.check(file) catch e {
-      return report_error(2, "can't save the report to {file.display()}: {e.reason}")
+    refusal = "can't save the report to {file.display()}"
+    {
+      if destination.is_in_command(file, options.program.setting(), options.arguments.settings()) {
+        return report_error(2, "{refusal}: the console's command names that file")
+      }
+
+      destination.check(file)
+    } catch e {
+      return report_error(2, "{refusal}: {e.reason}")
     }
   }
 

@@ -1171,6 +1171,7 @@ test "nor has a step that's refused after its time was up, so there's no longest
 }
 
 const script = "#!/bin/sh\n"
+const script_names = "bin/arm ./bin/arm bin/../bin/arm tools/arm soft hard"
 
 // Puts a simulator's script in bin/arm, with other ways to it, and an earlier report beside it.
 fn install_script() {
@@ -1183,7 +1184,7 @@ fn install_script() {
     file_details.make_hard_link("bin/arm", "hard")
   })
 
-  for program in ["arm", "sh"] {
+  for program in script_names.words().map(name => "./{name}") + ["arm", "sh"] {
     Exec.register(program, Script { steps: confirms_stop() + [:read_to_end] })
   }
 }
@@ -1214,8 +1215,6 @@ test "an earlier report is still replaced, and a device may also be an argument"
     expect (read_file("old.txt") else "").contains("wasn't moved") == (path == "old.txt")
   })
 }
-
-const script_names = "bin/arm ./bin/arm bin/../bin/arm tools/arm soft hard"
 
 test "whatever names they go by, a session is refused just when its report is a file that it runs" {
   path = each((script_names + " old.txt arm").words().list())

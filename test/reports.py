@@ -9,12 +9,12 @@ sys.dont_write_bytecode = True
 from trainee import ARM, Session
 
 
-def complaint(path, launcher=()):
+def complaint(path, launcher=(), command=("./missing",)):
     """Returns what the program says of a path, when its console doesn't exist."""
     before = sorted(os.listdir())
     near_side, far_side = pty.openpty()
     result = subprocess.run(
-        [*launcher, os.environ["PROGRAM"], f"--report={path}", "./missing"],
+        [*launcher, os.environ["PROGRAM"], f"--report={path}", *command],
         stdin=far_side, stdout=far_side, stderr=subprocess.PIPE, pass_fds=[earlier, pipe],
         text=True, timeout=20, start_new_session=True,
     )
@@ -63,6 +63,23 @@ for path in ["old.txt", "new.txt", "to_old", "to_new", "to_null", "/dev/stderr",
              "x" * 255]:
     message = complaint(path)
     assert message.startswith("held: can't run ./missing"), message
+
+print("the console's own file is refused, by any name")
+odd_name = b"\xff.txt"
+os.link("old.txt", odd_name)
+os.chmod("old.txt", 0o755)
+for launcher, command in [((), ["./old.txt"]), ((), ["./missing", "to_old"]), ((), ["./missing", odd_name]),
+                          ((), ["./missing", f"/dev/fd/{earlier}"]), ((), ["./missing", "locked/./../old.txt"]),
+                          (("env", "PATH=/nowhere::/bin"), ["to_old"]),
+                          (("env", f"PATH={os.getcwd()}"), ["old.txt"]),
+                          ((), ["./missing", *map(str, range(50000)), os.path.abspath("old.txt")])]:
+    message = complaint("old.txt", launcher, command)
+    assert message == "held: can't save the report to old.txt: the console's command names that file\n", message
+os.remove(odd_name)
+
+print("but arguments that aren't that file are no trouble, whatever they are")
+message = complaint("old.txt", OBEY_MODES, ["./missing", "", "loop", "fifo", "..", "old.txt/", "x" * 99999])
+assert message.startswith("held: can't run ./missing"), message
 
 print("a report can be saved to a device")
 for path, copies in [("/dev/null", 1), ("/dev/stdout", 2), ("/dev/tty", 2)]:
