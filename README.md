@@ -23,7 +23,7 @@ A console may say that it has stopped, and then report motion. Counting from the
 first such report gets a stop, the second the interrupt key and a lock, and the third the hang-up. If one is
 read within `--reply-timeout` of a movement's confirmed stop, that movement wasn't over. Its overrun lasts
 until the next confirmation or the console's end, and its row reads "confirmed, but the arm ran on". A console
-that runs on silently can't be noticed.
+that runs on silently can't be noticed, and nor can one that's hung up for quitting before it says so.
 
 A distance has one decimal if its move's speed is 10 or more, two from 1, three from 0.1, and so on, up to nine.
 
@@ -70,7 +70,8 @@ one that ran until its time was up, Held is that time, and the overrun runs from
 Steps have four limits:
 - An answer, a click, a paste or another key's sequence never changes the step, even if the link cuts it in
   two. So a digit is ignored if it could be the rest of one, as it could straight after Esc or Alt-[. The
-  terminal's next answer ends that doubt, and if it doesn't answer, so does an arrow key.
+  terminal's next answer ends that doubt, and if it doesn't answer, so does an arrow key. A paste that the
+  terminal doesn't mark as one looks just like typing.
 - A step is timed and not measured, so it's only as true as the speed that the profile states. On an idle
   machine, the time from typing the start to typing the stop is right to within 5 ms.
 - A frozen relay can't end a step. The arm runs on until it wakes, which the report shows as overrun.
@@ -88,7 +89,8 @@ none comes, the usual escalation runs to its end before you get the shell.
 
 Suspending has two limits:
 - The console runs on, but nothing reads it. If it exits or reports motion, that's only dealt with after
-  `fg`, and one that prints a great deal has to wait until then.
+  `fg`, and one that prints a great deal has to wait until then. An arm that runs on after the stop for
+  Ctrl-Z is then an incident, but is usually read too late to change its row.
 - The relay relies on SIGTTOU to hold it in the background, as an editor does. If it was started with that
   signal ignored, `bg` lets it draw over the shell.
 
@@ -169,7 +171,7 @@ link cuts in two is read as several keys.
   when the one before has had its time. No key puts that off, and nor does anything else that the
   console prints.
 - Motion that's reported at rest gets a stop, then the interrupt key and a lock, and then the hang-up, each at
-  the next decision.
+  the next decision, unless the console has gone by then.
 - A console that goes away before it's hung up locks the keys, whether the arm was moving, waiting to
   stop or at rest.
 - After that, or an unacknowledged stop, nothing starts until a reset. A reset takes Ctrl-R and then an
@@ -199,8 +201,8 @@ link cuts in two is read as several keys.
 What's proved is each row's record and wording. That the printed table shows those rows is only tested.
 - When the session ends, each movement that the relay started has one row, in order, and there are no others.
 - A row's overrun ends at the first decision after the stop was confirmed or the console ended. If the same
-  console reports motion within `--reply-timeout` of that, the movement is under way again, and is recorded
-  as having run on.
+  console reports motion within `--reply-timeout` of that, and is still there at the next decision, the
+  movement is under way again, and is recorded as having run on.
 - The overrun begins at the start command, or else no later than its key's last repeat was typed. That it
   doesn't begin needlessly early is only tested. For a step that ran until its time was up, it begins
   exactly then.
@@ -210,6 +212,8 @@ What's proved is each row's record and wording. That the printed table shows tho
 - A row says "confirmed" only if its own console confirmed the stop. It says more than that if the console
   reported another direction or a refusal before its first confirmation, or if the arm was recorded as having
   run on. Which of the endings it then gets is only tested.
+- A row goes without its overrun only if its start was refused, its stop was confirmed, and no motion was
+  recorded for it.
 - With `--report`, no session runs until the path has been checked. What that check finds is only tested.
 
 A few assumptions are only checked at run time, such as that a movement is in the profile and that
@@ -230,8 +234,8 @@ there's a console to give an order to. A wrong one would end the program, and th
   terminal is left alone meanwhile.
 - Ending in order at a signal, even while suspended, and saving the report.
 - Telling whether a report can be saved or would replace the simulator, and that a refusal changes no file.
-- The report's distances, incidents and layout, which rows have an overrun, the longest of them, when it has
-  the Step column, the way it writes a time, the terminal's line, and the screen.
+- The report's distances, incidents and layout, that a refused start has no overrun, which is the longest,
+  when it has the Step column, the way it writes a time, the terminal's line, and the screen.
 
 The tests in src/ use simulated time. They include generated sessions, in which the link stalls and the
 console is slow, refuses, runs away, hangs, exits or prints its status. Those compare each start, step,

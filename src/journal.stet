@@ -59,7 +59,15 @@ pub fn Finished.ending(self) -> Ending {
 }
 
 // An arm that never moved has none to report.
-pub fn Finished.has_overrun(self) -> Bool { @ending() is not :refused }
+pub fn Finished.has_overrun(self) -> Bool {
+  claim result
+    or (@is_confirmed
+      and @travel.account.was_refused
+      and not @travel.account.has_moved
+      and not @travel.ran_on)
+
+  @ending() is not :refused
+}
 
 pub type Incident =
   | locked(Fault)
