@@ -1,4 +1,6 @@
 # Reviews
+Bugs 2, 4 and 5 have since been fixed, and so have two of the gaps: a console that says STOPPED and runs on, and
+a report that names the simulator's script.
 
 ## 2027-01-07, at e68fa13
 I ran the built program on pseudo-terminals, under bash, dash and tmux, mostly with a repeat every 33 ms.
