@@ -1,10 +1,5 @@
 # Notes
 
-## Open questions about the spec
-- Should motion count toward the interrupt key if it's reported while the stop for an earlier report is still
-  awaited? It doesn't, so that a slow console which obeys that stop isn't locked. One that ignores it gets the
-  interrupt key after the reply timeout, as any console does.
-
 ## Rules that must always hold
 1. The arm moves only while I hold its key. It's told to stop once two repeats and 50 ms have gone by
    without one. The exception is a relay that's frozen by SIGSTOP, SIGTTIN or SIGTTOU, when the arm runs
@@ -67,7 +62,8 @@
   case it's started again. Any key between Ctrl-R and Enter cancels it.
 - If a start is refused or isn't acknowledged in time, or the console reports that the arm has stopped
   by itself or is going another way, a stop is typed. That key then does nothing until it's let go.
-- The arm should be at rest from a stop's confirmation until the next start, reset or report of motion.
+- The arm should be at rest from a stop's confirmation until the next start, reset or report of motion. So
+  motion that's reported while a stop is awaited doesn't count toward the interrupt key.
 - An arm that runs on has the reply timeout counted from each new confirmation of its stop. A report that
   comes later, or from another console, is an incident and changes no row.
 - Ctrl-C, a closed terminal and any signal that would end a program and can be caught all stop the arm,
