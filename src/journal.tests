@@ -1,5 +1,6 @@
 // Consoles whose words don't add up, and what the relay then does and prints.
 import ./bench { Bench }
+import ./printed_report { cells_in }
 import ./profile { Profile }
 import ./report
 
@@ -8,9 +9,7 @@ type Ticks = Int where 0 <= it <= 120
 
 // The cells of the report's last row.
 fn Bench.last_row(self) -> List<Text> {
-  printed = report.text(@relay, :by_answers)
-  row = printed.split_text("\n\n").list()[1].lines().last() else panic("there's no table")
-  row.split_text("  ").filter(cell => not cell.is_blank()).map(cell => copy cell.trim())
+  cells_in(report.text(@relay, :by_answers)).last() else panic("there's no table")
 }
 
 // Holds the left arrow, and returns as soon as the console has said STOPPED.

@@ -8,6 +8,7 @@ import extra/tui
 import server/scenarios {
   HostProcess, main_host, read_file, run_command, start_command, write_file,
 }
+import ./printed_report { cells_in, incidents_in }
 
 with scenarios
 
@@ -51,6 +52,9 @@ fn start_session(steps: List<ScriptStep>, options: Str = "") -> HostProcess {
 
 // What has been typed at a console since the stop that it began with.
 fn typed(console: Int = 0) -> Text { Exec.stdin_of(console).trim_prefix("STOP\r") }
+
+fn saved_report() -> Text { read_file("out") else panic("no report was saved") }
+fn incidents() -> List<Text> { incidents_in(saved_report()) }
 
 fn screen(app: HostProcess) -> Text {
   var pane = tui.Pane.new(80, 24, 0)
@@ -219,7 +223,7 @@ test "behind tmux or screen, the arm moves only if that's allowed, and no key is
 
     shown = terminal_lines(link.app)
     expect quit(link.app) == 0
-    saved = read_file("out") else ""
+    saved = saved_report()
     expect saved.count("  left  ") == (if is_allowed or is_answering { 1 } else { 0 })
     expect saved.count("mm  confirmed\n") == saved.count("  left  ")
 
@@ -256,7 +260,7 @@ test "an overrun includes the time that the last repeat spent in the link" {
     expect typed() == "MOVE LEFT\r"
     link.hold("", 2)
     expect quit(link.app) == 0
-    (_, some(worst)) = (read_file("out") else "").cut_text("left, by ") else panic("no overrun")
+    (_, some(worst)) = saved_report().cut_text("left, by ") else panic("no overrun")
     expect worst.cut(' ').0.to_int() is some(ms) and 360 <= ms <= 135 + 600
   })
 }
@@ -299,7 +303,7 @@ test "a signal stops the arm before the session ends" {
     hold(app, left, 10)
     app.signal(signal)
     expect app.wait_for_exit(100ms) == code and typed() == "MOVE LEFT\rSTOP\r"
-    expect (read_file("out") else "").contains("mm  confirmed\n")
+    expect saved_report().contains("mm  confirmed\n")
   })
 }
 
@@ -309,7 +313,7 @@ test "the report is saved however long the escalation after a signal takes" {
     hold(app, left, 10)
     app.signal(:hup)
     expect app.wait_for_exit(10s) == 129
-    expect (read_file("out") else "").contains("mm  NOT CONFIRMED")
+    expect saved_report().contains("mm  NOT CONFIRMED")
   })
 }
 
@@ -321,7 +325,7 @@ test "a second SIGINT doesn't cut the escalation short" {
     _ = tasks.sleep(300ms)
     app.signal(:int)
     expect app.wait_for_exit(5s) == 130 and typed() == "MOVE LEFT\rSTOP\r\u{3}STOP\r"
-    expect (read_file("out") else "").contains("mm  NOT CONFIRMED")
+    expect saved_report().contains("mm  NOT CONFIRMED")
   })
 }
 
@@ -339,7 +343,7 @@ test "no signal that can be caught ends a session without its escalation and its
     expect app.wait_for_exit(1s) == if is_harmless { none } else { Int(signal.exit_code()) }
     if is_harmless { expect quit(app) == 1 }
     expect typed() == "MOVE LEFT\rSTOP\r\u{3}STOP\r"
-    expect (read_file("out") else "").contains("mm  NOT CONFIRMED")
+    expect saved_report().contains("mm  NOT CONFIRMED")
   })
 }
 
@@ -376,7 +380,7 @@ test "the report is printed and saved" {
     hold(app, left, 20)
     _ = tasks.sleep(1s)
     expect quit(app) == 0
-    saved = read_file("out") else ""
+    saved = saved_report()
     expect saved.contains("Terminal: it doesn't answer")
     expect saved.contains("a repeat every 40 ms") and saved.contains("left, by 145 ms or 7.2 mm")
     expect app.terminal_output().replace("\r\n", "\n").ends_with(saved)
@@ -716,10 +720,7 @@ fn Trainee.came_after(self, command: Int, time: Duration) -> Bool {
 // Quits, and returns the cells of the report's table.
 fn Trainee.report(self) -> List<List<Text>> {
   _ = quit(@app)
-  lines = (read_file("out") else "").split_text("\n\n").list()[1].lines()
-  lines.map(
-    line => line.split_text("  ").filter(cell => not cell.is_blank()).map(cell => copy cell.trim())
-  )
+  cells_in(saved_report())
 }
 
 fn is_ms(cell: Str, low: Int, high: Int) -> Bool {
@@ -990,12 +991,6 @@ test "Ctrl-C or a signal ends a session that's waiting to suspend" {
 
 const goes_on_left: List<ScriptStep> = [:sleep(100ms), :stdout("MOVING LEFT\r\n")]
 
-// The incidents in the saved report, without their times.
-fn incidents() -> List<Text> {
-  listed = (read_file("out") else "").cut_text("Incidents:\n").1.map(text => copy text) else ""
-  listed.lines().map(line => copy line[12..])
-}
-
 const unasked = "stopped a movement that nobody asked for"
 
 test "a console that says STOPPED and runs on is interrupted, and then hung up" {
@@ -1153,7 +1148,7 @@ test "a start that's refused has no overrun" {
     expect screen(trainee.app).contains("Last overrun: left")
     expect trainee.report() is [_, refused, [_, "left", _, _, _, "confirmed"], _]
       and refused[3..] == ["-", "-", "confirmed, start refused"]
-    expect (read_file("out") else "").contains("Longest overrun: left")
+    expect saved_report().contains("Longest overrun: left")
   })
 }
 
@@ -1166,7 +1161,7 @@ test "nor has a step that's refused after its time was up, so there's no longest
     expect not screen(trainee.app).contains("Last overrun")
     expect trainee.report()
       is [_, [_, "right", "1 mm, cut short", "0.02 s", "-", "-", "confirmed, start refused"]]
-    expect (read_file("out") else "").ends_with("start refused\n")
+    expect saved_report().ends_with("start refused\n")
   })
 }
 
