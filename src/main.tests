@@ -8,7 +8,8 @@ import extra/tui
 import server/scenarios {
   HostProcess, main_host, read_file, run_command, start_command, write_file,
 }
-import ./printed_report { cells_in, incidents_in }
+import ./end_to_end/files { incidents, saved_report, write_profile }
+import ./printed_report { cells_in }
 
 with scenarios
 
@@ -52,9 +53,6 @@ fn start_session(steps: List<ScriptStep>, options: Str = "") -> HostProcess {
 
 // What has been typed at a console since the stop that it began with.
 fn typed(console: Int = 0) -> Text { Exec.stdin_of(console).trim_prefix("STOP\r") }
-
-fn saved_report() -> Text { read_file("out") else panic("no report was saved") }
-fn incidents() -> List<Text> { incidents_in(saved_report()) }
 
 fn screen(app: HostProcess) -> Text {
   var pane = tui.Pane.new(80, 24, 0)
@@ -554,22 +552,11 @@ test "a profile is checked, and isn't replaced by the report" {
   })
 }
 
-const standard_json: [u8] = embed "../demo/profile.json"
-
-// Starts a session whose profile is the default, but for the keys of its first two moves.
-fn launch_with_keys(left_key: Str, right_key: Str = "right") -> HostProcess {
-  edited = standard_json
-    .replace(`"key": "left"`, "\"key\": \"{left_key}\"")
-    .replace(`"key": "right"`, "\"key\": \"{right_key}\"")
-
-  write_file("keys.json", edited)
-  launch(starts_left() + confirms_stop(), "--profile keys.json --report out")
-}
-
 test "a profile is refused if a move's key wouldn't arrive as itself" {
   key = each("ctrl+m ctrl+i ctrl+[ ctrl+1 ctrl+shift+a shift+enter shift+space esc".words().list())
   with_machine(() => {
-    app = launch_with_keys(key, each("right", "tab"))
+    write_profile(left_key: key, right_key: each("right", "tab"))
+    app = launch([], "--profile arm.json --report out")
     expect app.exit_code() == 2 and Exec.calls.is_empty() and read_file("out") is none
     expect app.terminal_output()
       == "held: can't use the profile: left: holding {key.replace("esc", "escape")} "
@@ -579,7 +566,8 @@ test "a profile is refused if a move's key wouldn't arrive as itself" {
 
 test "a profile is refused if it gives Ctrl-Z to a move" {
   with_machine(() => {
-    app = launch_with_keys("ctrl+z")
+    write_profile(left_key: "ctrl+z")
+    app = launch([], "--profile arm.json --report out")
     expect app.exit_code() == 2 and Exec.calls.is_empty() and read_file("out") is none
     expect app.terminal_output()
       == "held: can't use the profile: left: the relay needs ctrl+z for itself\r\n"
@@ -603,7 +591,11 @@ test "any other key moves the arm" {
   )
 
   with_machine(() => {
-    var link = Link { app: launch_with_keys(key) }
+    write_profile(left_key: key)
+    var link = Link {
+      app: launch(starts_left() + confirms_stop(), "--profile arm.json --report out"),
+    }
+
     for held in [" ", sent] { link.hold(held, 25) }
     expect quit(link.app) == 0 and typed() == "MOVE LEFT\rSTOP\r"
   })
@@ -623,22 +615,12 @@ test "mistakes in the command line end it with 2" {
   })
 }
 
-// The default profile, with other steps and another key for left.
-fn profile_with(steps: Str, left_key: Str = "left") -> Text {
-  (standard_json.utf8() else panic("it's text"))
-    .replace("[1, 5, 20]", steps)
-    .replace(`"key": "left"`, "\"key\": \"{left_key}\"")
-}
-
 test "steps that are out of order or range, or that take a move's key, are refused" {
   lists = "[] [5,1] [5,5] [0] [0.4] [1300] [1,2,3,4,5,6,7,8,9,10] [-1] [1e300] [null] 5"
-  edited = each(
-    lists.words().map(steps => profile_with(steps))
-      + [profile_with("[1, 5]", "0"), profile_with("[1, 5]", "2")]
-  )
-
+  (steps, left_key) =
+    each(lists.words().map(list => (list, "left")) + [("[1, 5]", "0"), ("[1, 5]", "2")])
   with_machine(() => {
-    write_file("arm.json", edited)
+    write_profile(left_key, steps: steps)
     app = launch([], "--profile arm.json")
     expect app.exit_code() == 2 and Exec.calls.is_empty()
     expect app.terminal_output().lines() is [line] and line.contains("steps")
@@ -648,7 +630,7 @@ test "steps that are out of order or range, or that take a move's key, are refus
 test "other steps are accepted" {
   (steps, left_key) = each(("[1, 5]", "3"), ("[0.5]", "left"), ("[1,2,3,4,5,6,7,8,1200]", "left"))
   with_machine(() => {
-    write_file("arm.json", profile_with(steps, left_key))
+    write_profile(left_key, steps: steps)
     expect quit(launch([], "--profile arm.json")) == 0
   })
 }
@@ -828,7 +810,7 @@ test "a step is stopped on time, though its start hasn't been answered" {
   )
 
   with_machine(() => {
-    write_file("arm.json", profile_with(`[1], "refused": "AT LIMIT"`))
+    write_profile(steps: "[1]", refused: "AT LIMIT")
     var trainee = Trainee.new(answers_late("MOVE LEFT", reply), "--profile arm.json")
     trainee.press("1")
     trainee.press(left, 1500ms)
@@ -862,7 +844,7 @@ test "a step's stop is escalated like any other, and a digit counts while the ke
 test "a step's end doesn't wait for the loop's next tick" {
   ms = each(10..15)
   with_machine(() => {
-    write_file("arm.json", profile_with("[{F64(ms) / 20.0}]"))
+    write_profile(steps: "[{F64(ms) / 20.0}]")
     var trainee = Trainee.new(moves("LEFT"), "--profile arm.json")
     trainee.press("1")
     trainee.press(left, 700ms)
@@ -904,7 +886,7 @@ test "a repeat or an answer that the link cuts in two isn't another key" {
 test "without steps a digit may move the arm, and a session with no step has no column for them" {
   (options, key) = each(("--profile arm.json", "1"), ("", left))
   with_machine(() => {
-    write_file("arm.json", profile_with("[]", "1").replace(`"steps": [],`, ""))
+    write_profile(left_key: "1", steps: none)
     var trainee = Trainee.new(moves("LEFT"), options)
     trainee.hold(key, 1500ms)
     expect trainee.commands == ["MOVE LEFT"]
@@ -1118,12 +1100,7 @@ test "a step that goes the wrong way says so, though its time was up before the 
 test "a line that the moves share never counts as the wrong way, however late or often it comes" {
   digit = each("0", "1")
   with_machine(() => {
-    var shared = profile_with("[1, 5, 20]")
-    for way in "LEFT RIGHT OUT IN UP DOWN".words() {
-      shared = shared.replace("MOVING {way}", "MOVING*")
-    }
-
-    write_file("arm.json", shared)
+    write_profile(started: "MOVING*")
     moving: List<ScriptStep> = [:stdout("MOVING\r\n"), :sleep(75ms)]
     steps = [ScriptStep.read_until("MOVE RIGHT\r"), :sleep(150ms)]
       + moving
@@ -1137,11 +1114,9 @@ test "a line that the moves share never counts as the wrong way, however late or
   })
 }
 
-fn refusing_profile() -> Text { profile_with(`[1, 5, 20], "refused": "REFUSED*"`) }
-
 test "a start that's refused has no overrun" {
   with_machine(() => {
-    write_file("arm.json", refusing_profile())
+    write_profile(refused: "REFUSED*")
     steps = answers("MOVE RIGHT", "REFUSED: at the limit") + confirms_stop()
     var trainee = Trainee.new(steps + moves("LEFT") + steps, "--profile arm.json")
     for key in [right, left, right] { trainee.press(key, 1500ms) }
@@ -1154,7 +1129,7 @@ test "a start that's refused has no overrun" {
 
 test "nor has a step that's refused after its time was up, so there's no longest or last" {
   with_machine(() => {
-    write_file("arm.json", refusing_profile())
+    write_profile(refused: "REFUSED*")
     var trainee = Trainee.new(answers_late("MOVE RIGHT", "REFUSED"), "--profile arm.json")
     trainee.press("1")
     trainee.press(right, 1500ms)
