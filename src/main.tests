@@ -1,183 +1,20 @@
-// These tests run the real main on a simulated machine, with a console that plays a script.
+// These tests run the real main on a simulated machine. So do those in end_to_end/, which has a
+// file for each topic, and their helpers in trainee.tests, console_scripts.tests and files.tests.
 import exec { Script, ScriptStep }
 import file_details
 import sim
-import tasks
 import unix
-import extra/tui
-import server/scenarios {
-  HostProcess, main_host, read_file, run_command, start_command, write_file,
-}
+import server/scenarios { main_host, read_file, run_command, write_file }
 import ./end_to_end/console_scripts {
   answers, answers_after, answers_short_step, confirms_stop, moves, prints_after, starts_left,
 }
 import ./end_to_end/files { incidents, saved_report, write_profile }
 import ./end_to_end/trainee { Trainee, left, right, typed }
+import ./printed_report { is_ms, unasked }
 
 with scenarios
 
-const multiplexer_refusal = "tmux or screen would hide a backlog of old keys, which could move the "
-  + "arm. Pass --allow-undated to run behind it anyway."
-
-fn with_machine(scene: fn()) { scenarios.run(main, autostart: false, scene) }
-
-test "holding a key starts a movement, and letting go stops it" {
-  with_machine(() => {
-    var trainee = Trainee.undated(moves("LEFT"))
-    trainee.repeat(left, 20)
-    expect trainee.screen().starts_with(" MOVING: left")
-      and trainee.screen().contains("MOVING LEFT")
-    trainee.wait(85ms)
-    expect typed() == "MOVE LEFT\r"
-    trainee.wait(15ms)
-    expect typed() == "MOVE LEFT\rSTOP\r"
-    expect trainee.quit() == 0 and Exec.calls == [["arm", "--fast"]]
-  })
-}
-
-test "reversing waits for a slow console" {
-  with_machine(() => {
-    var trainee = Trainee.undated(starts_left() + [:sleep(700ms)] + confirms_stop())
-    trainee.repeat(left, 12)
-    trainee.repeat(right, 8)
-    expect typed() == "MOVE LEFT\rSTOP\r"
-    trainee.repeat(right, 3)
-    expect typed() == "MOVE LEFT\rSTOP\rMOVE RIGHT\r"
-  })
-}
-
-// The console takes 450 ms over each command, and prints its status every 250 ms while at rest.
-test "a spare stopped line doesn't confirm a stop while the start is unanswered" {
-  sim.set_max_delay(0ms)  // The figures are exact.
-  with_machine(() => {
-    script = answers_after(250ms, "MOVE LEFT", "STOPPED")
-      + prints_after(200ms, "MOVING LEFT")
-      + [:sleep(450ms)]
-    var trainee = Trainee.undated(script + confirms_stop(), "--reply-timeout 1s")
-    trainee.repeat(left, 4)
-    trainee.repeat(right, 21)
-    expect typed() == "MOVE LEFT\rSTOP\r"
-    trainee.repeat(right, 2)
-    expect typed() == "MOVE LEFT\rSTOP\rMOVE RIGHT\r"
-    expect trainee.screen().contains("left, by 900 ms or 45.0 mm (confirmed)")
-  })
-}
-
-test "a burst of repeats moves nothing" {
-  with_machine(() => {
-    var trainee = Trainee.undated([])
-    trainee.repeat(left.repeat(each(2, 50, 5000)), 10)
-    expect trainee.quit() == 0 and typed() == ""
-  })
-}
-
-test "a backlog that keeps perfect rhythm neither prolongs nor starts a movement" {
-  with_machine(() => {
-    var trainee = Trainee.undated(moves("LEFT") + starts_left())
-    trainee.is_answering = true
-    trainee.repeat(left, 15)
-    expect typed() == "MOVE LEFT\r" and trainee.screen().contains("it answers. Any keys before")
-    expect trainee.screen().contains(" 1 late")  // It followed the answer to an old question.
-
-    trainee.lag = 1s
-    trainee.repeat(left, 25)
-    trainee.wait(1200ms)
-    expect typed() == "MOVE LEFT\rSTOP\r" and trainee.screen().contains("26 late")
-
-    // Once the link has caught up, keys count again.
-    trainee.lag = 0s
-    trainee.repeat(left, 10)
-    expect typed() == "MOVE LEFT\rSTOP\rMOVE LEFT\r"
-  })
-}
-
-test "a backlog that comes ahead of the terminal's first answer moves nothing" {
-  with_machine(() => {
-    // The questions are stuck on their way out, while old keys drain at their original pace.
-    var trainee = Trainee.launch(starts_left())
-    trainee.is_answering = false
-    for key in [" ", left] { trainee.repeat(key, 20) }
-    expect typed() == "" and trainee.screen().contains("it hasn't answered, so no key counts")
-
-    // Once the terminal answers, keys count.
-    trainee.is_answering = true
-    for key in [" ", left] { trainee.repeat(key, 30) }
-    expect typed() == "MOVE LEFT\r" and trainee.screen().contains("every key's age is checked")
-  })
-}
-
-test "inside tmux or screen, it refuses to run, so that a backlog can't move the arm" {
-  variable = each("TMUX=default,123,0", "STY=123.pts-0.lab")
-  with_machine(() => {
-    // The answers come from this side of the link, so a backlog looks just like these keys.
-    var trainee = Trainee.launch(starts_left(), variable)
-    for key in [" ", left] { trainee.repeat(key, 40) }
-    expect Exec.calls.is_empty() and trainee.app.exit_code() == 2
-    expect trainee.app.terminal_output() == "held: {multiplexer_refusal}\r\n"
-
-    help = run_command("{variable} --help")
-    expect help.exit_code == 0 and help.stdout.contains("--allow-undated")
-  })
-}
-
-const multiplexer_line =
-  "Terminal: behind tmux or screen, so delay in a link is only judged by " + "rhythm."
-
-// Every line about the terminal that the screen has shown so far, without repeats.
-fn terminal_lines(trainee: Trainee) -> List<Text> {
-  var lines = List<Text>()
-  for screen in trainee.screens() {
-    for line in screen.lines() {
-      if line.contains("Terminal:") { lines.push_unique(line.trim()) }
-    }
-  }
-
-  lines
-}
-
-test "behind tmux or screen, the arm moves only if that's allowed, and no key is called checked" {
-  (tmux, sty) = (each("", "TMUX=", "TMUX=default,123,0"), each("", "STY=", "STY=0"))
-  (is_allowed, is_answering) = (each(false, true), each(false, true))
-  is_behind = tmux.ends_with("0") or sty.ends_with("0")
-  with_machine(() => {
-    options = "{tmux} {sty} --report out {if is_allowed { "--allow-undated" } else { "" }}"
-    var trainee = Trainee.launch(moves("LEFT"), options)
-    trainee.is_answering = is_answering
-    for key in [" ", left] { trainee.repeat(key, 38) }
-
-    if is_behind and not is_allowed {
-      expect trainee.app.exit_code() == 2 and Exec.calls.is_empty() and read_file("out") is none
-      return
-    }
-
-    shown = terminal_lines(trainee)
-    expect trainee.quit() == 0
-    saved = saved_report()
-    expect saved.count("  left  ") == (if is_allowed or is_answering { 1 } else { 0 })
-    expect saved.count("mm  confirmed\n") == saved.count("  left  ")
-
-    reported = saved.lines().filter(line => line.contains("Terminal:")).map(line => copy line)
-    if is_behind {
-      expect shown == [multiplexer_line] and reported == shown
-    } else {
-      expect not shown.has(multiplexer_line) and reported == shown.last_items(1)
-      is_checked = reported == ["Terminal: it answers, so every key's age is checked."]
-      expect is_checked == (is_answering and not is_allowed)
-    }
-  })
-}
-
-test "a link's delay is borne up to --max-age" {
-  (options, expected) = each(("", ""), ("--max-age 600ms", "MOVE LEFT\r"))
-  with_machine(() => {
-    var trainee = Trainee.undated(starts_left(), options)
-    trainee.is_answering = true
-    trainee.lag = 200ms
-    trainee.wait(600ms)
-    trainee.repeat(left, 30)
-    expect typed() == expected
-  })
-}
+pub fn with_machine(scene: fn()) { scenarios.run(main, autostart: false, scene) }
 
 test "an overrun includes the time that the last repeat spent in the link" {
   with_machine(() => {
@@ -193,38 +30,6 @@ test "an overrun includes the time that the last repeat spent in the link" {
     expect trainee.quit() == 0
     (_, some(worst)) = saved_report().cut_text("left, by ") else panic("no overrun")
     expect worst.cut(' ').0.to_int() is some(ms) and 360 <= ms <= 135 + 600
-  })
-}
-
-test "input that isn't a key moves nothing, even in the keyboard's rhythm" {
-  wheel = tui.MouseEvent { act: :scroll_up, column: 9, row: 9, mods: :plain }
-  event = each(
-    tui.Event.mouse(wheel),
-    :mouse(tui.MouseEvent { ..wheel, act: :scroll_down }),
-    :mouse(tui.MouseEvent { ..wheel, act: :press(:left) }),
-    :paste("w"),
-    :focus_gained,
-  )
-
-  with_machine(() => {
-    var trainee = Trainee.undated([])
-    trainee.is_answering = true
-    trainee.wait(200ms)
-
-    // What a terminal sends for it depends on the modes that the relay has set.
-    sent = trainee.pane.encode_event(event, 0, 0).utf8_lossy()
-    trainee.repeat(sent, 20)
-    expect typed() == ""
-  })
-}
-
-test "a window that loses the focus stops the arm at once" {
-  with_machine(() => {
-    var trainee = Trainee.undated(moves("LEFT"))
-    trainee.repeat(left, 10)
-    trainee.app.type_text("\u{1b}[O")
-    trainee.wait(5ms)
-    expect typed() == "MOVE LEFT\rSTOP\r"
   })
 }
 
@@ -286,22 +91,6 @@ test "a request to suspend doesn't keep the arm from being stopped" {
     trainee.app.signal(:tstp)
     trainee.wait(100ms)
     expect typed() == "MOVE LEFT\rSTOP\r" and trainee.quit() == 0
-  })
-}
-
-test "the screen is drawn again after a resize or a freeze, and keys still move the arm" {
-  is_resized = each(false, true)
-  with_machine(() => {
-    var trainee = Trainee.undated(starts_left())
-    shown = trainee.app.terminal_output().size
-    if is_resized { trainee.app.resize(100, 30) } else { trainee.app.signal(:cont) }
-    trainee.repeat(left, 10)
-    redrawn = trainee.app.terminal_output()[shown..]
-    expect redrawn.contains("quits") and typed() == "MOVE LEFT\r"
-    expect redrawn.contains("─".repeat(89)) == is_resized
-
-    // A shell may have turned off the marks around a paste.
-    expect redrawn.contains("\u{1b}[?2004h")
   })
 }
 
@@ -566,10 +355,6 @@ test "other steps are accepted" {
   })
 }
 
-fn is_ms(cell: Str, low: Int, high: Int) -> Bool {
-  cell.strip_suffix(" ms")?.to_int() is some(ms) and low <= ms <= high
-}
-
 test "each hold makes one step of the chosen distance, until steps are turned off" {
   with_machine(() => {
     var trainee = Trainee.exact(moves("LEFT") + moves("UP") + moves("UP") + moves("LEFT"))
@@ -818,8 +603,6 @@ test "Ctrl-C or a signal ends a session that's waiting to suspend" {
 }
 
 fn goes_on_left() -> List<ScriptStep> { prints_after(100ms, "MOVING LEFT") }
-
-const unasked = "stopped a movement that nobody asked for"
 
 test "a console that says STOPPED and runs on is interrupted, and then hung up" {
   obeys_interrupt = each(true, false)
