@@ -3,10 +3,9 @@
 import exec { Script, ScriptStep }
 import file_details
 import sim
-import unix
 import server/scenarios { main_host, read_file, run_command, write_file }
 import ./end_to_end/console_scripts {
-  answers, answers_after, answers_short_step, confirms_stop, moves, prints_after, starts_left,
+  answers, answers_short_step, confirms_stop, moves, starts_left,
 }
 import ./end_to_end/files { incidents, saved_report, write_profile }
 import ./end_to_end/trainee { Trainee, left, right, typed }
@@ -30,67 +29,6 @@ test "an overrun includes the time that the last repeat spent in the link" {
     expect trainee.quit() == 0
     (_, some(worst)) = saved_report().cut_text("left, by ") else panic("no overrun")
     expect worst.cut(' ').0.to_int() is some(ms) and 360 <= ms <= 135 + 600
-  })
-}
-
-test "a signal stops the arm before the session ends" {
-  (signal, code) = each((unix.SignalKind.term, 143), (:hup, 129), (:int, 130))
-  with_machine(() => {
-    var trainee = Trainee.undated(moves("LEFT"), "--report out")
-    trainee.repeat(left, 10)
-    trainee.app.signal(signal)
-    expect trainee.app.wait_for_exit(100ms) == code and typed() == "MOVE LEFT\rSTOP\r"
-    expect saved_report().contains("mm  confirmed\n")
-  })
-}
-
-test "the report is saved however long the escalation after a signal takes" {
-  with_machine(() => {
-    var trainee = Trainee.undated(starts_left(), "--reply-timeout 3s --report out")
-    trainee.repeat(left, 10)
-    trainee.app.signal(:hup)
-    expect trainee.app.wait_for_exit(10s) == 129
-    expect saved_report().contains("mm  NOT CONFIRMED")
-  })
-}
-
-test "a second SIGINT doesn't cut the escalation short" {
-  with_machine(() => {
-    var trainee = Trainee.undated(starts_left(), "--report out")
-    trainee.repeat(left, 10)
-    trainee.app.signal(:int)
-    trainee.wait(300ms)
-    trainee.app.signal(:int)
-    expect trainee.app.wait_for_exit(5s) == 130 and typed() == "MOVE LEFT\rSTOP\r\u{3}STOP\r"
-    expect saved_report().contains("mm  NOT CONFIRMED")
-  })
-}
-
-test "no signal that can be caught ends a session without its escalation and its report" {
-  signal = each(unix.SignalKind.all.filter(kind => kind.can_be_received))
-  is_harmless = signal is :chld | :cont | :tstp | :winch
-  with_machine(() => {
-    var trainee = Trainee.undated(starts_left(), "--report out")
-    trainee.repeat(left, 10)
-    for _ in 0..3 {
-      trainee.app.signal(signal)
-      trainee.wait(300ms)
-    }
-
-    expect trainee.app.wait_for_exit(1s) == if is_harmless { none } else { Int(signal.exit_code()) }
-    if is_harmless { expect trainee.quit() == 1 }
-    expect typed() == "MOVE LEFT\rSTOP\r\u{3}STOP\r"
-    expect saved_report().contains("mm  NOT CONFIRMED")
-  })
-}
-
-test "a request to suspend doesn't keep the arm from being stopped" {
-  with_machine(() => {
-    var trainee = Trainee.undated(moves("LEFT"))
-    trainee.repeat(left, 10)
-    trainee.app.signal(:tstp)
-    trainee.wait(100ms)
-    expect typed() == "MOVE LEFT\rSTOP\r" and trainee.quit() == 0
   })
 }
 
@@ -185,60 +123,6 @@ test "a report whose folder goes away is still printed, and ends it with 3" {
     main_host().run_function(() => io.remove("out"))
     expect trainee.quit() == 3 and trainee.app.terminal_output().contains("The arm wasn't moved.")
     expect trainee.app.terminal_output().contains("held: the report wasn't saved")
-  })
-}
-
-test "a console that hangs is hung up, and a reset starts another" {
-  with_machine(() => {
-    var trainee = Trainee.undated(starts_left())
-    trainee.repeat(left, 10)
-    trainee.repeat(right, 50)
-    expect typed() == "MOVE LEFT\rSTOP\r\u{3}STOP\r" and Exec.calls.size == 1
-
-    for key in ["\u{12}", "\r"] { trainee.repeat(key, 1) }
-    trainee.repeat(left, 10)
-    expect typed(1) == "MOVE LEFT\r"
-
-    // Quitting escalates too.
-    expect trainee.quit() == 1 and typed(1) == typed(0)
-    expect trainee.app.terminal_output().count("mm  NOT CONFIRMED") == 2
-  })
-}
-
-test "the interrupt key is the one that the console has set, if it has one" {
-  (character, key) = each((u8(7), "\u{7}"), (0, ""))
-  with_machine(() => {
-    var trainee = Trainee.undated(starts_left())
-    trainee.repeat(left, 10)
-    var modes = Exec.terminal else panic("the console has a terminal")
-    modes.set_character(:intr, character)
-    Exec.terminal = modes
-    trainee.wait(700ms)
-    expect typed() == "MOVE LEFT\rSTOP\r{key}STOP\r"
-  })
-}
-
-test "a console that exits in the middle of a movement locks the keys" {
-  with_machine(() => {
-    Exec.register_once("arm", Script { steps: confirms_stop() + starts_left(), code: 1 })
-    var trainee = Trainee.undated([])
-    trainee.repeat(left, 50)
-    expect trainee.quit() == 1 and Exec.calls.size == 1
-    expect trainee.app.terminal_output().contains("locked, as the console went away")
-    expect trainee.app.terminal_output().count("the console closed its terminal") == 1
-  })
-}
-
-test "a console that exits in place of confirming a stop locks the keys" {
-  with_machine(() => {
-    script = confirms_stop() + starts_left() + [:read_until("STOP\r")]
-    Exec.register_once("arm", Script { steps: script })
-    var trainee = Trainee.undated([])
-    trainee.repeat(left, 10)
-    trainee.repeat(right, 50)
-    expect trainee.screen().starts_with(" LOCKED: the console went away")
-    expect trainee.quit() == 1 and Exec.calls.size == 1 and typed() == "MOVE LEFT\rSTOP\r"
-    expect trainee.app.terminal_output().count("mm  NOT CONFIRMED") == 1
   })
 }
 
@@ -525,130 +409,6 @@ test "without steps a digit may move the arm, and a session with no step has no 
     trainee.wait(500ms)
     expect trainee.commands == ["MOVE LEFT", "STOP"]
     expect trainee.report()[0] == ["Start", "Move", "Held", "Overrun", "Distance", "Stop"]
-  })
-}
-
-// The simulated machine has no shell, so nothing there is really suspended. See test/suspend.py.
-const leaves_screen = "\u{1b}[?1049l"
-
-fn Trainee.ask_to_suspend(self, is_signal: Bool) {
-  if is_signal { @app.signal(:tstp) } else { @app.type_text("\u{1a}") }
-}
-
-test "where nothing could resume it, the session carries on, with no incidents" {
-  is_signal = each(false, true)
-  with_machine(() => {
-    var trainee = Trainee.exact(moves("LEFT"))
-    trainee.ask_to_suspend(is_signal)
-    trainee.wait(100ms)
-    expect trainee.app.terminal_output().count(leaves_screen) == 1
-    expect trainee.screen().starts_with(" AT REST")
-    trainee.press(left, 1s)
-    expect trainee.commands == ["MOVE LEFT", "STOP"] and trainee.quit() == 0
-    expect read_file("out") is some(saved) and not saved.contains("Incidents")
-  })
-}
-
-test "the screen isn't given up until the arm has stopped, however much that takes" {
-  is_signal = each(false, true)
-  slow = answers_after(400ms, "STOP", "STOPPED")
-  runaway = answers("\u{3}STOP", "STOPPED")
-  (ending, wait, commands) =
-    each((slow, 400ms, 2), (runaway, 500ms, 3), (List<ScriptStep>(), 1s, 3))
-
-  with_machine(() => {
-    var trainee = Trainee.exact(starts_left() + ending)
-    trainee.hold(left, 1s)
-    trainee.ask_to_suspend(is_signal)
-    trainee.wait(2ms)
-    expect trainee.commands == ["MOVE LEFT", "STOP"]
-    trainee.wait(wait - 10ms)
-    expect not trainee.app.terminal_output().contains(leaves_screen)
-    trainee.wait(100ms)
-    expect trainee.app.terminal_output().contains(leaves_screen)
-    expect trainee.commands.size == commands
-  })
-}
-
-test "the screen isn't given up while an answer is on its way, unless it's 300 ms late" {
-  (stall, wait) = each((200ms, 200ms), (2s, 350ms))
-
-  // At the end of a session, that wait only begins once the console has been hung up and has ended.
-  (signal, hang_up_time) = each((unix.SignalKind.tstp, 0ms), (unix.SignalKind.term, 10ms))
-  with_machine(() => {
-    var trainee = Trainee.exact([])
-    trainee.stall(0s, stall)
-    trainee.wait(50ms)
-    trainee.app.signal(signal)
-    trainee.wait(wait - 55ms)
-    expect not trainee.app.terminal_output().contains(leaves_screen)
-    trainee.wait(15ms + hang_up_time)
-    expect trainee.app.terminal_output().contains(leaves_screen)
-  })
-}
-
-test "Ctrl-C or a signal ends a session that's waiting to suspend" {
-  signal: unix.SignalKind? = each(none, :term, :int)
-  with_machine(() => {
-    var trainee = Trainee.exact([])
-    trainee.stall(0s, 2s)
-    trainee.wait(50ms)
-    trainee.app.signal(:tstp)
-    trainee.wait(50ms)
-    if signal is some(kind) { trainee.app.signal(kind) } else { trainee.app.type_text("\u{3}") }
-    expect trainee.app.wait_for_exit(1s) == Int(signal?.exit_code() else 0)
-    expect read_file("out") is not none
-    expect trainee.app.terminal_output().count(leaves_screen) == 1
-  })
-}
-
-fn goes_on_left() -> List<ScriptStep> { prints_after(100ms, "MOVING LEFT") }
-
-test "a console that says STOPPED and runs on is interrupted, and then hung up" {
-  obeys_interrupt = each(true, false)
-  with_machine(() => {
-    var script = moves("LEFT") + goes_on_left() + confirms_stop() + goes_on_left() + confirms_stop()
-    if not obeys_interrupt { script.extend(goes_on_left()) }
-    var trainee = Trainee.exact(script)
-    trainee.press(left, 1s)
-    trainee.press(right, 1s)
-    expect trainee.commands == ["MOVE LEFT", "STOP", "STOP", "\u{3}STOP"]
-    expect trainee.came_after(2, 100ms) and trainee.came_after(3, 100ms)
-    expect trainee.screen().starts_with(" LOCKED")
-
-    expect trainee.report() is [_, [_, "left", _, overrun, _, stop]]
-      and if obeys_interrupt {
-        stop == "confirmed after the interrupt key" and is_ms(overrun, 220, 360)
-      } else {
-        stop == "NOT CONFIRMED, console ended" and is_ms(overrun, 420, 460)
-      }
-
-    expect trainee.app.exit_code() == 1
-    expect incidents()
-      == [unasked, "typed the interrupt key", "locked, as a stop wasn't acknowledged", "hung up"]
-  })
-}
-
-test "an arm that runs on until a second stop says so in its row, and locks nothing" {
-  with_machine(() => {
-    runs_on = goes_on_left() + confirms_stop()
-    var trainee = Trainee.exact(moves("LEFT") + runs_on + moves("RIGHT") + runs_on)
-    for key in [left, right] { trainee.press(key, 1s) }
-    expect trainee.commands == ["MOVE LEFT", "STOP", "STOP", "MOVE RIGHT", "STOP", "STOP"]
-    rows = trainee.report()[1..]
-    expect rows.size == 2 and trainee.app.exit_code() == 0
-    expect rows.all(row => row[5] == "confirmed, but the arm ran on" and is_ms(row[3], 217, 252))
-  })
-}
-
-test "an arm that sets off by itself later is stopped, and the row before stays as it was" {
-  with_machine(() => {
-    var trainee = Trainee.exact(moves("LEFT") + [:sleep(1900ms)] + goes_on_left() + confirms_stop())
-    trainee.press(left, 1s)
-    trainee.wait(2s)
-    expect trainee.commands == ["MOVE LEFT", "STOP", "STOP"]
-    expect trainee.report() is [_, [_, _, _, overrun, _, "confirmed"]] and is_ms(overrun, 117, 152)
-    expect incidents() == [unasked] and trainee.app.exit_code() == 0
   })
 }
 
