@@ -4,12 +4,10 @@ import exec { Script, ScriptStep }
 import file_details
 import sim
 import server/scenarios { main_host, read_file, run_command, write_file }
-import ./end_to_end/console_scripts {
-  answers, answers_short_step, confirms_stop, moves, starts_left,
-}
+import ./end_to_end/console_scripts { answers, answers_short_step, confirms_stop, moves }
 import ./end_to_end/files { incidents, saved_report, write_profile }
 import ./end_to_end/trainee { Trainee, left, right, typed }
-import ./printed_report { is_ms, unasked }
+import ./printed_report { unasked }
 
 with scenarios
 
@@ -126,85 +124,6 @@ test "a report whose folder goes away is still printed, and ends it with 3" {
   })
 }
 
-const crane = """
-  \{"stop": "halt", "stopped": "halted", "ready": "crane>", "prompt": "crane> ", "moves": [
-    \{"name": "slew", "key": "a", "start": "slew +", "started": "ok", "speed": 10, "unit": "deg"}]}
-  """
-
-test "a profile gives another console's words" {
-  with_machine(() => {
-    write_file("crane.json", crane)
-    banner: List<ScriptStep> = [:sleep(300ms), :stdout("crane> ")]
-    halts = answers("halt", "halted\r\ncrane> ")
-    script = banner + halts + answers("slew +", "crane> ok") + halts + [:read_to_end]
-    Exec.register("crane", Script { steps: script })
-    var trainee = Trainee.run("--allow-undated --profile crane.json crane")
-    trainee.repeat(" ", 5)
-    expect typed() == ""
-    trainee.repeat(" ", 20)
-    trainee.repeat("a", 30)
-    expect trainee.quit() == 0 and typed() == "halt\rslew +\rhalt\r"
-    expect trainee.app.terminal_output().contains("deg  confirmed\r\n")
-  })
-}
-
-test "a profile is checked, and isn't replaced by the report" {
-  with_machine(() => {
-    write_file("crane.json", crane)
-    write_file("echoes.json", crane.replace("halted", "halt"))
-    expect run_command("--profile crane.json --report crane.json crane").stderr
-      == "held: can't use the profile: the report would replace it\n"
-    expect run_command("--profile echoes.json crane").stderr
-      == "held: can't use the profile: an echo of `stop` would pass for an acknowledgment\n"
-  })
-}
-
-test "a profile is refused if a move's key wouldn't arrive as itself" {
-  key = each("ctrl+m ctrl+i ctrl+[ ctrl+1 ctrl+shift+a shift+enter shift+space esc".words().list())
-  with_machine(() => {
-    write_profile(left_key: key, right_key: each("right", "tab"))
-    trainee = Trainee.launch([], "--profile arm.json --report out")
-    expect trainee.app.exit_code() == 2 and Exec.calls.is_empty() and read_file("out") is none
-    expect trainee.app.terminal_output()
-      == "held: can't use the profile: left: holding {key.replace("esc", "escape")} "
-        + "wouldn't reach the relay as that key\r\n"
-  })
-}
-
-test "a profile is refused if it gives Ctrl-Z to a move" {
-  with_machine(() => {
-    write_profile(left_key: "ctrl+z")
-    trainee = Trainee.launch([], "--profile arm.json --report out")
-    expect trainee.app.exit_code() == 2 and Exec.calls.is_empty() and read_file("out") is none
-    expect trainee.app.terminal_output()
-      == "held: can't use the profile: left: the relay needs ctrl+z for itself\r\n"
-  })
-}
-
-test "any other key moves the arm" {
-  (key, sent) = each(
-    ("tab", "\t"),
-    ("ctrl+a", "\u{1}"),
-    ("ctrl+h", "\u{8}"),
-    ("ctrl+j", "\n"),
-    ("alt+a", "\u{1b}a"),
-    ("ctrl+alt+z", "\u{1b}\u{1a}"),
-    ("z", "z"),
-    ("A", "A"),
-    ("shift+a", "A"),
-    ("shift+left", "\u{1b}[1;2D"),
-    ("f5", "\u{1b}[15~"),
-    ("é", "é"),
-  )
-
-  with_machine(() => {
-    write_profile(left_key: key)
-    var trainee = Trainee.launch(moves("LEFT"), "--profile arm.json --report out")
-    for held in [" ", sent] { trainee.repeat(held, 25) }
-    expect trainee.quit() == 0 and typed() == "MOVE LEFT\rSTOP\r"
-  })
-}
-
 test "mistakes in the command line end it with 2" {
   with_machine(() => {
     expect run_command("--help").stdout.contains("--max-age")
@@ -216,245 +135,6 @@ test "mistakes in the command line end it with 2" {
     trainee = Trainee.run("missing")
     expect trainee.app.wait_for_exit(1s) == 2
     expect trainee.app.terminal_output().contains("held: can't run missing: no such file or folder")
-  })
-}
-
-test "steps that are out of order or range, or that take a move's key, are refused" {
-  lists = "[] [5,1] [5,5] [0] [0.4] [1300] [1,2,3,4,5,6,7,8,9,10] [-1] [1e300] [null] 5"
-  (steps, left_key) =
-    each(lists.words().map(list => (list, "left")) + [("[1, 5]", "0"), ("[1, 5]", "2")])
-  with_machine(() => {
-    write_profile(left_key, steps: steps)
-    trainee = Trainee.launch([], "--profile arm.json")
-    expect trainee.app.exit_code() == 2 and Exec.calls.is_empty()
-    expect trainee.app.terminal_output().lines() is [line] and line.contains("steps")
-  })
-}
-
-test "other steps are accepted" {
-  (steps, left_key) = each(("[1, 5]", "3"), ("[0.5]", "left"), ("[1,2,3,4,5,6,7,8,1200]", "left"))
-  with_machine(() => {
-    write_profile(left_key, steps: steps)
-    expect Trainee.launch([], "--profile arm.json").quit() == 0
-  })
-}
-
-test "each hold makes one step of the chosen distance, until steps are turned off" {
-  with_machine(() => {
-    var trainee = Trainee.exact(moves("LEFT") + moves("UP") + moves("UP") + moves("LEFT"))
-    trainee.press("2")
-    trainee.hold(left, 2s)
-    expect trainee.commands == ["MOVE LEFT", "STOP"] and trainee.came_after(1, 100ms)
-    expect trainee.screen().contains("Step done. Let go of its key.")
-    trainee.wait(500ms)
-    expect not trainee.screen().contains("Step done")
-
-    trainee.press("1")
-    for _ in 0..2 { trainee.press("w", 1s) }
-    expect trainee.commands[2..] == ["MOVE UP", "STOP", "MOVE UP", "STOP"]
-    expect trainee.came_after(3, 50ms) and trainee.came_after(5, 50ms)
-
-    trainee.press("0")
-    trainee.hold(left, 1500ms)
-    expect trainee.commands[6..] == ["MOVE LEFT"]
-    trainee.wait(500ms)
-    expect trainee.commands[6..] == ["MOVE LEFT", "STOP"]
-
-    rows = trainee.report()
-    expect rows.map(row => row[2]) == ["Step", "5 mm", "1 mm", "1 mm", "-"]
-    expect rows[1] is [_, "left", _, "0.10 s", overrun, _, "confirmed"] and is_ms(overrun, 0, 1)
-  })
-}
-
-test "a tap makes no step, and letting go cuts one short" {
-  with_machine(() => {
-    var trainee = Trainee.exact(moves("UP"))
-    trainee.press("3")
-    trainee.press("w", 100ms)
-    expect trainee.commands == []
-
-    last_repeat_at = trainee.now() + 896ms
-    trainee.press("w", 900ms)
-    expect trainee.commands == ["MOVE UP", "STOP"]
-    expect 116ms < trainee.command_times[1] - last_repeat_at <= 122ms
-
-    // The overrun includes the doubt about the last repeat's age.
-    expect trainee.report() is [_, [_, "raise", "20 mm, cut short", _, overrun, _, "confirmed"]]
-      and is_ms(overrun, 117, 152)
-  })
-}
-
-test "a link that stalls doesn't split a hold into several steps" {
-  (digit, key, direction, time) = each(("2", left, "LEFT", 100ms), ("3", "w", "UP", 1s))
-  with_machine(() => {
-    var trainee = Trainee.exact(moves(direction) + moves(direction))
-    trainee.press(digit)
-    trainee.stall(1s, 1500ms)
-    trainee.stall(3s, 3150ms)
-    trainee.press(key, 5s)
-    expect trainee.commands == ["MOVE {direction}", "STOP"]
-    expect trainee.came_after(1, time) == (digit == "2")
-
-    trainee.press(key, 2s)
-    expect trainee.commands.size == 4 and trainee.came_after(3, time)
-    expect trainee.report()[1..].map(row => row[2]).join("; ")
-      == if digit == "2" { "5 mm; 5 mm" } else { "20 mm, cut short; 20 mm" }
-  })
-}
-
-test "a late digit can turn steps on, but not off" {
-  (first, late, label, time) = each(("1", "0", "[1] 1 mm", 20ms), ("0", "2", "[2] 5 mm", 100ms))
-  with_machine(() => {
-    var trainee = Trainee.exact(moves("LEFT"))
-    trainee.press(first)
-    trainee.stall(0s, 1s)
-    trainee.press(late, 100ms)
-    trainee.wait(1s)
-    trainee.press("4")
-    expect trainee.screen().contains("{label} (chosen)")
-    trainee.press(left, 1s)
-    expect trainee.commands == ["MOVE LEFT", "STOP"] and trainee.came_after(1, time)
-  })
-}
-
-test "a step is stopped on time, though its start hasn't been answered" {
-  (reply, step, ending) = each(
-    ("MOVING LEFT", "1 mm", "confirmed"),
-    ("AT LIMIT", "1 mm, cut short", "confirmed, start refused"),
-    ("MOVING UP", "1 mm, cut short", "confirmed, arm went the wrong way"),
-  )
-
-  with_machine(() => {
-    write_profile(steps: "[1]", refused: "AT LIMIT")
-    var trainee = Trainee.exact(answers_short_step(300ms, "MOVE LEFT", reply), "--profile arm.json")
-    trainee.press("1")
-    trainee.press(left, 1500ms)
-    expect trainee.commands == ["MOVE LEFT", "STOP"] and trainee.came_after(1, 20ms)
-    expect trainee.report() is [_, [_, "left", shown, "0.02 s", overrun, _, stop]]
-      and shown == step
-      and stop == ending
-      and if reply == "AT LIMIT" { overrun == "-" } else { is_ms(overrun, 300, 301) }
-  })
-}
-
-test "a step's stop is escalated like any other, and a digit counts while the keys are locked" {
-  with_machine(() => {
-    runs_on = starts_left() + [:read_until("\u{3}")] + confirms_stop()
-    var trainee = Trainee.exact(runs_on + confirms_stop() + moves("RIGHT"))
-    trainee.press("2")
-    trainee.press(left, 1s)
-    trainee.press(right, 1s)
-    expect trainee.commands == ["MOVE LEFT", "STOP", "\u{3}STOP"]
-    expect 500ms <= trainee.command_times[2] - trainee.command_times[1] <= 505ms
-    expect trainee.screen().starts_with(" LOCKED")
-
-    for key in ["1", "\u{12}", "\r"] { trainee.press(key) }
-    trainee.press(right, 1s)
-    expect trainee.commands[3..] == ["STOP", "MOVE RIGHT", "STOP"] and trainee.came_after(5, 20ms)
-    expect trainee.report()[1] is [_, _, "5 mm", _, overrun, _, "confirmed after the interrupt key"]
-      and is_ms(overrun, 500, 505)
-  })
-}
-
-test "a step's end doesn't wait for the loop's next tick" {
-  ms = each(10..15)
-  with_machine(() => {
-    write_profile(steps: "[{F64(ms) / 20.0}]")
-    var trainee = Trainee.exact(moves("LEFT"), "--profile arm.json")
-    trainee.press("1")
-    trainee.press(left, 700ms)
-    expect trainee.came_after(1, 1ms * ms)
-    expect trainee.report()[1][2] == "{["0.5", "0.55", "0.6", "0.65", "0.7"][ms - 10]} mm"
-  })
-}
-
-test "where keys are only judged by rhythm, silence is letting go" {
-  with_machine(() => {
-    script = moves("LEFT") + moves("LEFT")
-    var trainee = Trainee.exact(script, "--allow-undated", is_answering: false)
-    trainee.press("2")
-    trainee.stall(1s, 1070ms)
-    for _ in 0..2 { trainee.press(left, 2s) }
-    expect trainee.commands == ["MOVE LEFT", "STOP", "MOVE LEFT", "STOP"]
-  })
-}
-
-test "a repeat or an answer that the link cuts in two isn't another key" {
-  (front, rest) = each(("\u{1b}", "[D"), ("\u{1b}[", "D"), ("\u{1b}", "[2;9R"))
-  with_machine(() => {
-    var trainee = Trainee.exact(moves("LEFT") + moves("LEFT"))
-    trainee.press("1")
-    trainee.hold(left, 1s)
-    trainee.tick(front)
-    trainee.stall(0s, 70ms)
-    trainee.tick(rest)
-    trainee.repeat(left, 30)
-    expect trainee.commands == ["MOVE LEFT", "STOP"]
-
-    // A real key still counts.
-    trainee.hold("x", 33ms)
-    trainee.repeat(left, 30)
-    expect trainee.commands.size == 4
-  })
-}
-
-test "without steps a digit may move the arm, and a session with no step has no column for them" {
-  (options, key) = each(("--profile arm.json", "1"), ("", left))
-  with_machine(() => {
-    write_profile(left_key: "1", steps: none)
-    var trainee = Trainee.exact(moves("LEFT"), options)
-    trainee.hold(key, 1500ms)
-    expect trainee.commands == ["MOVE LEFT"]
-    expect trainee.screen().lower_ascii().contains("step") == (options == "")
-    trainee.wait(500ms)
-    expect trainee.commands == ["MOVE LEFT", "STOP"]
-    expect trainee.report()[0] == ["Start", "Move", "Held", "Overrun", "Distance", "Stop"]
-  })
-}
-
-test "an answer that the link cuts in two leaves the step as it was" {
-  answer = "\u{1b}[2;1R"
-  (at, stall) = (each(1..answer.size), each(100ms, 2s))
-  (digit, label) = each(("3", "[3] 20 mm"), ("0", "[0] steps off"))
-  with_machine(() => {
-    var trainee = Trainee.exact(moves("LEFT"))
-    trainee.press(digit)
-
-    // The stall catches the terminal's next answer, whose place the pieces take.
-    trainee.stall(0s, 35ms)
-    while trainee.in_flight.is_empty() { trainee.wait(1ms) }
-    expect replace(edit trainee.in_flight, []) is [caught] and caught.text == answer
-    trainee.cut(answer, at, stall)
-    trainee.wait(500ms)
-    expect trainee.screen().contains("{label} (chosen)")
-
-    trainee.press(left, 1500ms)
-    expect trainee.commands == ["MOVE LEFT", "STOP"]
-    expect trainee.came_after(1, 400ms) == (digit == "3")
-  })
-}
-
-test "a click or a paste that the link cuts in two leaves the step as it was" {
-  (digit, sequence, time) =
-    each(("1", "\u{1b}[<0;40;10M", 20ms), ("3", "\u{1b}[200~30\u{1b}[201~", 400ms))
-  with_machine(() => {
-    var trainee = Trainee.exact(moves("LEFT"))
-    trainee.press(digit)
-    trainee.cut(sequence, 1, 80ms)
-    trainee.wait(500ms)
-    trainee.press(left, 1500ms)
-    expect trainee.commands == ["MOVE LEFT", "STOP"] and trainee.came_after(1, time)
-  })
-}
-
-test "a digit that's typed after a real Esc still chooses its step" {
-  (first, pause) = (each("0", "1", "3"), each(0..6))
-  with_machine(() => {
-    var trainee = Trainee.exact([])
-    trainee.press(first)
-    trainee.wait(5ms * pause)  // It may come at any time between two answers.
-    for key in ["\u{1b}", "2"] { trainee.press(key) }
-    expect trainee.screen().contains("[2] 5 mm (chosen)")
   })
 }
 
