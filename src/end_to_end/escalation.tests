@@ -1,15 +1,19 @@
-// Consoles that hang, exit or run on.
+// Consoles that hang, exit, run on or never become ready.
 import exec { Script, ScriptStep }
 import server/scenarios
 import ../main { with_machine }
 import ../printed_report { is_ms, unasked }
 import ./console_scripts { confirms_stop, moves, prints_after, starts_left }
-import ./files { incidents }
+import ./files { incidents, saved_report, write_profile }
 import ./trainee { Trainee, left, right, typed }
 
 with scenarios
 
 fn goes_on_left() -> List<ScriptStep> { prints_after(100ms, "MOVING LEFT") }
+
+fn sets_off_after(delay: Duration) -> List<ScriptStep> {
+  prints_after(delay, "MOVING UP") + confirms_stop()
+}
 
 test "a console that hangs is hung up, and a reset starts another" {
   with_machine(() => {
@@ -110,5 +114,51 @@ test "an arm that sets off by itself later is stopped, and the row before stays 
     expect trainee.commands == ["MOVE LEFT", "STOP", "STOP"]
     expect trainee.report() is [_, [_, _, _, overrun, _, "confirmed"]] and is_ms(overrun, 117, 152)
     expect incidents() == [unasked] and trainee.app.exit_code() == 0
+  })
+}
+
+test "motion at rest gets a stop, the interrupt key and the hang-up, though nothing was moved" {
+  with_machine(() => {
+    var trainee = Trainee.exact(sets_off_after(3s) + sets_off_after(2s) + sets_off_after(2s))
+    trainee.wait_until(4900ms)
+    expect trainee.commands == ["STOP"] and trainee.screen().starts_with(" AT REST")
+    trainee.wait_until(6900ms)
+    expect trainee.commands == ["STOP", "\u{3}STOP"]
+      and trainee.screen().contains("has now stopped")
+    trainee.wait_until(7100ms)
+    expect trainee.commands.size == 2 and trainee.screen().contains("The console has ended.")
+
+    expect trainee.quit() == 1 and saved_report().contains("The arm wasn't moved.")
+    expect incidents()
+      == [unasked, "typed the interrupt key", "locked, as a stop wasn't acknowledged", "hung up"]
+  })
+}
+
+test "a movement between two reports of motion at rest begins their count again" {
+  with_machine(() => {
+    var trainee = Trainee.exact(sets_off_after(3s) + moves("LEFT") + sets_off_after(2185ms))
+    trainee.wait_until(3700ms)
+    trainee.hold(left, 1s)
+    trainee.wait_until(8s)
+    expect trainee.commands == ["STOP", "MOVE LEFT", "STOP", "STOP"]
+    expect trainee.report() is [_, [.., "confirmed"]]
+    expect incidents() == [unasked, unasked] and trainee.app.exit_code() == 0
+  })
+}
+
+test "a console that never becomes ready is hung up, with nothing typed at it" {
+  with_machine(() => {
+    write_profile(ready: "arm>")
+    var trainee = Trainee.launch([], "--profile arm.json --startup-timeout 1s --report out")
+    trainee.wait_until(990ms)
+    expect trainee.screen().starts_with(" CONNECTING")
+    trainee.wait_until(1100ms)
+    expect trainee.screen().starts_with(" LOCKED: the console never became ready")
+    expect trainee.screen()
+      .contains("The console has ended. Press Ctrl-R to reset, and start it again.")
+
+    expect trainee.quit() == 1 and Exec.stdin_of(0) == ""
+    expect saved_report().contains("The arm wasn't moved.")
+    expect incidents() == ["locked, as the console never became ready"]
   })
 }

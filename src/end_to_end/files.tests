@@ -11,11 +11,13 @@ pub fn write_profile(
   right_key: Str = "right",
   steps: Str? = "[1, 5, 20]",
   refused: Str? = none,
+  ready: Str? = none,
   started: Str? = none,
 ) {
   var optional_fields = ""
   if steps is some(list) { optional_fields.add("\"steps\": {list},") }
   if refused is some(line) { optional_fields.add("\"refused\": \"{line}\",") }
+  if ready is some(text) { optional_fields.add("\"ready\": \"{text}\",") }
 
   var edited = standard_json
     .replace(`"steps": [1, 5, 20],`, optional_fields)

@@ -1,12 +1,36 @@
 // Ending a session while the arm is moving.
+import exec { Script }
 import unix
 import server/scenarios
 import ../main { with_machine }
-import ./console_scripts { moves, starts_left }
-import ./files { saved_report }
+import ../printed_report { cells_in }
+import ./console_scripts { answers_after, moves, starts_left }
+import ./files { incidents, saved_report }
 import ./trainee { Trainee, left, typed }
 
 with scenarios
+
+test "Ctrl-C waits for a slow console to confirm the stop, and only then hangs up" {
+  with_machine(() => {
+    stops = answers_after(300ms, "STOP", "STOPPED")
+    script = stops + answers_after(300ms, "MOVE LEFT", "MOVING LEFT") + stops + [:read_to_end]
+    Exec.register_once("arm", Script { steps: script })
+    var trainee = Trainee.exact([])
+    earlier_screens = trainee.screens().size
+    trainee.hold(left, 1500ms)
+    trainee.hold("\u{3}", 290ms)
+    expect trainee.commands == ["MOVE LEFT", "STOP"] and trainee.app.exit_code() is none
+
+    var top_lines =
+      trainee.screens()[earlier_screens..].map(screen => copy screen.cut('\n').0.trim())
+    top_lines.dedup()
+    expect top_lines == ["AT REST", "STARTING: left", "MOVING: left", "QUITTING"]
+
+    trainee.wait(50ms)
+    expect trainee.app.exit_code() == 0 and incidents() == []
+    expect cells_in(saved_report()) is [_, [.., "confirmed"]]
+  })
+}
 
 test "a signal stops the arm before the session ends" {
   (signal, code) = each((unix.SignalKind.term, 143), (:hup, 129), (:int, 130))

@@ -4,7 +4,9 @@ import sim
 import server/scenarios
 import ../main { with_machine }
 import ../printed_report { unasked }
-import ./console_scripts { answers, answers_short_step, confirms_stop, moves }
+import ./console_scripts {
+  answers, answers_after, answers_short_step, confirms_stop, moves, prints_after, starts_left,
+}
 import ./files { incidents, saved_report, write_profile }
 import ./trainee { Trainee, left, right, typed }
 
@@ -97,5 +99,33 @@ test "nor has a step that's refused after its time was up, so there's no longest
     expect trainee.report()
       is [_, [_, "right", "1 mm, cut short", "0.02 s", "-", "-", "confirmed, start refused"]]
     expect saved_report().ends_with("start refused\n")
+  })
+}
+
+test "an arm that stops by itself gets one stop for each hold, and its rows say so" {
+  with_machine(() => {
+    hits_limit = starts_left() + prints_after(300ms, "STOPPED at limit") + confirms_stop()
+    var trainee = Trainee.exact(hits_limit + hits_limit)
+    for holds in 1..=2 {
+      trainee.hold(left, 2s)
+      expect typed() == "MOVE LEFT\rSTOP\r".repeat(holds)
+      expect trainee.screen().contains("That movement was cut short. Let go of its key.")
+      trainee.wait(500ms)
+      expect trainee.screen().contains("Hold a movement key to move.")
+    }
+
+    expect trainee.report()[1..].map(row => row[5])
+      == List.filled(2, "confirmed, arm stopped by itself")
+    expect incidents() == [] and trainee.app.exit_code() == 0
+  })
+}
+
+test "a start that's answered too late is stopped without the interrupt key, and its row says so" {
+  with_machine(() => {
+    var trainee = Trainee.exact(answers_after(700ms, "MOVE LEFT", "MOVING LEFT") + confirms_stop())
+    trainee.press(left, 2s)
+    expect trainee.commands == ["MOVE LEFT", "STOP"]
+    expect trainee.report() is [_, [.., "confirmed, but the start wasn't"]]
+    expect incidents() == [] and trainee.app.exit_code() == 0
   })
 }
