@@ -46,6 +46,40 @@ pub data Account {
   was_refused: Bool = false,
 }
 
+// How far the console has got with a start.
+pub type Progress =
+  | unanswered
+  | answered
+  | over  // A stop has been confirmed since, or the console has ended.
+
+// A start command, and what the console has made of it.
+pub data Start {
+  move: Move,
+  progress: Progress = :unanswered,
+  // The first answer was that the arm had set off that way.
+  is_acknowledged: Bool = false,
+  account: Account = Account {},
+}
+
+fn Start.hear(edit self, reply: Reply) {
+  if @progress is :over { return }
+
+  match reply {
+    :moving(reported) => {
+      if @progress is :unanswered { @is_acknowledged = reported == @move }
+      @progress = :answered
+      @account.has_moved = true
+      if reported != @move { @account.went_wrong_way = true }
+    }
+    :refused => {
+      @progress = :answered
+      @account.was_refused = true
+    }
+    :ended => @progress = :over
+    :ready | :stopped | :disconnected => {}
+  }
+}
+
 pub type Phase =
   | launch_due
   | launching
@@ -71,30 +105,25 @@ pub type Interlock {
   // A movement that went wrong. It isn't tried again until its key has been let go.
   pub readonly spent: Move? = none,
   pub readonly is_quitting: Bool = false,
-  // The last movement that this console was told to start.
-  pub readonly last_start: Move? = none,
-  pub readonly account: Account = Account {},
-  // No stop has been confirmed since that start, so what the console says still goes in the
-  // account.
-  is_account_open: Bool = false,
+  // None until this console has been told to start a movement.
+  pub readonly last_start: Start? = none,
   // How often it has reported motion at rest, since the last start or reset.
   pub readonly strays: Size = 0,
-  // The last start, until the console answers it. It takes its commands in order, so until then a
-  // stopped line is only its status from before, and the movement is still to come.
-  pub readonly unanswered: Move? = none,
-  // The answer was that the arm had set off that way.
-  pub readonly is_start_acknowledged: Bool = false,
   // Every order, reply and reset so far.
   pub readonly history: ProofOnly<List<Entry>> = proof_only([]),
 }
-  claim (@unanswered is not none) == is_start_pending(@history)
-  claim if @unanswered is some(move) {
-    starts_in(@history).last() == move and not @is_start_acknowledged
+  // The last start is the history's, and so is its answer.
+  claim @last_start?.move
+    == if has_console_moved(@history) { starts_in(@history).last() } else { none }
+  claim (@last_start?.progress == :unanswered) == is_start_pending(@history)
+  claim if @last_start is some(start) {
+    start.is_acknowledged == was_start_acknowledged(@history)
+      and not (start.is_acknowledged and start.progress is :unanswered)
   }
-  claim @is_start_acknowledged == was_start_acknowledged(@history)
-  claim @last_start == if has_console_moved(@history) { starts_in(@history).last() } else { none }
+
+  // The phase agrees with what's known of the arm.
   claim @phase is not :stop_due(:step_over)
-  claim if @phase is :at_rest { @unanswered is none }
+  claim if @phase is :at_rest | :offline | :launch_due { not is_start_pending(@history) }
   claim if @is_connected() {
     (@phase is :at_rest) == (arm_after(@history) is :still)
       and (@phase is :stopping | :interrupting) == (arm_after(@history) is :told_to_stop)
@@ -107,8 +136,9 @@ pub type Interlock {
       }
 
   // Nothing that a console says of a movement is left out of the account, however late it comes.
-  claim if @is_connected() and @last_start is not none {
-    @is_account_open == is_unconfirmed(@history) and is_true_account(@account, @history)
+  claim if @is_connected() and @last_start is some(start) {
+    (start.progress is not :over) == is_unconfirmed(@history)
+      and is_true_account(start.account, @history)
   }
 
   // Each report of motion at rest is counted, and from the second on the keys are locked.
@@ -181,7 +211,12 @@ pub fn Interlock.hear(edit self, reply: Reply) {
       @phase = :stop_due(:start_unacknowledged)
     }
     :stopped => match @phase {
-      :stopping | :interrupting if @unanswered is none => @phase = :at_rest
+      // The console takes its commands in order. So until it has answered the start, this is only
+      // its status from before, and the movement is still to come.
+      :stopping | :interrupting if @last_start?.progress != :unanswered => {
+        @phase = :at_rest
+        if edit @last_start is some(start) { start.progress = :over }
+      }
       :moving(move) => {
         @spent = move
         @phase = :stop_due(:console_stopped)
@@ -198,18 +233,7 @@ pub fn Interlock.hear(edit self, reply: Reply) {
     }
   }
 
-  if @phase is :at_rest | :offline { @is_account_open = false }
-  if @is_account_open {
-    if reply is :moving(reported) {
-      @account.has_moved = true
-      if @last_start != reported { @account.went_wrong_way = true }
-    }
-
-    if reply is :refused { @account.was_refused = true }
-  }
-
-  if reply is :moving(reported) and @unanswered == reported { @is_start_acknowledged = true }
-  if reply is :moving(_) | :refused | :ended { @unanswered = none }
+  if edit @last_start is some(start) { start.hear(reply) }
   @history = proof_only(@history + [Entry.heard(reply)])
 }
 
@@ -297,12 +321,8 @@ pub fn Interlock.decide(
 
   if order is :launch { @last_start = none }
   if order is :start(move) {
-    @last_start = move
-    @account = Account {}
-    @is_account_open = true
+    @last_start = Start { move }
     @strays = 0
-    @unanswered = move
-    @is_start_acknowledged = false
     @step_ends_at = step_time.map(time => now + time)
   }
 

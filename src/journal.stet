@@ -22,7 +22,7 @@ pub data Travel {
 
 // Whether it's a step that has run until its time was up, and whose start has been acknowledged.
 fn Travel.is_full_step(self, interlock: Interlock) -> Bool {
-  @stop_reason is some(:step_over) and interlock.is_start_acknowledged
+  @stop_reason is some(:step_over) and interlock.last_start?.is_acknowledged == true
 }
 
 // A movement that's over, because its stop was confirmed or else because the console ended.
@@ -109,6 +109,8 @@ pub fn Journal.count_if_discarded(edit self, press: Press, max_age: Duration) {
 
 // Catches up with what the interlock has heard. Call it before each decision.
 pub fn Journal.observe(edit self, interlock: Interlock, grip: Grip?, now: Duration) {
+  proved require @current is none or interlock.last_start is not none
+
   // A stop is recorded as confirmed exactly if the interlock has the arm at rest.
   claim if old @current is not none and interlock.phase is :at_rest | :offline {
     @movements.size == (old @movements).size + 1
@@ -129,11 +131,12 @@ pub fn Journal.observe(edit self, interlock: Interlock, grip: Grip?, now: Durati
 
   var travel = @current.take() else return
   if interlock.phase is :stop_due(:unexpected_motion) { travel.ran_on = true }
-  if interlock.account.went_wrong_way and not travel.account.went_wrong_way {
+  start = interlock.last_start else panic("a movement gets its row before the next launch")
+  if start.account.went_wrong_way and not travel.account.went_wrong_way {
     @incidents.push((now, :wrong_way))
   }
 
-  travel.account = interlock.account
+  travel.account = start.account
   if grip is some(held) and interlock.current_move() == held.move {
     travel.held_until = max(travel.held_until, held.down_at)
   }

@@ -252,7 +252,7 @@ pub fn Relay.receive(edit self, output: [u8]) {
     @look_for_ready(line)
 
     // The console may answer a start, or repeat that answer, after it has been told to stop.
-    expected = @interlock.last_start
+    expected = @interlock.last_start?.move
     if replies.acknowledgment(@profile, line, expected) is some(reply) { @hear(reply) }
 
     @recent_lines.push(line)
@@ -422,12 +422,13 @@ pub fn Relay.decide(edit self, now: Duration) -> Order? {
     (old @journal).current is some(before)
       and before.stop_reason is none
       and before.step is some(step)
+      and (old @interlock).last_start is some(start)
       and now >= before.started_at + step.time
       and @journal.current == Travel {
         ..before,
         held_until: before.started_at + step.time,
         stop_reason: :step_over,
-        account: (old @interlock).account,
+        account: start.account,
       }
   } else if @journal.current is some(travel) {
     under_way is some(before)
