@@ -34,15 +34,15 @@ pub spec fn arm_after(history: [Entry]) -> Arm {
 
 // How often the console has reported motion while the arm should have been at rest, since the last
 // start or reset.
-pub spec fn strays_in(history: [Entry]) -> Int {
+pub spec fn motions_at_rest_in(history: [Entry]) -> Int {
   claim result >= 0
 
   last = history.last() else return 0
   before = history[..history.size - 1]
   match last {
     :ordered(:start(_)) | :reset => 0
-    :heard(:moving(_)) if arm_after(before) is :still => strays_in(before) + 1
-    else => strays_in(before)
+    :heard(:moving(_)) if arm_after(before) is :still => motions_at_rest_in(before) + 1
+    else => motions_at_rest_in(before)
   }
 }
 

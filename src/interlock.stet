@@ -4,7 +4,7 @@
 // it too, and can't pass for its acknowledgment.
 import ./history {
   Entry, arm_after, has_console_moved, is_reset_owed, is_start_pending, is_true_account,
-  is_unconfirmed, starts_in, strays_in, was_start_acknowledged,
+  is_unconfirmed, starts_in, motions_at_rest_in, was_start_acknowledged,
 }
 import ./hold { Grip, Move }
 
@@ -27,10 +27,11 @@ pub type StopReason =
   | startup
   | released
   | step_over  // The step's time was up.
-  | start_unacknowledged
+  | start_refused
+  | start_overdue  // The console didn't answer the start in time.
   | console_stopped
   | wrong_way
-  | unexpected_motion  // The console has reported motion while the arm should be at rest.
+  | motion_at_rest  // The console has reported motion while the arm should be at rest.
   | reset
   | quit
 
@@ -108,7 +109,7 @@ pub type Interlock {
   // None until this console has been told to start a movement.
   pub readonly last_start: Start? = none,
   // How often it has reported motion at rest, since the last start or reset.
-  pub readonly strays: Size = 0,
+  pub readonly motions_at_rest: Size = 0,
   // Every order, reply and reset so far.
   pub readonly history: ProofOnly<List<Entry>> = proof_only([]),
 }
@@ -143,15 +144,15 @@ pub type Interlock {
 
   // Each report of motion at rest is counted, and from the second on the keys are locked.
   claim if @is_connected() or @phase is :launch_due {
-    @strays == strays_in(@history)
-      and if @strays == 0 {
-        @phase is not :stop_due(:unexpected_motion)
+    @motions_at_rest == motions_at_rest_in(@history)
+      and if @motions_at_rest == 0 {
+        @phase is not :stop_due(:motion_at_rest)
       } else {
-        @phase is :at_rest | :stop_due(:unexpected_motion) | :stopping | :interrupting
+        @phase is :at_rest | :stop_due(:motion_at_rest) | :stopping | :interrupting
       }
   }
-  claim if @is_connected() and @strays >= 2 {
-    @fault is not none or (@strays == 2 and @phase is :stop_due(:unexpected_motion))
+  claim if @is_connected() and @motions_at_rest >= 2 {
+    @fault is not none or (@motions_at_rest == 2 and @phase is :stop_due(:motion_at_rest))
   }
 
 // Whether a stop or a step of its escalation is waiting for its deadline.
@@ -201,14 +202,14 @@ pub fn Interlock.hear(edit self, reply: Reply) {
         @phase = :stop_due(:wrong_way)
       }
       :at_rest => {
-        @strays += 1
-        @phase = :stop_due(:unexpected_motion)
+        @motions_at_rest += 1
+        @phase = :stop_due(:motion_at_rest)
       }
       else => {}
     }
     :refused => if @phase is :starting(move) {
       @spent = move
-      @phase = :stop_due(:start_unacknowledged)
+      @phase = :stop_due(:start_refused)
     }
     :stopped => match @phase {
       // The console takes its commands in order. So until it has answered the start, this is only
@@ -288,21 +289,23 @@ pub fn Interlock.decide(
   // Motion at rest gets a stop the first time, the interrupt key the second and the hang-up the
   // third, each at once. From the second on the keys are locked, whatever the console has
   // confirmed.
-  spec strays = strays_in(old @history)
-  claim if (old self).is_connected() and strays > 0 and arm_after(old @history) is :maybe_moving {
-    match strays {
+  spec motions_at_rest = motions_at_rest_in(old @history)
+  claim if (old self).is_connected()
+      and motions_at_rest > 0
+      and arm_after(old @history) is :maybe_moving {
+    match motions_at_rest {
       1 => result is some(:stop(_))
       2 => result == :interrupt
       else => result == :hang_up
     }
   }
 
-  claim if (old self).is_connected() and strays >= 2 { @fault is not none }
+  claim if (old self).is_connected() and motions_at_rest >= 2 { @fault is not none }
 
   // Otherwise each step of the escalation follows the last, exactly when that one's time is up.
   claim (result == :interrupt)
     == ((old @phase is :stopping and now >= old @deadline)
-      or (old @phase is :stop_due(:unexpected_motion) and strays == 2))
+      or (old @phase is :stop_due(:motion_at_rest) and motions_at_rest == 2))
   claim if old @phase is :interrupting { (result == :hang_up) == (now >= old @deadline) }
   claim if old @phase is :hanging_up { (result == :kill) == (now >= old @deadline) }
   claim if result is some(:start(move)) { @current_move() == move }
@@ -322,11 +325,11 @@ pub fn Interlock.decide(
   if order is :launch { @last_start = none }
   if order is :start(move) {
     @last_start = Start { move }
-    @strays = 0
+    @motions_at_rest = 0
     @step_ends_at = step_time.map(time => now + time)
   }
 
-  if order is :stop(:start_unacknowledged) { @spent = grip?.move }
+  if order is :stop(:start_refused | :start_overdue) { @spent = grip?.move }
   if order is :interrupt { lock(edit @fault, :stop_unacknowledged) }
   if @phase is :launching and not @is_quitting { lock(edit @fault, :never_ready) }
   @phase = phase_after(order)
@@ -350,10 +353,10 @@ fn Interlock.next_order(self, grip: Grip?, now: Duration) -> Order? {
     }
     :starting(_) | :moving(_) if @is_quitting => :stop(:quit)
     :starting(move) | :moving(move) if grip?.move != move => :stop(:released)
-    :starting(_) => if is_overdue { :stop(:start_unacknowledged) } else { none }
+    :starting(_) => if is_overdue { :stop(:start_overdue) } else { none }
     // This console's confirmations have proved worthless, so there's nothing to wait for.
-    :stop_due(:unexpected_motion) if @strays == 2 => :interrupt
-    :stop_due(:unexpected_motion) if @strays > 2 => :hang_up
+    :stop_due(:motion_at_rest) if @motions_at_rest == 2 => :interrupt
+    :stop_due(:motion_at_rest) if @motions_at_rest > 2 => :hang_up
     :stop_due(reason) => :stop(reason)
     :stopping => if is_overdue { :interrupt } else { none }
     :interrupting => if is_overdue { :hang_up } else { none }
@@ -395,7 +398,7 @@ pub fn Interlock.reset(edit self) {
   proved require @can_reset()
 
   @fault = none
-  @strays = 0
+  @motions_at_rest = 0
   @phase = if @phase is :offline { :launch_due } else { :stop_due(:reset) }
   @history = proof_only(@history + [Entry.reset])
 }

@@ -77,7 +77,7 @@ test "a late acknowledgment ends the escalation, but not the lock" {
 test "an unacknowledged start is stopped, and not tried again until the key is let go" {
   var interlock = at_rest()
   _ = interlock.decide(left, 1s)
-  expect interlock.decide(left, 1500ms) == :stop(:start_unacknowledged)
+  expect interlock.decide(left, 1500ms) == :stop(:start_overdue)
   interlock.hear(:moving(0))
   interlock.hear(:stopped)
   expect interlock.decide(left, 2s) is none and interlock.decide(none, 3s) is none
@@ -99,7 +99,7 @@ test "no stop is confirmed until the start before it has been answered" {
 test "a console that only prints its status, and never gets to the start, is hung up" {
   var interlock = at_rest()
   _ = interlock.decide(left, 0s)
-  for i, order in [Order.stop(:start_unacknowledged), :interrupt, :hang_up] {
+  for i, order in [Order.stop(:start_overdue), :interrupt, :hang_up] {
     interlock.hear(:stopped)
     expect interlock.decide(left, 500ms * (i + 1)) == order
   }
@@ -127,7 +127,7 @@ test "an arm that stops by itself, or goes the wrong way, isn't started again by
 test "motion that nobody asked for is stopped" {
   var interlock = at_rest()
   interlock.hear(:moving(1))
-  expect interlock.decide(none, 1s) == :stop(:unexpected_motion)
+  expect interlock.decide(none, 1s) == :stop(:motion_at_rest)
 }
 
 test "a console that never gets ready, or that disconnects, is hung up" {

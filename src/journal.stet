@@ -51,9 +51,7 @@ pub fn Finished.ending(self) -> Ending {
   if @travel.ran_on { return :ran_on }
   if account.was_refused and not account.has_moved { return :refused }
   if @travel.stop_reason == :console_stopped { return :console_stopped }
-  if account.was_refused or @travel.stop_reason == :start_unacknowledged {
-    return :start_unacknowledged
-  }
+  if account.was_refused or @travel.stop_reason == :start_overdue { return :start_unacknowledged }
 
   :confirmed
 }
@@ -130,7 +128,7 @@ pub fn Journal.observe(edit self, interlock: Interlock, grip: Grip?, now: Durati
   if @is_last_row_belied(interlock, now) { @current = @movements.pop()?.travel }
 
   var travel = @current.take() else return
-  if interlock.phase is :stop_due(:unexpected_motion) { travel.ran_on = true }
+  if interlock.phase is :stop_due(:motion_at_rest) { travel.ran_on = true }
   start = interlock.last_start else panic("a movement gets its row before the next launch")
   if start.account.went_wrong_way and not travel.account.went_wrong_way {
     @incidents.push((now, :wrong_way))
@@ -152,7 +150,7 @@ pub fn Journal.observe(edit self, interlock: Interlock, grip: Grip?, now: Durati
 
 // Whether the console has just reported motion so soon after a row's stop that it wasn't over.
 fn Journal.is_last_row_belied(self, interlock: Interlock, now: Duration) -> Bool {
-  interlock.phase is :stop_due(:unexpected_motion)
+  interlock.phase is :stop_due(:motion_at_rest)
     and interlock.last_start is not none
     and @current is none
     and @movements.last() is some(row)
@@ -176,7 +174,7 @@ pub fn Journal.record(edit self, order: Order, step: Step?, now: Duration) {
 
   is_routine = match order {
     :launch | :start(_) => true
-    :stop(reason) => reason is not :unexpected_motion
+    :stop(reason) => reason is not :motion_at_rest
     :hang_up => not @is_locked  // Every session ends with one.
     :interrupt | :kill => false
   }

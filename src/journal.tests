@@ -33,7 +33,7 @@ test "however an arm runs on after STOPPED, it's escalated, and its row lasts un
       bench.orders.clear()
       bench.print(if is_same_way { "MOVING LEFT" } else { "MOVING UP" })
       bench.wait(5ms)
-      expect bench.orders == [[Order.stop(:unexpected_motion), :interrupt, :hang_up][count]]
+      expect bench.orders == [[Order.stop(:motion_at_rest), :interrupt, :hang_up][count]]
       expect (bench.relay.interlock.fault is none) == (count == 0)
       if count == 2 { bench.relay.hear(:ended) } else if count == 1 { bench.print("STOPPED") }
 
@@ -68,7 +68,7 @@ test "a new console's motion doesn't belong to the last console's row, however s
   for key in ["ctrl+r", "enter"] { bench.hold(key, 1) }
   bench.print("MOVING LEFT")
   bench.wait(50ms)
-  expect bench.orders[2..] == [:launch, :stop(:startup), :stop(:unexpected_motion)]
+  expect bench.orders[2..] == [:launch, :stop(:startup), :stop(:motion_at_rest)]
   expect bench.last_row()[3..] == ["140 ms", "7.0 mm", "confirmed"]
 }
 
@@ -83,7 +83,7 @@ test "a console that's slow over the second stop has its time, though it reports
 
   bench.print("STOPPED")
   bench.wait(1s)
-  expect bench.orders[2..] == [:stop(:unexpected_motion)]
+  expect bench.orders[2..] == [:stop(:motion_at_rest)]
   expect bench.last_row()[3..] == ["540 ms", "27.0 mm", "confirmed, but the arm ran on"]
 }
 

@@ -1,7 +1,7 @@
 // All of a session's rules in one value, which takes key presses and the console's output, and
 // gives orders. It uses no ports.
 import ./history {
-  Arm, Entry, arm_after, has_console_moved, is_true_account, starts_in, strays_in,
+  Arm, Entry, arm_after, has_console_moved, is_true_account, starts_in, motions_at_rest_in,
   was_start_acknowledged,
 }
 import ./hold { Grip, Hold }
@@ -386,11 +386,11 @@ pub fn Relay.decide(edit self, now: Duration) -> Order? {
   // Each step of the escalation is ordered exactly when the last one's time is up, or the console
   // has reported motion at rest again.
   spec is_overdue = now >= (old @interlock).deadline
-  spec has_strayed = (old @interlock).phase is :stop_due(:unexpected_motion)
+  spec has_moved_at_rest = (old @interlock).phase is :stop_due(:motion_at_rest)
   claim (result == :interrupt)
     == (((old @interlock).phase is :stopping and is_overdue)
-      or (has_strayed and strays_in(past) == 2))
-  claim if has_strayed and strays_in(past) > 2 { result == :hang_up }
+      or (has_moved_at_rest and motions_at_rest_in(past) == 2))
+  claim if has_moved_at_rest and motions_at_rest_in(past) > 2 { result == :hang_up }
   claim if (old @interlock).phase is :interrupting { (result == :hang_up) == is_overdue }
   claim if (old @interlock).phase is :hanging_up { (result == :kill) == is_overdue }
   claim if result is none { @interlock.deadline == (old @interlock).deadline }
@@ -401,13 +401,13 @@ pub fn Relay.decide(edit self, now: Duration) -> Order? {
   // Motion within the reply timeout of a row's stop, from the same console, means that it wasn't
   // over.
   spec rows = (old @journal).movements
-  spec is_reopened = has_strayed
+  spec is_reopened = has_moved_at_rest
     and (old @journal).current is none
     and has_console_moved(past)
     and rows.last() is some(row)
     and now - row.ended_at <= (old @interlock).timeouts.reply
   spec under_way = if is_reopened { rows.last()?.travel } else { (old @journal).current }
-  claim if under_way is not none and has_strayed { @journal.current?.ran_on == true }
+  claim if under_way is not none and has_moved_at_rest { @journal.current?.ran_on == true }
 
   // A movement is recorded from its start, as the step that's chosen then. It's recorded as held
   // only until it's told to stop, and as having had its time only if nothing stopped it sooner.
@@ -432,7 +432,7 @@ pub fn Relay.decide(edit self, now: Duration) -> Order? {
       }
   } else if @journal.current is some(travel) {
     under_way is some(before)
-      and travel.ran_on == (before.ran_on or has_strayed)
+      and travel.ran_on == (before.ran_on or has_moved_at_rest)
       and travel.started_at == before.started_at
       and travel.step == before.step
       and (travel.stop_reason == :step_over) == (before.stop_reason == :step_over)

@@ -66,7 +66,7 @@ test "a start that's refused is stopped, and locks nothing" {
   bench.print("AT LIMIT x=-500")
   bench.hold("left", 30)
   bench.hold("right", 5)
-  expect bench.orders[2..] == [:start(0), :stop(:start_unacknowledged), :start(1)]
+  expect bench.orders[2..] == [:start(0), :stop(:start_refused), :start(1)]
 }
 
 test "nothing is typed before the console says that it's ready" {
