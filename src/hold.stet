@@ -2,7 +2,7 @@
 import ./keyboard { Press }
 import ./rhythm { Rhythm }
 
-// A movement's position in the profile.
+// A move's position in the profile.
 pub type Move = Size
 
 // A movement key that counts as held.

@@ -26,10 +26,10 @@ fn Travel.is_full_step(self, interlock: Interlock) -> Bool {
 }
 
 // A movement that's over, because its stop was confirmed or else because the console ended.
-pub data Finished { travel: Travel, ended_at: Duration, is_confirmed: Bool, is_full_step: Bool }
+pub data Row { travel: Travel, ended_at: Duration, is_confirmed: Bool, is_full_step: Bool }
 
 // The arm was due to stop at some time from `held_until` on, so this is the most that it can be.
-pub fn Finished.overrun(self) -> Duration { @ended_at - @travel.held_until }
+pub fn Row.overrun(self) -> Duration { @ended_at - @travel.held_until }
 
 pub type Ending =
   | not_confirmed
@@ -42,7 +42,7 @@ pub type Ending =
   | confirmed
 
 // The worst thing that there is to say of the movement.
-pub fn Finished.ending(self) -> Ending {
+pub fn Row.ending(self) -> Ending {
   if not @is_confirmed { return :not_confirmed }
   if @travel.was_interrupted { return :interrupted }
 
@@ -57,7 +57,7 @@ pub fn Finished.ending(self) -> Ending {
 }
 
 // An arm that never moved has none to report.
-pub fn Finished.has_overrun(self) -> Bool {
+pub fn Row.has_overrun(self) -> Bool {
   claim result
     or (@is_confirmed
       and @travel.account.was_refused
@@ -77,7 +77,7 @@ pub type Incident =
   | resumed
 
 pub type Journal {
-  pub readonly movements: List<Finished> = [],
+  pub readonly rows: List<Row> = [],
   pub readonly incidents: List<(Duration, Incident)> = [],
   pub readonly late_keys: Int = 0,
   pub readonly bunched_keys: Int = 0,
@@ -87,15 +87,15 @@ pub type Journal {
 }
   // A row is never changed or dropped, except that the last is under way again if its arm runs on.
   claim every method {
-    @movements.starts_with(old @movements)
+    @rows.starts_with(old @rows)
       or (@current is some(travel)
         and travel.ran_on
-        and @movements == (old @movements)[..(old @movements).size - 1])
+        and @rows == (old @rows)[..(old @rows).size - 1])
   }
 
 // The movements that have a row, or are waiting for one.
 pub spec fn Journal.moves(self) -> [Move] {
-  finished = @movements.map(movement => movement.travel.move)
+  finished = @rows.map(row => row.travel.move)
   if @current is some(travel) { finished + [travel.move] } else { finished }
 }
 
@@ -111,11 +111,11 @@ pub fn Journal.observe(edit self, interlock: Interlock, grip: Grip?, now: Durati
 
   // A stop is recorded as confirmed exactly if the interlock has the arm at rest.
   claim if old @current is not none and interlock.phase is :at_rest | :offline {
-    @movements.size == (old @movements).size + 1
-      and @movements.starts_with(old @movements)
-      and @movements.last()?.is_confirmed == (interlock.phase is :at_rest)
+    @rows.size == (old @rows).size + 1
+      and @rows.starts_with(old @rows)
+      and @rows.last()?.is_confirmed == (interlock.phase is :at_rest)
   } else if not (old self).is_last_row_belied(interlock, now) {
-    @movements == old @movements
+    @rows == old @rows
   }
 
   if @is_locked != (interlock.fault is not none) {
@@ -125,7 +125,7 @@ pub fn Journal.observe(edit self, interlock: Interlock, grip: Grip?, now: Durati
 
   if interlock.phase is :hang_up_due { @incidents.push((now, :disconnected)) }
 
-  if @is_last_row_belied(interlock, now) { @current = @movements.pop()?.travel }
+  if @is_last_row_belied(interlock, now) { @current = @rows.pop()?.travel }
 
   var travel = @current.take() else return
   if interlock.phase is :stop_due(:motion_at_rest) { travel.ran_on = true }
@@ -142,7 +142,7 @@ pub fn Journal.observe(edit self, interlock: Interlock, grip: Grip?, now: Durati
   if interlock.phase is :at_rest | :offline {
     is_confirmed = interlock.phase is :at_rest
     is_full_step = travel.is_full_step(interlock)
-    @movements.push(Finished { travel, ended_at: now, is_confirmed, is_full_step })
+    @rows.push(Row { travel, ended_at: now, is_confirmed, is_full_step })
   } else {
     @current = travel
   }
@@ -153,7 +153,7 @@ fn Journal.is_last_row_belied(self, interlock: Interlock, now: Duration) -> Bool
   interlock.phase is :stop_due(:motion_at_rest)
     and interlock.last_start is not none
     and @current is none
-    and @movements.last() is some(row)
+    and @rows.last() is some(row)
     and now - row.ended_at <= interlock.timeouts.reply
 }
 
@@ -191,7 +191,7 @@ pub fn Journal.resume(edit self, now: Duration) {
 
 pub fn Journal.is_latest_a_full_step(self, interlock: Interlock) -> Bool {
   if @current is some(travel) { return travel.is_full_step(interlock) }
-  @movements.last()?.is_full_step else false
+  @rows.last()?.is_full_step else false
 }
 
 pub fn Journal.was_ever_locked(self) -> Bool {

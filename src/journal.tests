@@ -56,7 +56,7 @@ test "however an arm runs on after STOPPED, it's escalated, and its row lasts un
     for key in ["ctrl+r", "enter"] { bench.hold(key, 1) }
   }
 
-  expect bench.relay.journal.movements.size == movements.size
+  expect bench.relay.journal.rows.size == movements.size
 }
 
 test "a new console's motion doesn't belong to the last console's row, however soon it comes" {

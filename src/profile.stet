@@ -19,7 +19,8 @@ type Pattern = Text
 
 type Speed = F64 where 0.0 < it <= 1e9, "has to be above 0, and at most 1e9"
 
-pub data Movement is Json {
+// A move is a way that the arm can go. Each time that it goes that way is a movement.
+pub data MoveEntry is Json {
   name: Line,
   key: Keystroke,
   start: Line,
@@ -29,7 +30,7 @@ pub data Movement is Json {
 }
 
 pub data Profile is Json {
-  moves: List<Movement>,
+  moves: List<MoveEntry>,
   stop: Line,
   stopped: Pattern,
   // How the console turns down a start, as it might at the end of the arm's travel.
@@ -137,7 +138,7 @@ fn Profile.problem_with_steps(self) -> Text? {
   none
 }
 
-fn Movement.time_for(self, distance: F64) -> StepTime? {
+fn MoveEntry.time_for(self, distance: F64) -> StepTime? {
   StepTime.of(try Duration.from_float_seconds(distance / @speed))
 }
 
@@ -168,7 +169,7 @@ pub fn Profile.step(self, move: Move, digit: Digit) -> Step? {
   claim if result is some(step) { step.digit == digit and step.time >= 10ms }
 
   if digit == 0 { return none }
-  time = @movement(move).time_for(@distance(digit)) else panic("each step's time was checked")
+  time = @entry(move).time_for(@distance(digit)) else panic("each step's time was checked")
   Step { digit, time }
 }
 
@@ -177,6 +178,6 @@ pub fn Profile.distance(self, digit: Digit) -> F64 {
   steps.get(digit - 1) else panic("only a digit on offer is chosen")
 }
 
-pub fn Profile.movement(self, move: Move) -> read Movement {
+pub fn Profile.entry(self, move: Move) -> read MoveEntry {
   @moves.get(move) else panic("every Move comes from the session's profile")
 }

@@ -57,7 +57,7 @@ test "other mistakes are refused" {
 
 test "a step's time may be just 10 ms or 60 s, though its quotient isn't exact" {
   (distance, speed, time) = each((0.5, 50.0, 10ms), (0.7, 70.0, 10ms), (42.0, 0.7, 60s))
-  move = Movement { ..standard().moves[0], speed }
+  move = MoveEntry { ..standard().moves[0], speed }
   expect move.time_for(distance) == time
   expect move.time_for(distance * if time == 10ms { 0.9999 } else { 1.0001 }) is none
 }
@@ -90,13 +90,13 @@ fn all_strokes() -> List<Keystroke> {
 }
 
 fn is_accepted(stroke: Keystroke) -> Bool {
-  moves: List<Movement> = [Movement { ..standard().moves[0], key: stroke }]
+  moves: List<MoveEntry> = [MoveEntry { ..standard().moves[0], key: stroke }]
   _ = parse(json.encode(Profile { ..standard(), moves, steps: none })) catch _ { return false }
   true
 }
 
 test "each key that a profile may name moves the arm its own way, whichever others it names" {
-  moves = all_strokes().filter(is_accepted).map(key => Movement { ..standard().moves[0], key })
+  moves = all_strokes().filter(is_accepted).map(key => MoveEntry { ..standard().moves[0], key })
   var bench = Bench.new(parse(json.encode(Profile { ..standard(), moves, steps: none })))
   bench.hold("space", 20)
 

@@ -82,7 +82,7 @@ pub spec fn Relay.has_kept(self, before: Relay) -> Bool {
     and @hold?.rhythm == before.hold?.rhythm
     and @stepper.chosen == before.stepper.chosen
     and @stepper.spent == before.stepper.spent
-    and @journal.movements == before.journal.movements
+    and @journal.rows == before.journal.rows
     and @journal.incidents.starts_with(before.journal.incidents)
 }
 
@@ -174,7 +174,7 @@ pub fn Relay.press(edit self, press: Press) {
 
   // Only a decision changes what's recorded of a movement.
   claim @journal.current == (old @journal).current
-  claim @journal.movements == (old @journal).movements
+  claim @journal.rows == (old @journal).rows
 
   // Stopping is always safe, so a late key may still quit, or end a hold.
   if press.key == quit_key { @interlock.quit() }
@@ -300,7 +300,7 @@ pub fn Relay.can_suspend(self) -> Bool {
 
   // Each movement has its row by then, so the time away is no overrun, unless the arm runs on.
   claim if result {
-    @journal.movements.map(row => row.travel.move) == starts_in(@interlock.history)
+    @journal.rows.map(row => row.travel.move) == starts_in(@interlock.history)
   }
 
   @is_suspending
@@ -400,7 +400,7 @@ pub fn Relay.decide(edit self, now: Duration) -> Order? {
 
   // Motion within the reply timeout of a row's stop, from the same console, means that it wasn't
   // over.
-  spec rows = (old @journal).movements
+  spec rows = (old @journal).rows
   spec is_reopened = has_moved_at_rest
     and (old @journal).current is none
     and has_console_moved(past)
@@ -449,15 +449,15 @@ pub fn Relay.decide(edit self, now: Duration) -> Order? {
   // console said of it.
   claim if (old @journal).current is some(travel)
       and (old @interlock).phase is :at_rest | :offline {
-    @journal.movements.size == (old @journal).movements.size + 1
-      and @journal.movements.last() is some(row)
+    @journal.rows.size == (old @journal).rows.size + 1
+      and @journal.rows.last() is some(row)
       and row.travel == Travel { ..travel, account: row.travel.account }
       and (not row.is_confirmed or is_true_account(row.travel.account, past))
       and row.overrun() == now - travel.held_until
       and arm_after(past) == if row.is_confirmed { Arm.still } else { :gone }
       and row.is_full_step == (travel.stop_reason == :step_over and was_start_acknowledged(past))
   } else {
-    @journal.movements == if is_reopened { rows[..rows.size - 1] } else { rows }
+    @journal.rows == if is_reopened { rows[..rows.size - 1] } else { rows }
   }
 
   claim if result == :launch or @interlock.phase is :offline { @journal.current is none }

@@ -191,7 +191,7 @@ test "a request to suspend stops the arm, though its key is held, and waits for 
   bench.suspend(1m)
   bench.hold("right", 10)
   expect bench.orders[2..] == [:start(1)]
-  expect bench.relay.journal.movements is [row] and row.overrun() < 500ms
+  expect bench.relay.journal.rows is [row] and row.overrun() < 500ms
 }
 
 test "a request to suspend waits for the whole escalation, and the lock outlasts it" {

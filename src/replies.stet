@@ -50,14 +50,12 @@ fn sequence_after(sequence: Sequence, byte: u8) -> Sequence {
   }
 }
 
-// Movements may share an acknowledgment, which then stands for the `expected` one.
+// Moves may share an acknowledgment, which then stands for the `expected` one.
 pub fn acknowledgment(profile: Profile, line: Str, expected: Move?) -> Reply? {
   text = without_prompts(line, profile.prompt)
   if matches(profile.stopped, text) { return :stopped }
   if profile.is_refusal(text) { return :refused }
-  if expected is some(move) and matches(profile.movement(move).started, text) {
-    return :moving(move)
-  }
+  if expected is some(move) and matches(profile.entry(move).started, text) { return :moving(move) }
 
   :moving(try profile.moves.find_where(move => matches(move.started, text)))
 }

@@ -1,26 +1,26 @@
 // Words the session's report.
 import unicode
 import ./interlock { Fault }
-import ./journal { Ending, Finished, Incident }
+import ./journal { Ending, Row, Incident }
 import ./keyboard { Dating }
 import ./profile { Profile }
 import ./relay { Relay }
 
 pub fn text(relay: Relay, dating: Dating) -> Text {
-  claim if not relay.journal.movements.is_empty() {
-    result.contains(table_of(relay.journal.movements, relay.profile))
+  claim if not relay.journal.rows.is_empty() {
+    result.contains(table_of(relay.journal.rows, relay.profile))
   }
 
   journal = relay.journal
   var report = "{rhythm(relay)}\n{terminal(dating)}\n{discards(relay)}\n\n"
-  if journal.movements.is_empty() {
+  if journal.rows.is_empty() {
     report.add("The arm wasn't moved.\n")
   } else {
-    report.add(table_of(journal.movements, relay.profile))
+    report.add(table_of(journal.rows, relay.profile))
   }
 
-  overran = journal.movements.filter(movement => movement.has_overrun())
-  if overran.max_by(movement => movement.overrun()) is some(worst) {
+  overran = journal.rows.filter(row => row.has_overrun())
+  if overran.max_by(row => row.overrun()) is some(worst) {
     report.add("\nLongest overrun: {summary(worst, relay.profile)}\n")
   }
 
@@ -50,18 +50,18 @@ pub fn discards(relay: Relay) -> Text {
   "Movement keys discarded: {relay.journal.late_keys} late, {relay.journal.bunched_keys} bunched."
 }
 
-pub fn summary(movement: Finished, profile: Profile) -> Text {
-  name = profile.movement(movement.travel.move).name
-  "{name}, by {millis(movement.overrun())} or {distance(movement, profile)} ({ending(movement)})."
+pub fn summary(row: Row, profile: Profile) -> Text {
+  name = profile.entry(row.travel.move).name
+  "{name}, by {millis(row.overrun())} or {distance(row, profile)} ({ending(row)})."
 }
 
-fn table_of(movements: [Finished], profile: Profile) -> Text {
-  rows = cells(movements, profile)
-  if movements.all(movement => movement.travel.step is none) {
-    return unicode.format_table(rows, [:right, :left, :right, :right, :right])
+fn table_of(rows: [Row], profile: Profile) -> Text {
+  lines = cells(rows, profile)
+  if rows.all(row => row.travel.step is none) {
+    return unicode.format_table(lines, [:right, :left, :right, :right, :right])
   }
 
-  unicode.format_table(with_steps(rows, movements, profile), [
+  unicode.format_table(with_steps(lines, rows, profile), [
     :right,
     :left,
     :left,
@@ -72,80 +72,74 @@ fn table_of(movements: [Finished], profile: Profile) -> Text {
 }
 
 // Adds the column Step, after Move.
-fn with_steps(
-  take rows: List<List<Text>>,
-  movements: [Finished],
-  profile: Profile,
-) -> List<List<Text>> {
-  proved require rows.size == movements.size + 1 and every row in rows { row.size == 6 }
+fn with_steps(take lines: List<List<Text>>, rows: [Row], profile: Profile) -> List<List<Text>> {
+  proved require lines.size == rows.size + 1 and every line in lines { line.size == 6 }
 
   // Each movement's step goes in its own row, and the other cells stay as they were.
-  claim result.size == movements.size + 1
-  claim every at, movement in movements {
-    result[at + 1] == (old rows)[at + 1][..2] + [step(movement, profile)] + (old rows)[at + 1][2..]
+  claim result.size == rows.size + 1
+  claim every at, row in rows {
+    result[at + 1] == (old lines)[at + 1][..2] + [step(row, profile)] + (old lines)[at + 1][2..]
   }
 
-  rows[0].insert(2, "Step")
-  for at, movement in movements { rows[at + 1].insert(2, step(movement, profile)) }
-  rows
+  lines[0].insert(2, "Step")
+  for at, row in rows { lines[at + 1].insert(2, step(row, profile)) }
+  lines
 }
 
-fn step(movement: Finished, profile: Profile) -> Text {
-  claim if movement.travel.step is not none and not movement.is_full_step {
-    result.ends_with(", cut short")
-  }
+fn step(row: Row, profile: Profile) -> Text {
+  claim if row.travel.step is not none and not row.is_full_step { result.ends_with(", cut short") }
 
-  taken = movement.travel.step else return "-"
-  length = "{profile.distance(taken.digit)} {profile.movement(movement.travel.move).unit}"
-  if movement.is_full_step { length } else { "{length}, cut short" }
+  taken = row.travel.step else return "-"
+  length = "{profile.distance(taken.digit)} {profile.entry(row.travel.move).unit}"
+  if row.is_full_step { length } else { "{length}, cut short" }
 }
 
-fn cells(movements: [Finished], profile: Profile) -> List<List<Text>> {
+fn cells(rows: [Row], profile: Profile) -> List<List<Text>> {
   // Below the headings, each movement has a row with its own name, overrun and ending.
-  claim result.size == movements.size + 1
-  claim every at, movement in movements {
+  claim result.size == rows.size + 1
+  claim every at, row in rows {
     result[at + 1] is [_, name, _, overrun, _, stop]
-      and name == profile.movement(movement.travel.move).name
-      and overrun == (if movement.has_overrun() { millis(movement.overrun()) } else { "-" })
-      and stop == ending(movement)
+      and name == profile.entry(row.travel.move).name
+      and overrun == (if row.has_overrun() { millis(row.overrun()) } else { "-" })
+      and stop == ending(row)
   }
 
-  var rows: List<List<Text>> = [["Start", "Move", "Held", "Overrun", "Distance", "Stop"]]
-  for movement in movements {
-    travel = movement.travel
-    rows.push([
+  var lines: List<List<Text>> = [["Start", "Move", "Held", "Overrun", "Distance", "Stop"]]
+  for row in rows {
+    travel = row.travel
+    lines.push([
       seconds(travel.started_at),
-      profile.movement(travel.move).name,
+      profile.entry(travel.move).name,
       seconds(travel.held_until - travel.started_at),
-      if movement.has_overrun() { millis(movement.overrun()) } else { "-" },
-      if movement.has_overrun() { distance(movement, profile) } else { "-" },
-      ending(movement),
+      if row.has_overrun() { millis(row.overrun()) } else { "-" },
+      if row.has_overrun() { distance(row, profile) } else { "-" },
+      ending(row),
     ])
   }
 
-  rows
+  lines
 }
 
 // A distance gets another decimal for each of these speeds that its move is slower than.
 const decades: List<F64> = [10.0, 1.0, 0.1, 0.01, 1e-3, 1e-4, 1e-5, 1e-6]
 
-fn distance(movement: Finished, profile: Profile) -> Text {
-  move = profile.movement(movement.travel.move)
+fn distance(row: Row, profile: Profile) -> Text {
+  move = profile.entry(row.travel.move)
   decimals = 1 + decades.count(speed => move.speed < speed)
-  "{(move.speed * movement.overrun().float_seconds()).to_fixed(decimals)} {move.unit}"
+  "{(move.speed * row.overrun().float_seconds()).to_fixed(decimals)} {move.unit}"
 }
 
-fn ending(movement: Finished) -> Text {
-  claim result.starts_with(if movement.is_confirmed { "confirmed" } else { "NOT CONFIRMED" })
+fn ending(row: Row) -> Text {
+  claim result.starts_with(if row.is_confirmed { "confirmed" } else { "NOT CONFIRMED" })
 
   // It's never plain "confirmed" if the console said that the arm went another way, ran on or was
   // refused.
-  spec travel = movement.travel
+  spec travel = row.travel
   claim if result == "confirmed" {
     not travel.account.went_wrong_way and not travel.ran_on and not travel.account.was_refused
   }
 
-  wording(movement.ending())
+  wording(row.ending())
 }
 
 table wording(how: Ending) -> Str {

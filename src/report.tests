@@ -1,5 +1,5 @@
 import ./bench { Bench }
-import ./profile { Movement }
+import ./profile { MoveEntry }
 import ./view
 
 test "each movement's overrun runs from its last repeat to its confirmed stop" {
@@ -63,7 +63,7 @@ test "holding the key again while a stop is pending doesn't shorten the overrun"
   bench.hold("left", 10)
   bench.print("STOPPED")
   bench.wait(5ms)
-  expect bench.relay.journal.movements[0].overrun() == 605ms
+  expect bench.relay.journal.rows[0].overrun() == 605ms
 }
 
 test "a session with no movements says so" {
@@ -73,7 +73,7 @@ test "a session with no movements says so" {
 
 test "a session with steps has a column for them" {
   var words = Profile { ..profile.standard(), steps: [0.5, 20.0] }
-  words.moves[1] = Movement { ..words.moves[1], speed: 10.0, unit: "deg" }
+  words.moves[1] = MoveEntry { ..words.moves[1], speed: 10.0, unit: "deg" }
   var bench = Bench.new(words)
   bench.hold("space", 20)
   for (digit, key) in [("1", "right"), ("2", "w"), ("0", "left")] {
@@ -94,7 +94,7 @@ test "a session with steps has a column for them" {
 }
 
 test "a late acknowledgment that the moves share makes a step full" {
-  shared = profile.standard().moves.map(move => Movement { ..move, started: "OK" })
+  shared = profile.standard().moves.map(move => MoveEntry { ..move, started: "OK" })
   var bench = Bench.new(Profile { ..profile.standard(), moves: shared })
   bench.hold("space", 20)
   bench.press("1")
@@ -140,7 +140,7 @@ test "a suspension is reported with both of its times, unless it couldn't take p
 // Returns a bench whose moves all have this speed, and whose arm has overrun to the left by 140 ms
 // and then `delay`.
 fn overrun_at(speed: F64, unit: Str, delay: Duration = 0s) -> Bench {
-  moves = profile.standard().moves.map(move => Movement { ..move, speed, unit })
+  moves = profile.standard().moves.map(move => MoveEntry { ..move, speed, unit })
   var bench = Bench.new(Profile { ..profile.standard(), moves })
   bench.hold("space", 20)
   bench.hold("left", 10)
@@ -169,7 +169,7 @@ test "the slower the move, the more decimals its overrun has, in the report and 
 }
 
 test "a step in meters reads as the profile gave it" {
-  moves = profile.standard().moves.map(move => Movement { ..move, speed: 0.05, unit: "m" })
+  moves = profile.standard().moves.map(move => MoveEntry { ..move, speed: 0.05, unit: "m" })
   var bench = Bench.new(Profile { ..profile.standard(), moves, steps: [0.001, 0.005, 0.02] })
   bench.hold("space", 20)
   bench.press("2")

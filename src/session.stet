@@ -68,7 +68,7 @@ pub fn Session.run(edit self, screen: terminal.Screen, signals: SignalQueue) {
   claim arm_after(@relay.interlock.history) is :gone
 
   // By then every movement that was started has its row.
-  claim @relay.journal.movements.map(row => row.travel.move) == starts_in(@relay.interlock.history)
+  claim @relay.journal.rows.map(row => row.travel.move) == starts_in(@relay.interlock.history)
 
   // Only the outbox writes to the terminal, since any other write could wait for it. Suspending
   // may, as the arm can't be moving then.
@@ -263,7 +263,7 @@ fn Session.carry_out(edit self, order: Order) {
   edit simulator = @simulator else panic("only a launch is ordered while there's no console")
   match order {
     :launch => {}
-    :start(move) => simulator.type_line(@relay.profile.movement(move).start)
+    :start(move) => simulator.type_line(@relay.profile.entry(move).start)
     :stop(_) => simulator.type_line(@relay.profile.stop)
     :interrupt => {
       // The interrupt key discards what the console hasn't read, which may include the stop.

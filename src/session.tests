@@ -327,7 +327,7 @@ fn World.quit(edit self, last: Stretch = Stretch { key: none, steps: 1 }) {
   }
 
   expect not @console.is_running and @relay.journal.was_ever_locked() == @was_ever_locked
-  rows = @relay.journal.movements
+  rows = @relay.journal.rows
   expect rows.size == @trips.size
   for at, trip in @trips {
     row = rows[at]
@@ -466,7 +466,7 @@ test "however the link stalls and drains, a hold makes one step, and the next ho
   expect world.trips.size == 1
   world.play([held])
   world.quit()
-  expect world.trips.size == 2 and world.relay.journal.movements[1].is_full_step
+  expect world.trips.size == 2 and world.relay.journal.rows[1].is_full_step
 }
 
 test "over a link with any steady delay, half a second off the key is enough for another step" (
@@ -477,7 +477,7 @@ test "over a link with any steady delay, half a second off the key is enough for
   world.play([Stretch { key: none, steps: lag, pace: :stalled }, let_go])
   for key in [Key.two, :left, :left, :left] { world.play([Stretch { ..let_go, key }, let_go]) }
   world.quit()
-  expect world.relay.journal.movements.map(row => row.is_full_step) == [true, true, true]
+  expect world.relay.journal.rows.map(row => row.is_full_step) == [true, true, true]
 }
 
 test "whatever the console does with a step, its row says what happened" {

@@ -7,7 +7,7 @@ fn repeat(arrived: Duration, age: Duration) -> Press {
   Press { key: Keystroke { key: :left }, arrived, typed_after: arrived - age, is_alone: true }
 }
 
-// Movement 0's key has begun a step, and last repeated at 1 s.
+// Move 0's key has begun a step, and last repeated at 1 s.
 fn stepped(rhythm: Rhythm) -> Stepper {
   var stepper = Stepper.new()
   stepper.choose(1, true)

@@ -27,7 +27,7 @@ pub fn frame(relay: Relay, dating: Dating, size: (Int, Int)) -> Frame {
   lines.push(report.rhythm(relay))
   lines.push(report.terminal(dating))
   lines.push(report.discards(relay))
-  if relay.journal.movements.last_where(movement => movement.has_overrun()) is some(last) {
+  if relay.journal.rows.last_where(row => row.has_overrun()) is some(last) {
     lines.push("Last overrun: {report.summary(last, relay.profile)}")
   }
 
@@ -86,7 +86,7 @@ fn status(relay: Relay) -> Status {
   match interlock.phase {
     :starting(move) | :moving(move) => {
       verb = if interlock.phase is :moving(_) { "MOVING" } else { "STARTING" }
-      name = relay.profile.movement(move).name
+      name = relay.profile.entry(move).name
       Status { headline: "{verb}: {name}", advice: "Let go to stop.", color: :green }
     }
     :at_rest => Status { headline: "AT REST", advice: rest_advice(relay), color: :cyan }

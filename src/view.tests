@@ -1,5 +1,5 @@
 import ./bench { Bench }
-import ./profile { Movement, Profile }
+import ./profile { MoveEntry, Profile }
 
 fn top(bench: Bench) -> Text {
   frame(bench.relay, :by_answers, (80, 2)).text().lines().map(line => line.trim()).join(" | ")
@@ -61,7 +61,7 @@ test "the screen shows the steps on offer and which is chosen, even while locked
 
 test "nine steps all fit on the screen, in each of the moves' units" {
   var words = Profile { ..profile.standard(), steps: List.filled_by(9, at => F64(at) + 0.5) }
-  words.moves[1] = Movement { ..words.moves[1], unit: "deg" }
+  words.moves[1] = MoveEntry { ..words.moves[1], unit: "deg" }
   shown = whole(Bench.new(words))
   for digit in 1..=9 { expect shown.contains("[{digit}] {digit - 1}.5 mm or deg") }
 }
