@@ -385,11 +385,19 @@ pub fn Interlock.step_deadline(self) -> Duration? {
   if @current_move() is none { none } else { @step_ends_at }
 }
 
+// Whether the arm can't be moving, since it has been confirmed stopped or its console has ended.
+pub fn Interlock.is_settled(self) -> Bool {
+  claim if result { arm_after(@history) is :still | :gone }
+  claim result == if @is_connected() { arm_after(@history) is :still } else { @phase is :offline }
+
+  @phase is :at_rest | :offline
+}
+
 // A reset has to wait until the escalation is over, one way or the other.
 pub fn Interlock.can_reset(self) -> Bool {
   claim if result { arm_after(@history) is :still | :gone }
 
-  @fault is not none and @phase is :at_rest | :offline and not @is_quitting
+  @fault is not none and @is_settled() and not @is_quitting
 }
 
 // Lifts the lock. The console is started again if it's gone, and in either case has to confirm

@@ -110,7 +110,7 @@ pub fn Journal.observe(edit self, interlock: Interlock, grip: Grip?, now: Durati
   proved require @current is none or interlock.last_start is not none
 
   // A stop is recorded as confirmed exactly if the interlock has the arm at rest.
-  claim if old @current is not none and interlock.phase is :at_rest | :offline {
+  claim if old @current is not none and interlock.is_settled() {
     @rows.size == (old @rows).size + 1
       and @rows.starts_with(old @rows)
       and @rows.last()?.is_confirmed == (interlock.phase is :at_rest)
@@ -118,34 +118,50 @@ pub fn Journal.observe(edit self, interlock: Interlock, grip: Grip?, now: Durati
     @rows == old @rows
   }
 
+  @list_faults(interlock, now)
+  if @is_last_row_belied(interlock, now) { @reopen_last_row() }
+  @follow_movement(interlock, grip, now)
+  if interlock.is_settled() { @close_row(interlock, now) }
+}
+
+// Adds an incident for a lock, a reset or a console that has closed its terminal.
+fn Journal.list_faults(edit self, interlock: Interlock, now: Duration) {
   if @is_locked != (interlock.fault is not none) {
     @is_locked = not @is_locked
     @incidents.push((now, if interlock.fault is some(fault) { :locked(fault) } else { :reset }))
   }
 
   if interlock.phase is :hang_up_due { @incidents.push((now, :disconnected)) }
+}
 
-  if @is_last_row_belied(interlock, now) { @current = @rows.pop()?.travel }
+// Puts the last row's movement under way again, since its arm has run on.
+fn Journal.reopen_last_row(edit self) {
+  @current = @rows.pop().map(row => Travel { ..row.travel, ran_on: true })
+}
 
-  var travel = @current.take() else return
-  if interlock.phase is :stop_due(:motion_at_rest) { travel.ran_on = true }
+// Brings any movement that's under way up to date with the console and the key.
+fn Journal.follow_movement(edit self, interlock: Interlock, grip: Grip?, now: Duration) {
+  edit travel = @current else return
   start = interlock.last_start else panic("a movement gets its row before the next launch")
   if start.account.went_wrong_way and not travel.account.went_wrong_way {
     @incidents.push((now, :wrong_way))
   }
 
   travel.account = start.account
+
+  // If the motion was read along with the confirmation, there was no row to reopen.
+  if interlock.phase is :stop_due(:motion_at_rest) { travel.ran_on = true }
   if grip is some(held) and interlock.current_move() == held.move {
     travel.held_until = max(travel.held_until, held.down_at)
   }
+}
 
-  if interlock.phase is :at_rest | :offline {
-    is_confirmed = interlock.phase is :at_rest
-    is_full_step = travel.is_full_step(interlock)
-    @rows.push(Row { travel, ended_at: now, is_confirmed, is_full_step })
-  } else {
-    @current = travel
-  }
+// Gives any movement that was under way its row.
+fn Journal.close_row(edit self, interlock: Interlock, now: Duration) {
+  travel = @current.take() else return
+  is_confirmed = interlock.phase is :at_rest
+  is_full_step = travel.is_full_step(interlock)
+  @rows.push(Row { travel, ended_at: now, is_confirmed, is_full_step })
 }
 
 // Whether the console has just reported motion so soon after a row's stop that it wasn't over.

@@ -305,7 +305,7 @@ pub fn Relay.can_suspend(self) -> Bool {
 
   @is_suspending
     and not @interlock.is_quitting
-    and @interlock.phase is :at_rest | :offline
+    and @interlock.is_settled()
     and @journal.current is none
 }
 
@@ -447,8 +447,7 @@ pub fn Relay.decide(edit self, now: Duration) -> Order? {
   // It gets its row as soon as it's over, with an overrun that lasts until then. Its stop is called
   // confirmed only if it was, and otherwise the console has gone. A confirmed row has all that the
   // console said of it.
-  claim if (old @journal).current is some(travel)
-      and (old @interlock).phase is :at_rest | :offline {
+  claim if (old @journal).current is some(travel) and (old @interlock).is_settled() {
     @journal.rows.size == (old @journal).rows.size + 1
       and @journal.rows.last() is some(row)
       and row.travel == Travel { ..travel, account: row.travel.account }

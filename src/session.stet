@@ -197,7 +197,7 @@ fn Session.retake_terminal(edit self) {
     arm_after((old @relay).interlock.history) is :still | :gone
   }
 
-  if @relay.interlock.is_quitting or @relay.interlock.phase is not :at_rest | :offline { return }
+  if @relay.interlock.is_quitting or not @relay.interlock.is_settled() { return }
 
   // If the terminal has gone, the next read says so.
   _ = Terminal.set_input_mode(:full_screen)
