@@ -1,7 +1,9 @@
 // All of a session's rules in one value, which takes key presses and the console's output, and
 // gives orders. It uses no ports.
+part promises
+
 import ./history {
-  Arm, Entry, arm_after, has_console_moved, is_true_account, starts_in, motions_at_rest_in,
+  Arm, Entry, arm_after, has_console_moved, is_true_account, motions_at_rest_in, starts_in,
   was_start_acknowledged,
 }
 import ./hold { Grip, Hold }
@@ -340,126 +342,37 @@ pub fn Relay.grip(self, now: Duration) -> Grip? {
   (try @hold).grip(now)
 }
 
+// Returns the order to carry out now, if any. Call it often, since it also watches the deadlines.
+// Its claims are under README.md's headings, and promises.stet spells each one out.
 pub fn Relay.decide(edit self, now: Duration) -> Order? {
-  claim if old @interlock.fault is not none {
-    @interlock.fault is not none and result is not some(:start(_))
-  }
+  // Keys
+  claim @starts_only_for_a_firm_grip(now, result)
+  claim @stops_once_the_key_is_up(old self, now, result)
 
-  claim if @reset_step is :asked(_) { @reset_step == old @reset_step }
+  // Stops
+  claim @gives_the_interlocks_order(old self, result)
+  claim @escalates_when_due(old self, now, result)
+  claim @allows_the_reply_timeout(old self, now, result)
+  claim @obeys_a_lock(old self, result)
+
+  // Steps
+  claim @makes_one_step_for_each_hold(old self, result)
+  claim @stops_a_step_on_time(now, result)
+  claim @records_the_end_of_a_step(old self, now, result)
+
+  // The report
+  claim @records_a_start(now, result)
+  claim @keeps_the_record_of_a_movement(old self, now, result)
+  claim @records_how_long_the_key_was_held(old self, now, result)
+  claim @records_running_on(old self, now, result)
+  claim @adds_a_row_when_a_movement_ends(old self, now)
+  claim @writes_a_true_row(old self, now)
+  claim @ends_a_movement_with_its_console(result)
+
+  // What only the trainee may change is left alone.
   claim @hold == old @hold and @is_suspending == old @is_suspending
-
-  // The orders that go out are those that the interlock's claims are about.
-  spec past = (old @interlock).history
-  claim if result is some(order) {
-    (past + [Entry.ordered(order)]).is_prefix_of(@interlock.history)
-  } else {
-    @interlock.history == past
-  }
-
-  // The arm starts only for a firm grip, and is told to stop as soon as there's none on its key.
-  claim if result is some(:start(move)) {
-    @grip(now) is some(grip) and grip.is_firm and grip.move == move
-  }
-
-  claim if (old @interlock).current_move() is some(move) and @grip(now)?.move != move {
-    result is some(:stop(_))
-  }
-
-  // A spent key starts nothing, and a step spends its key.
   claim @stepper.chosen == (old @stepper).chosen
-  claim if result is some(:start(move)) {
-    (old @stepper).spent != move and (@stepper.spent == move) == (@stepper.chosen != 0)
-  } else {
-    @stepper == old @stepper
-  }
-
-  // Once a step has started, no decision leaves the arm without a stop when its time is up, unless
-  // the console can't take commands.
-  claim if result is not some(:start(_))
-      and @journal.current is some(travel)
-      and travel.step is some(step) {
-    if now >= travel.started_at + step.time and arm_after(@interlock.history) is :maybe_moving {
-      @interlock.phase is :hanging_up | :killing
-    }
-  }
-
-  // Each step of the escalation is ordered exactly when the last one's time is up, or the console
-  // has reported motion at rest again.
-  spec is_overdue = now >= (old @interlock).deadline
-  spec has_moved_at_rest = (old @interlock).phase is :stop_due(:motion_at_rest)
-  claim (result == :interrupt)
-    == (((old @interlock).phase is :stopping and is_overdue)
-      or (has_moved_at_rest and motions_at_rest_in(past) == 2))
-  claim if has_moved_at_rest and motions_at_rest_in(past) > 2 { result == :hang_up }
-  claim if (old @interlock).phase is :interrupting { (result == :hang_up) == is_overdue }
-  claim if (old @interlock).phase is :hanging_up { (result == :kill) == is_overdue }
-  claim if result is none { @interlock.deadline == (old @interlock).deadline }
-  claim if result is some(order) and order is not :launch | :stop(:startup) {
-    @interlock.deadline == now + @interlock.timeouts.reply
-  }
-
-  // Motion within the reply timeout of a row's stop, from the same console, means that it wasn't
-  // over.
-  spec rows = (old @journal).rows
-  spec is_reopened = has_moved_at_rest
-    and (old @journal).current is none
-    and has_console_moved(past)
-    and rows.last() is some(row)
-    and now - row.ended_at <= (old @interlock).timeouts.reply
-  spec under_way = if is_reopened { rows.last()?.travel } else { (old @journal).current }
-  claim if under_way is not none and has_moved_at_rest { @journal.current?.ran_on == true }
-
-  // A movement is recorded from its start, as the step that's chosen then. It's recorded as held
-  // only until it's told to stop, and as having had its time only if nothing stopped it sooner.
-  claim if result is some(:start(move)) {
-    @journal.current == Travel {
-      move,
-      started_at: now,
-      held_until: now,
-      step: @profile.step(move, @stepper.chosen),
-    }
-  } else if result is some(:stop(:step_over)) {
-    (old @journal).current is some(before)
-      and before.stop_reason is none
-      and before.step is some(step)
-      and (old @interlock).last_start is some(start)
-      and now >= before.started_at + step.time
-      and @journal.current == Travel {
-        ..before,
-        held_until: before.started_at + step.time,
-        stop_reason: :step_over,
-        account: start.account,
-      }
-  } else if @journal.current is some(travel) {
-    under_way is some(before)
-      and travel.ran_on == (before.ran_on or has_moved_at_rest)
-      and travel.started_at == before.started_at
-      and travel.step == before.step
-      and (travel.stop_reason == :step_over) == (before.stop_reason == :step_over)
-      and travel.held_until
-        == if @grip(now) is some(grip) and (old @interlock).current_move() == grip.move {
-          max(before.held_until, grip.down_at)
-        } else {
-          before.held_until
-        }
-  }
-
-  // It gets its row as soon as it's over, with an overrun that lasts until then. Its stop is called
-  // confirmed only if it was, and otherwise the console has gone. A confirmed row has all that the
-  // console said of it.
-  claim if (old @journal).current is some(travel) and (old @interlock).is_settled() {
-    @journal.rows.size == (old @journal).rows.size + 1
-      and @journal.rows.last() is some(row)
-      and row.travel == Travel { ..travel, account: row.travel.account }
-      and (not row.is_confirmed or is_true_account(row.travel.account, past))
-      and row.overrun() == now - travel.held_until
-      and arm_after(past) == if row.is_confirmed { Arm.still } else { :gone }
-      and row.is_full_step == (travel.stop_reason == :step_over and was_start_acknowledged(past))
-  } else {
-    @journal.rows == if is_reopened { rows[..rows.size - 1] } else { rows }
-  }
-
-  claim if result == :launch or @interlock.phase is :offline { @journal.current is none }
+  claim if @reset_step is :asked(_) { @reset_step == old @reset_step }
 
   held = @grip(now).map(grip => @stepper.weaken(grip))
   step = if held is some(grip) { @profile.step(grip.move, @stepper.chosen) } else { none }
