@@ -7,6 +7,9 @@ import ./relay { Relay }
 
 pub const interval = 40ms
 
+// How often the relay decides.
+pub const tick = 5ms
+
 pub data Bench {
   relay: Relay,
   now: Duration = 0s,
@@ -40,8 +43,8 @@ pub fn Bench.locked() -> Bench {
 }
 
 pub fn Bench.wait(edit self, time: Duration) {
-  for _ in 0..time / 5ms {
-    @now += 5ms
+  for _ in 0..time / tick {
+    @now += tick
     @relay.notice_silence(@now, @now)
     order = @relay.decide(@now) else continue
     @orders.push(order)

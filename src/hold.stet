@@ -109,7 +109,7 @@ fn Run.repeat(edit self, press: Press, max_age: Duration, rhythm: Rhythm) {
   @last_arrival = now
 }
 
-// A backlog that drains one key at a time can fit the rhythm at each step, but not on average.
+// A backlog that drains one key at a time can fit the rhythm at each key, but not on average.
 fn Run.is_steady(self, rhythm: Rhythm) -> Bool {
   if @streak < firm_streak { return false }
   average = (@last_arrival - @streak_began) / @streak

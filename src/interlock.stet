@@ -11,7 +11,7 @@ import ./hold { Grip, Move }
 pub data Timeouts {
   // For a new console to become ready, and again for it to acknowledge its first stop.
   startup: Duration,
-  // For any other acknowledgment, and for each step of the escalation.
+  // For any other acknowledgment, and for each stage of the escalation.
   reply: Duration,
 }
 
@@ -103,8 +103,9 @@ pub type Interlock {
   // When the last movement's time is up, if it's a step.
   step_ends_at: Duration? = none,
   pub readonly fault: Fault? = none,
-  // A movement that went wrong. It isn't tried again until its key has been let go.
-  pub readonly spent: Move? = none,
+  // The move whose last movement went wrong. It isn't tried again until a decision finds no grip on
+  // its key, which a stall or a click can bring about too. `Stepper.spent` takes more to clear.
+  pub readonly failed_move: Move? = none,
   pub readonly is_quitting: Bool = false,
   // None until this console has been told to start a movement.
   pub readonly last_start: Start? = none,
@@ -155,7 +156,7 @@ pub type Interlock {
     @fault is not none or (@motions_at_rest == 2 and @phase is :stop_due(:motion_at_rest))
   }
 
-// Whether a stop or a step of its escalation is waiting for its deadline.
+// Whether a stop or a stage of its escalation is waiting for its deadline.
 pub spec fn Interlock.is_escalating(self) -> Bool {
   @phase is :stopping | :interrupting | :hanging_up
 }
@@ -198,7 +199,7 @@ pub fn Interlock.hear(edit self, reply: Reply) {
     :moving(reported) => match @phase {
       :starting(move) | :moving(move) if move == reported => @phase = :moving(move)
       :starting(move) | :moving(move) => {
-        @spent = move
+        @failed_move = move
         @phase = :stop_due(:wrong_way)
       }
       :at_rest => {
@@ -208,7 +209,7 @@ pub fn Interlock.hear(edit self, reply: Reply) {
       else => {}
     }
     :refused => if @phase is :starting(move) {
-      @spent = move
+      @failed_move = move
       @phase = :stop_due(:start_refused)
     }
     :stopped => match @phase {
@@ -219,7 +220,7 @@ pub fn Interlock.hear(edit self, reply: Reply) {
         if edit @last_start is some(start) { start.progress = :over }
       }
       :moving(move) => {
-        @spent = move
+        @failed_move = move
         @phase = :stop_due(:console_stopped)
       }
       else => {}
@@ -262,7 +263,7 @@ pub fn Interlock.decide(
 
   // A firm grip does start one, unless something stands in its way.
   claim if grip is some(held) and held.is_firm and old @phase is :at_rest {
-    if @fault is none and old @spent != held.move and not @is_quitting {
+    if @fault is none and old @failed_move != held.move and not @is_quitting {
       result == :start(held.move)
     }
   }
@@ -302,7 +303,7 @@ pub fn Interlock.decide(
 
   claim if (old self).is_connected() and motions_at_rest >= 2 { @fault is not none }
 
-  // Otherwise each step of the escalation follows the last, exactly when that one's time is up.
+  // Otherwise each stage of the escalation follows the last, exactly when that one's time is up.
   claim (result == :interrupt)
     == ((old @phase is :stopping and now >= old @deadline)
       or (old @phase is :stop_due(:motion_at_rest) and motions_at_rest == 2))
@@ -319,7 +320,7 @@ pub fn Interlock.decide(
 
   claim if result is some(:launch | :stop(:startup)) { @deadline == now + @timeouts.startup }
 
-  if grip?.move != @spent { @spent = none }
+  if grip?.move != @failed_move { @failed_move = none }
   order = try @next_order(grip, now)
 
   if order is :launch { @last_start = none }
@@ -329,7 +330,7 @@ pub fn Interlock.decide(
     @step_ends_at = step_time.map(time => now + time)
   }
 
-  if order is :stop(:start_refused | :start_overdue) { @spent = grip?.move }
+  if order is :stop(:start_refused | :start_overdue) { @failed_move = grip?.move }
   if order is :interrupt { lock(edit @fault, :stop_unacknowledged) }
   if @phase is :launching and not @is_quitting { lock(edit @fault, :never_ready) }
   @phase = phase_after(order)
@@ -349,7 +350,11 @@ fn Interlock.next_order(self, grip: Grip?, now: Duration) -> Order? {
     :at_rest => {
       if @is_quitting { return :hang_up }
       held = try grip
-      if held.is_firm and @fault is none and @spent is none { :start(held.move) } else { none }
+      if held.is_firm and @fault is none and @failed_move is none {
+        :start(held.move)
+      } else {
+        none
+      }
     }
     :starting(_) | :moving(_) if @is_quitting => :stop(:quit)
     :starting(move) | :moving(move) if grip?.move != move => :stop(:released)

@@ -4,7 +4,7 @@ import ./printed_report { cells_in }
 import ./profile { Profile }
 import ./report
 
-// A wait, in the bench's steps of 5 ms. The reply timeout is 100 of them.
+// A wait, in the bench's ticks of 5 ms. The reply timeout is 100 of them.
 type Ticks = Int where 0 <= it <= 120
 
 // The cells of the report's last row.

@@ -1,9 +1,9 @@
 // A console for the generated sessions. It works through its commands in order, and knows what the
 // arm is really doing.
+import ./bench { tick }
 import ./hold { Move }
 import ./interlock { Order }
 
-pub const step_time = 5ms
 const status_period = 250ms
 const started_lines: List<Text> = ["MOVING LEFT", "MOVING RIGHT"]
 
@@ -60,20 +60,20 @@ fn ModelConsole.end(edit self) {
   self = ModelConsole { prints_status: @prints_status, manner: @manner }
 }
 
-// Lets a step of time pass, and returns the line that it prints, if any.
-pub fn ModelConsole.step(edit self) -> Text? {
+// Lets a tick pass, and returns the line that it prints, if any.
+pub fn ModelConsole.advance(edit self) -> Text? {
   if @manner is :exiting { @end() }
   if not @is_running or @is_hung_up { return none }
 
   if not @commands.is_empty() {
-    @worked += step_time
+    @worked += tick
     if @worked >= @manner.delay {
       @worked = 0s
       return @answer(@commands.remove(0))
     }
   }
 
-  @quiet_for += step_time
+  @quiet_for += tick
   if not @prints_status or @quiet_for < status_period { return none }
   @quiet_for = 0s
   @status()

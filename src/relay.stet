@@ -17,9 +17,9 @@ import ./stepper { Stepper }
 
 const lines_kept = 100
 
-// A reset takes two keys. Each has to be typed after its step began, so that neither a backlog nor
-// a key that's leaned on can do it.
-pub type ResetStep = unavailable | offered(since: Duration) | asked(since: Duration)
+// A reset takes two keys. Each has to be typed after its prompt appeared, so that neither a backlog
+// nor a key that's leaned on can do it.
+pub type ResetPrompt = unavailable | offered(since: Duration) | asked(since: Duration)
 
 pub type Relay {
   pub readonly profile: Profile,
@@ -27,7 +27,7 @@ pub type Relay {
   // None until the rhythm has been measured.
   pub readonly hold: Hold? = none,
   pub readonly stepper: Stepper = Stepper.new(),
-  pub readonly reset_step: ResetStep = :unavailable,
+  pub readonly reset_prompt: ResetPrompt = :unavailable,
   // From a request to suspend until the session goes on.
   pub readonly is_suspending: Bool = false,
   pub readonly journal: Journal = Journal.new(),
@@ -44,7 +44,7 @@ pub type Relay {
   claim if @journal.current is not none {
     has_console_moved(@interlock.history)
       and @interlock.phase is not :launch_due | :launching
-      and @reset_step is :unavailable
+      and @reset_prompt is :unavailable
   }
 
   // A movement that nothing has stopped yet is timed by the step that the journal has for it.
@@ -57,7 +57,7 @@ pub type Relay {
   // While it's waiting to suspend, no key counts as held, so nothing starts and the arm is stopped.
   // Nor can an Enter finish a reset afterward.
   claim if @is_suspending {
-    @reset_step is not :asked(_) and every now: Duration { @grip(now) is none }
+    @reset_prompt is not :asked(_) and every now: Duration { @grip(now) is none }
   }
 
   // The limits stay as the user gave them.
@@ -126,13 +126,13 @@ pub fn Relay.press(edit self, press: Press) {
   claim if old @interlock.fault is not none and @interlock.fault is none {
     press.key == confirm_key
       and press.is_live(@max_age)
-      and old @reset_step is :asked(since)
+      and old @reset_prompt is :asked(since)
       and press.typed_after is some(typed)
       and typed >= since
   }
 
   // Only Ctrl-R asks that, and the question lasts until the next key.
-  claim if @reset_step is :asked(since) { press.key == reset_key and since == press.arrived }
+  claim if @reset_prompt is :asked(since) { press.key == reset_key and since == press.arrived }
 
   // No key puts off an escalation.
   claim if (old @interlock).is_escalating() {
@@ -187,7 +187,7 @@ pub fn Relay.press(edit self, press: Press) {
   // What's typed after a request to suspend is meant for the shell.
   if @is_suspending { return }
 
-  @step_reset(press)
+  @answer_reset_prompt(press)
   if not press.is_fragment and press.key is some(key) and @profile.digit_for(key) is some(digit) {
     @stepper.choose(digit, press.is_live(@max_age))
   }
@@ -213,7 +213,7 @@ pub fn Relay.press(edit self, press: Press) {
 // Call it once the keys of a read have been pressed, with the date that the next key would get.
 pub fn Relay.notice_silence(edit self, read_until: Duration?, now: Duration) {
   claim @interlock == old @interlock and @journal == old @journal and @hold == old @hold
-  claim @reset_step == old @reset_step and @is_suspending == old @is_suspending
+  claim @reset_prompt == old @reset_prompt and @is_suspending == old @is_suspending
   claim @stepper == old @stepper
     or ((old self).was_silent(read_until, now) and @stepper.chosen == (old @stepper).chosen)
 
@@ -225,26 +225,26 @@ pub fn Relay.notice_silence(edit self, read_until: Duration?, now: Duration) {
   if @hold is some(hold) { @stepper.notice_silence(read_until, now, hold.rhythm) }
 }
 
-fn Relay.step_reset(edit self, press: Press) {
+fn Relay.answer_reset_prompt(edit self, press: Press) {
   proved require not @is_suspending
 
-  :offered(since) | :asked(since) = @reset_step else return
+  :offered(since) | :asked(since) = @reset_prompt else return
   is_deliberate = press.is_live(@max_age) and press.typed_after is some(typed) and typed >= since
-  is_asked = @reset_step is :asked(_)
+  is_asked = @reset_prompt is :asked(_)
   if is_deliberate and press.key == reset_key {
-    @reset_step = :asked(press.arrived)
+    @reset_prompt = :asked(press.arrived)
   } else if is_deliberate and is_asked and press.key == confirm_key and @interlock.can_reset() {
     @interlock.reset()
-    @reset_step = :unavailable
+    @reset_prompt = :unavailable
   } else if is_asked {
-    @reset_step = :offered(since)
+    @reset_prompt = :offered(since)
   }
 }
 
 // Takes what the console has printed.
 pub fn Relay.receive(edit self, output: [u8]) {
   claim if old @interlock.fault is not none { @interlock.fault is not none }
-  claim @reset_step == old @reset_step and @hold == old @hold and @stepper == old @stepper
+  claim @reset_prompt == old @reset_prompt and @hold == old @hold and @stepper == old @stepper
   claim @is_suspending == old @is_suspending
 
   // Nothing that it prints moves a deadline.
@@ -293,7 +293,7 @@ pub fn Relay.ask_to_suspend(edit self) {
 
   @is_suspending = true
   if edit @hold is some(hold) { hold.release() }
-  if @reset_step is :asked(since) { @reset_step = :offered(since) }
+  if @reset_prompt is :asked(since) { @reset_prompt = :offered(since) }
 }
 
 // A suspended relay can't stop the arm, so it has to wait until the last movement is over.
@@ -372,7 +372,7 @@ pub fn Relay.decide(edit self, now: Duration) -> Order? {
   // What only the trainee may change is left alone.
   claim @hold == old @hold and @is_suspending == old @is_suspending
   claim @stepper.chosen == (old @stepper).chosen
-  claim if @reset_step is :asked(_) { @reset_step == old @reset_step }
+  claim if @reset_prompt is :asked(_) { @reset_prompt == old @reset_prompt }
 
   held = @grip(now).map(grip => @stepper.weaken(grip))
   step = if held is some(grip) { @profile.step(grip.move, @stepper.chosen) } else { none }
@@ -386,9 +386,9 @@ pub fn Relay.decide(edit self, now: Duration) -> Order? {
   }
 
   if not @interlock.can_reset() {
-    @reset_step = :unavailable
-  } else if @reset_step is :unavailable {
-    @reset_step = :offered(now)
+    @reset_prompt = :unavailable
+  } else if @reset_prompt is :unavailable {
+    @reset_prompt = :offered(now)
   }
 
   order

@@ -107,7 +107,7 @@ test "other keys don't reset, nor does a key that's leaned on" {
   expect bench.relay.interlock.fault == :stop_unacknowledged
 }
 
-test "keys that could have been typed before their step don't reset" {
+test "keys that could have been typed before their prompt don't reset" {
   var bench = Bench.locked()
   (reset_age, confirm_age) = each((100ms, 0s), (0s, 100ms), (1s, 1s))
   bench.hold("ctrl+r", 1, reset_age)

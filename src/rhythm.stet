@@ -38,7 +38,7 @@ pub fn Meter.add(edit self, arrived: Duration) -> Rhythm? {
     previous = arrival
   }
 
-  // A link that's catching up can fit at each step too, but then the two halves disagree.
+  // A link that's catching up can fit at each repeat too, but then the two halves disagree.
   half = gaps_needed / 2
   early = (@arrivals[half - 1] - first) / half
   if (early - rhythm.interval).abs() > rhythm.tolerance() / 2 { return none }

@@ -1,8 +1,9 @@
 // Generated sessions, in which the test knows when each key was really down and what the arm really
 // did. The keys cross a link that stalls and then drains at any pace, and the console misbehaves.
+import ./bench
 import ./hold { Move }
 import ./interlock { Timeouts }
-import ./model_console { ModelConsole, Manner, step_time }
+import ./model_console { ModelConsole, Manner }
 import ./profile { Profile }
 
 const reply_timeout = 500ms
@@ -29,17 +30,17 @@ table Choice | key: Key | time: Duration? {
   off        | :zero    | none
 }
 
-type Steps = Int where 1 <= it <= 120
+type Ticks = Int where 1 <= it <= 120
 
-// How many steps' worth of input the link delivers in each step.
-table Pace | steps: Int {
+// How many ticks' worth of input the link delivers in each tick.
+table Pace | ticks: Int {
   at_once  | 1_000_000
   stalled  | 0
   original | 1
   double   | 2
 }
 
-data Stretch { key: Key?, steps: Steps, pace: Pace = :at_once, manner: Manner = :prompt }
+data Stretch { key: Key?, ticks: Ticks, pace: Pace = :at_once, manner: Manner = :prompt }
 
 type Direction = Int where 0 <= it <= 1
 
@@ -50,7 +51,7 @@ type Episode = play(Stretch) | reset(Pace) | recover(Direction) | step(Choice, D
 // How far the trainee has got with a reset, by the keys that they've really typed.
 type Lock = open | locked | asked
 
-// What the terminal sent in one step.
+// What the terminal sent in one tick.
 data Sent { answers: Text, key: Key?, at: Duration, hold: Int }
 
 // What really became of a start.
@@ -70,7 +71,7 @@ data Trip {
   is_start_answered: Bool = false,
   is_start_acknowledged: Bool = false,
   was_refused_before_stop: Bool = false,
-  // How many steps of the escalation have been taken.
+  // How many stages of the escalation have been taken.
   escalation: Int = 0,
   // When the console said that the arm had stopped, or else ended.
   ended_at: Duration? = none,
@@ -108,14 +109,14 @@ fn World.ready(prints_status: Bool) -> World {
   words = Profile { ..profile.standard(), refused: "AT LIMIT" }
   relay = Relay.new(words, Timeouts { startup: 5s, reply: reply_timeout }, 200ms)
   var world = World { relay, console: ModelConsole.new(prints_status) }
-  world.play([Stretch { key: :space, steps: 80 }, Stretch { key: :space, steps: 80 }])
+  world.play([Stretch { key: :space, ticks: 80 }, Stretch { key: :space, ticks: 80 }])
   world
 }
 
 fn World.play(edit self, stretches: [Stretch]) {
   for stretch in stretches {
     @console.manner = stretch.manner
-    for _ in 0..stretch.steps {
+    for _ in 0..stretch.ticks {
       @send(stretch.key)
       @deliver(stretch.pace)
       @run_console()
@@ -123,7 +124,7 @@ fn World.play(edit self, stretches: [Stretch]) {
       @check_arm()
       expect @lock is :open or @relay.interlock.fault is not none
       @suspend_if_due()
-      @now += step_time
+      @now += bench.tick
     }
   }
 }
@@ -175,7 +176,7 @@ fn World.expect_lock(edit self) {
 
 fn World.deliver(edit self, pace: Pace) {
   var bytes = "", keys = List<(Key, Duration)>()
-  for _ in 0..pace.steps {
+  for _ in 0..pace.ticks {
     sent = @in_flight.pop_front() else break
     bytes.add(sent.answers)
     if sent.key is some(key) {
@@ -212,7 +213,7 @@ fn World.deliver(edit self, pace: Pace) {
 }
 
 fn World.run_console(edit self) {
-  if @console.step() is some(line) {
+  if @console.advance() is some(line) {
     @relay.receive("{line}\r\n")
     if edit @trips.last() is some(trip) and trip.ended_at is none {
       if line != "STOPPED" {
@@ -287,14 +288,14 @@ fn World.check_arm(self) {
 
 fn World.reset(edit self, pace: Pace) {
   for key in [Key.ctrl_r, :enter] {
-    @play([Stretch { key: none, steps: 16, pace }, Stretch { key, steps: 8, pace }])
+    @play([Stretch { key: none, ticks: 16, pace }, Stretch { key, ticks: 8, pace }])
   }
 }
 
 // Whatever has gone wrong, a reset and a held key move the arm once the link and console behave.
 fn World.recover(edit self, direction: Direction) {
   @prepare(:off)
-  @play([Stretch { key: Key.all[direction], steps: 48 }])
+  @play([Stretch { key: Key.all[direction], ticks: 48 }])
   expect @console.moving == direction
 }
 
@@ -304,26 +305,26 @@ fn World.begin_step(edit self, choice: Choice, direction: Direction) {
   (earlier, limit) = (@trips.size, @now + 240ms)
   while @trips.size == earlier {
     expect @now < limit
-    @play([Stretch { key: Key.all[direction], steps: 1 }])
+    @play([Stretch { key: Key.all[direction], ticks: 1 }])
   }
 }
 
 fn World.prepare(edit self, choice: Choice) {
-  @play(List.filled(2, Stretch { key: none, steps: 120 }))
+  @play(List.filled(2, Stretch { key: none, ticks: 120 }))
   @reset(:at_once)
-  if @choice != choice { @play([Stretch { key: choice.key, steps: 8 }]) }
+  if @choice != choice { @play([Stretch { key: choice.key, ticks: 8 }]) }
 }
 
 // Ends the session, while the last stretch goes on, and compares the journal with what happened.
-fn World.quit(edit self, last: Stretch = Stretch { key: none, steps: 1 }) {
+fn World.quit(edit self, last: Stretch = Stretch { key: none, ticks: 1 }) {
   @relay.quit()
   @is_quitting = true
 
   // A new console has 5 s for its first stop, and the rest of the escalation follows that.
-  limit = @now + 5s + reply_timeout * 2 + step_time * 2
+  limit = @now + 5s + reply_timeout * 2 + bench.tick * 2
   while not @relay.interlock.is_finished() {
     expect @now <= limit
-    @play([Stretch { ..last, steps: 1 }])
+    @play([Stretch { ..last, ticks: 1 }])
   }
 
   expect not @console.is_running and @relay.journal.was_ever_locked() == @was_ever_locked
@@ -369,23 +370,23 @@ test "the arm only moves while its key is, or has just been, down" (
 }
 
 test "with a sound link and console, every hold moves the arm its way, and nothing locks" (
-  holds: List<(Direction, Steps, Steps?)>,
+  holds: List<(Direction, Ticks, Ticks?)>,
   is_brisk: Bool,
   prints_status: Bool,
 ) {
   manner: Manner = if is_brisk { :brisk } else { :prompt }
   var world = World.ready(prints_status)
-  for (direction, steps, pause) in holds {
+  for (direction, ticks, pause) in holds {
     // A keyboard waits before its first repeat. Without that, a short pause would look like a link
     // that's falling behind, which does lose the hold.
-    held = Stretch { key: Key.all[direction], steps: 56, manner }
-    world.play([Stretch { ..held, steps: 8 }, Stretch { key: none, steps: 50, manner }, held])
-    for _ in 0..steps {
+    held = Stretch { key: Key.all[direction], ticks: 56, manner }
+    world.play([Stretch { ..held, ticks: 8 }, Stretch { key: none, ticks: 50, manner }, held])
+    for _ in 0..ticks {
       expect world.console.moving == direction
-      world.play([Stretch { ..held, steps: 1 }])
+      world.play([Stretch { ..held, ticks: 1 }])
     }
 
-    if pause is some(length) { world.play([Stretch { key: none, steps: length, manner }]) }
+    if pause is some(length) { world.play([Stretch { key: none, ticks: length, manner }]) }
   }
 
   world.quit()
@@ -395,15 +396,15 @@ test "with a sound link and console, every hold moves the arm its way, and nothi
 test "no console, however it behaves, gets a reversal before it has stopped" {
   var world = World.ready(prints_status: each(false, true))
   (first, then) = (each(Manner.all), each(Manner.all))
-  world.play([Stretch { key: :left, steps: each(32, 120), manner: first }])
-  world.play(List.filled(3, Stretch { key: :right, steps: 120, manner: then }))
+  world.play([Stretch { key: :left, ticks: each(32, 120), manner: first }])
+  world.play(List.filled(3, Stretch { key: :right, ticks: 120, manner: then }))
   world.quit()
   expect first is :exiting or world.trips[0].move == 0
 }
 
 test "a stalled hold doesn't come back to life, however the link drains" {
-  held = Stretch { key: :left, steps: 120 }
-  let_go = Stretch { key: none, steps: 120, pace: each(Pace.all) }
+  held = Stretch { key: :left, ticks: 120 }
+  let_go = Stretch { key: none, ticks: 120, pace: each(Pace.all) }
   var world = World.ready(prints_status: false)
   world.play([held, Stretch { ..held, pace: :stalled }, let_go, let_go])
   world.quit()
@@ -414,13 +415,13 @@ type Lag = Int where 1 <= it <= 16
 
 test "over a link with any steady delay, a hold moves the arm and its overrun isn't understated" (
   lag: Lag,
-  steps: Steps,
+  ticks: Ticks,
 ) {
-  let_go = Stretch { key: none, steps: 120, pace: :original }
+  let_go = Stretch { key: none, ticks: 120, pace: :original }
   held = Stretch { ..let_go, key: :left }
   var world = World.ready(prints_status: false)
-  world.play([Stretch { key: none, steps: lag, pace: :stalled }, let_go])
-  world.play([held, Stretch { ..held, steps }, let_go])
+  world.play([Stretch { key: none, ticks: lag, pace: :stalled }, let_go])
+  world.play([held, Stretch { ..held, ticks }, let_go])
   world.quit()
   expect world.trips.size == 1
 }
@@ -429,8 +430,8 @@ test "however a stop fails, nothing moves until a reset, and then the arm moves 
   manner = each(Manner.too_slow, :runaway, :hung, :exiting)
   var world = World.ready(prints_status: each(false, true))
   world.recover(0)
-  world.play(List.filled(4, Stretch { key: :right, steps: 120, manner }))
-  world.play(List.filled(4, Stretch { key: :right, steps: 120 }))
+  world.play(List.filled(4, Stretch { key: :right, ticks: 120, manner }))
+  world.play(List.filled(4, Stretch { key: :right, ticks: 120 }))
   expect world.lock is :locked and world.trips.size == 1
   world.recover(1)
   world.quit()
@@ -440,29 +441,29 @@ test "quitting in the middle of a movement stops the arm and ends any console" {
   var world = World.ready(prints_status: each(false, true))
   world.recover(0)
   manner = each(Manner.all)
-  world.quit(Stretch { key: each(Key.left, :right), steps: 1, manner })
+  world.quit(Stretch { key: each(Key.left, :right), ticks: 1, manner })
   expect world.trips.size == 1 and world.trips[0].is_confirmed == (manner is not :hung | :exiting)
 }
 
 test "a link that catches up while the space bar is held doesn't spoil the rhythm" {
   var world = World.ready(prints_status: false)
   world.play([
-    Stretch { key: none, steps: 67, pace: :stalled },
-    Stretch { key: :space, steps: 72, pace: :double },
-    Stretch { key: :space, steps: 94 },
+    Stretch { key: none, ticks: 67, pace: :stalled },
+    Stretch { key: :space, ticks: 72, pace: :double },
+    Stretch { key: :space, ticks: 94 },
   ])
 
   world.recover(0)
 }
 
 test "however the link stalls and drains, a hold makes one step, and the next hold makes another" (
-  stretches: List<(Pace, Steps)>,
+  stretches: List<(Pace, Ticks)>,
 ) {
-  held = Stretch { key: :left, steps: 120 }
+  held = Stretch { key: :left, ticks: 120 }
   var world = World.ready(prints_status: false)
   world.begin_step(each(Choice.short, :long), 0)
-  world.play(stretches.map(((pace, steps)) => Stretch { ..held, pace, steps }))
-  world.play([held, Stretch { key: none, steps: 100 }])
+  world.play(stretches.map(((pace, ticks)) => Stretch { ..held, pace, ticks }))
+  world.play([held, Stretch { key: none, ticks: 100 }])
   expect world.trips.size == 1
   world.play([held])
   world.quit()
@@ -472,9 +473,9 @@ test "however the link stalls and drains, a hold makes one step, and the next ho
 test "over a link with any steady delay, half a second off the key is enough for another step" (
   lag: Lag,
 ) {
-  let_go = Stretch { key: none, steps: 100, pace: :original }
+  let_go = Stretch { key: none, ticks: 100, pace: :original }
   var world = World.ready(prints_status: false)
-  world.play([Stretch { key: none, steps: lag, pace: :stalled }, let_go])
+  world.play([Stretch { key: none, ticks: lag, pace: :stalled }, let_go])
   for key in [Key.two, :left, :left, :left] { world.play([Stretch { ..let_go, key }, let_go]) }
   world.quit()
   expect world.relay.journal.rows.map(row => row.is_full_step) == [true, true, true]
@@ -483,7 +484,7 @@ test "over a link with any steady delay, half a second off the key is enough for
 test "whatever the console does with a step, its row says what happened" {
   var world = World.ready(prints_status: each(false, true))
   world.begin_step(each(Choice.short, :medium, :long), 1)
-  world.play(List.filled(4, Stretch { key: :right, steps: 120, manner: each(Manner.all) }))
+  world.play(List.filled(4, Stretch { key: :right, ticks: 120, manner: each(Manner.all) }))
   world.quit()
   expect world.trips.size == 1
 }
@@ -495,10 +496,10 @@ test "whatever the console does, a movement is over before the relay suspends, w
   if each(false, true) {
     world.send_sigtstp()
   } else {
-    world.play([Stretch { key: :ctrl_z, steps: 8, manner }])
+    world.play([Stretch { key: :ctrl_z, ticks: 8, manner }])
   }
 
-  world.play(List.filled(4, Stretch { key: none, steps: 120, manner }))
+  world.play(List.filled(4, Stretch { key: none, ticks: 120, manner }))
   expect world.suspensions == 1
   world.recover(1)
   world.quit()

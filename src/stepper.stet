@@ -10,7 +10,8 @@ const ample_silence = 300ms
 
 pub type Stepper {
   pub readonly chosen: Digit = 0,
-  // The movement whose key has begun a step, and may have been down ever since.
+  // The move whose key has begun a step, and may have been down ever since. Only another key or a
+  // silence at the keyboard clears it, since a stall would otherwise turn one hold into two steps.
   pub readonly spent: Move? = none,
   // When the last key arrived, however late it was. It wasn't typed after this.
   pub readonly last_key_at: Duration = 0s,
@@ -37,7 +38,7 @@ pub fn Stepper.weaken(self, grip: Grip) -> Grip {
   Grip { ..grip, is_firm: grip.is_firm and @spent != grip.move }
 }
 
-// `move` is the movement that the key is for, if any.
+// `move` is the one that the key is for, if any.
 pub fn Stepper.press(edit self, press: Press, move: Move?, rhythm: Rhythm) {
   @notice_silence(press.typed_after, press.arrived, rhythm)
 

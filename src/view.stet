@@ -103,7 +103,7 @@ fn rest_advice(relay: Relay) -> Str {
   }
 
   if is_step_done(relay) { return step_done }
-  if relay.interlock.spent is not none or relay.stepper.spent is not none {
+  if relay.interlock.failed_move is not none or relay.stepper.spent is not none {
     return "That movement was cut short. Let go of its key."
   }
 
@@ -115,7 +115,7 @@ fn is_step_done(relay: Relay) -> Bool {
 }
 
 fn locked_advice(relay: Relay) -> Str {
-  if relay.reset_step is :asked(_) { return "Press Enter to reset, or any other key to cancel." }
+  if relay.reset_prompt is :asked(_) { return "Press Enter to reset, or any other key to cancel." }
   match relay.interlock.phase {
     :at_rest => "The arm has now stopped. Press Ctrl-R to reset."
     :offline => "The console has ended. Press Ctrl-R to reset, and start it again."
