@@ -1,6 +1,15 @@
 // Follows where the terminal's sequences begin and end, by their bytes alone. The keys' parser has
 // to give up on a sequence after a time, or Esc would never arrive, and then reads its rest as
 // keys.
+//
+// It takes three flags to track such a cut, since each is found in its own way and lasts for its
+// own time:
+// - `Press.may_be_front` marks what the parser gave up on, which only the clock can show. That may
+//   be half of a repeat, so it isn't letting go of a step's key.
+// - `Press.may_be_rest` marks what this module finds inside a sequence, however long the stall was.
+//   That chooses no step. It ends with the sequence, so that the next digit counts.
+// - `Stepper.doubts_other_keys` remembers a front from one press to the next, so that no key behind
+//   it is letting go either. It outlasts the sequence, until the step's key has come whole again.
 
 const escape = 0x1b
 const bell = 7
@@ -16,6 +25,7 @@ pub type Framing =
   | in_parameters
   | in_click(left: ClickBytes)
   | in_text
+  | in_unknown  // A sequence or a paste has begun, but its bytes were never seen here.
 
 // Whether these bytes could be part of a sequence that began before them. A terminal never sends
 // one sequence inside another, so a new one shows that the last was whole.
@@ -27,6 +37,7 @@ pub fn Framing.pass(edit self, bytes: [u8]) {
   for byte in bytes { self = after(self, byte) }
 }
 
+// An unknown sequence is given as long as the longest kind, which is text.
 table after(before: Framing, byte: u8) -> Framing {
   _                                | framing.escape    => :after_escape
   :after_escape                    | '['               => :after_bracket
@@ -36,7 +47,7 @@ table after(before: Framing, byte: u8) -> Framing {
   :after_bracket or :in_parameters | ' '..='?'         => :in_parameters
   :in_click(3)                     | _                 => :in_click(2)
   :in_click(2)                     | _                 => :in_click(1)
-  :in_text                         | framing.bell      => :between
-  :in_text                         | _                 => :in_text
+  :in_text or :in_unknown          | framing.bell      => :between
+  :in_text or :in_unknown          | _                 => before
   _                                | _                 => :between
 }

@@ -16,9 +16,9 @@ pub data Press {
   // No other key came in the same read. Keys only come together if something held them up.
   is_alone: Bool,
   // It may be the front of a sequence whose rest the link has held up, as a lone Esc may.
-  is_cut_off: Bool = false,
-  // It may be a piece of the rest, and no key at all.
-  is_fragment: Bool = false,
+  may_be_front: Bool = false,
+  // It may be a piece of the rest, and no key at all. See framing.stet.
+  may_be_rest: Bool = false,
 }
 
 // Whether the key could be more than `max_age` old.
@@ -81,7 +81,7 @@ pub fn Keyboard.receive_nothing(edit self, began: Duration, now: Duration) -> Li
     // A key whose front has arrived is as old as that front, so `empty_at` stays where it is.
     if began - @last_arrival < timeout { return [] }
     @parser.flush()
-    return @take_presses(now).map(press => Press { ..press, is_cut_off: true })
+    return @take_presses(now).map(press => Press { ..press, may_be_front: true })
   }
 
   @empty_at = began
@@ -91,7 +91,7 @@ pub fn Keyboard.receive_nothing(edit self, began: Duration, now: Duration) -> Li
 // Stops waiting for a sequence or a paste that has begun, since its end may have gone to the shell.
 // It may also be still to come.
 pub fn Keyboard.drop_unfinished(edit self) {
-  if @parser.is_waiting() or @parser.bytes_to_end_paste() is not none { @framing = :in_text }
+  if @parser.is_waiting() or @parser.bytes_to_end_paste() is not none { @framing = :in_unknown }
   @parser = tui.InputParser.new(max_sequence_bytes)
 }
 
@@ -114,21 +114,24 @@ pub fn Keyboard.typed_after(self) -> Duration? {
   if @allows_undated and not @probes.has_answered { @empty_at } else { @probes.confirmed }
 }
 
+// One of the parser's events, and what the framing made of its bytes.
+data Parsed { event: tui.Event, may_be_rest: Bool }
+
 fn Keyboard.take_presses(edit self, now: Duration) -> List<Press> {
-  var events = List<tui.Event>(), are_fragments = List<Bool>()
+  var inputs = List<Parsed>()
   while @parser.next() is some(event) {
-    are_fragments.push(@framing.could_continue(@parser.last_bytes()))
+    may_be_rest = @framing.could_continue(@parser.last_bytes())
 
     // The parser finds a paste's ends however it's cut, and doesn't give out its bytes.
     if event is :paste(_) { @framing = :between } else { @framing.pass(@parser.last_bytes()) }
-    events.push(event)
+    inputs.push(Parsed { event, may_be_rest })
   }
 
-  @date(events, are_fragments, now)
+  @date(inputs, now)
 }
 
-spec fn is_press(event: tui.Event) -> Bool { event is not :answer(_, _) | :focus_gained }
-spec fn is_answer(event: tui.Event) -> Bool { event is :answer(_, row) and row == probes.row }
+spec fn is_press(input: Parsed) -> Bool { input.event is not :answer(_, _) | :focus_gained }
+spec fn is_answer(input: Parsed) -> Bool { input.event is :answer(_, row) and row == probes.row }
 
 // Whether the press is dated no later than it was typed. Only the user can exempt those that come
 // ahead of every answer.
@@ -139,58 +142,51 @@ spec fn Keyboard.is_dated_safely(self, press: Press, answers_ahead: Int) -> Bool
 }
 
 // Takes the events of one read, in the order that the terminal sent them.
-fn Keyboard.date(
-  edit self,
-  events: [tui.Event],
-  are_fragments: [Bool],
-  now: Duration,
-) -> List<Press> {
-  proved require are_fragments.size == events.size
-
+fn Keyboard.date(edit self, inputs: [Parsed], now: Duration) -> List<Press> {
   spec earlier = (old @probes).answers.size
-  claim result.size == events.count(is_press)
+  claim result.size == inputs.count(is_press)
   claim @allows_undated == old @allows_undated
-  claim @probes.answers.size == earlier + events.count(is_answer)
+  claim @probes.answers.size == earlier + inputs.count(is_answer)
   claim every press in result {
     press.arrived == now and press.is_alone == (result.size == 1)
   }
 
   // No key is taken for younger than it is. An answer that's behind it says nothing of its age.
-  claim every at, event in events {
-    if is_press(event) {
+  claim every at, input in inputs {
+    if is_press(input) {
       @is_dated_safely(
-        result[events[..at].count(is_press)],
-        earlier + events[..at].count(is_answer),
+        result[inputs[..at].count(is_press)],
+        earlier + inputs[..at].count(is_answer),
       )
     }
   }
 
   var presses = List<Press>()
-  for done, event in events {
-    invariant presses.size == events[..done].count(is_press)
-    invariant @probes.answers.size == earlier + events[..done].count(is_answer)
+  for done, input in inputs {
+    invariant presses.size == inputs[..done].count(is_press)
+    invariant @probes.answers.size == earlier + inputs[..done].count(is_answer)
     invariant every press in presses { press.arrived == now and not press.is_alone }
     invariant every at in 0..done {
-      if is_press(events[at]) {
-        events[..at].count(is_press) < presses.size
+      if is_press(inputs[at]) {
+        inputs[..at].count(is_press) < presses.size
           and @is_dated_safely(
-            presses[events[..at].count(is_press)],
-            earlier + events[..at].count(is_answer),
+            presses[inputs[..at].count(is_press)],
+            earlier + inputs[..at].count(is_answer),
           )
       }
     }
 
-    match event {
+    match input.event {
       :answer(column, row) => @probes.hear(column, row)
       :focus_gained => {}
       :key(_, _) | :mouse(_) | :paste(_) | :focus_lost | :unknown(_) => {
-        key = tui.Keystroke.from_event(event)
+        key = tui.Keystroke.from_event(input.event)
         presses.push(Press {
           key,
           arrived: now,
           typed_after: @typed_after(),
           is_alone: false,
-          is_fragment: are_fragments[done],
+          may_be_rest: input.may_be_rest,
         })
       }
     }

@@ -87,7 +87,7 @@ test "a digit straight after Esc could be the rest of Alt and that digit, but th
   var keyboard = idle_at(1s)
   _ = keyboard.receive("\u{1b}", 1s)
   _ = keyboard.receive_nothing(2s, 2s)
-  expect keyboard.receive("22", 2s).map(press => press.is_fragment) == [true, false]
+  expect keyboard.receive("22", 2s).map(press => press.may_be_rest) == [true, false]
 }
 
 test "what was left unfinished at a suspension may go on, until another sequence begins" {
@@ -95,6 +95,6 @@ test "what was left unfinished at a suspension may go on, until another sequence
   var keyboard = idle_at(1s)
   _ = keyboard.receive(front, 1s)
   keyboard.drop_unfinished()
-  expect keyboard.receive("1x1", 2s).all(press => press.is_fragment == (front != ""))
-  expect not keyboard.receive(each(answer, "\u{1b}[D") + "1", 2s).any(press => press.is_fragment)
+  expect keyboard.receive("1x1", 2s).all(press => press.may_be_rest == (front != ""))
+  expect not keyboard.receive(each(answer, "\u{1b}[D") + "1", 2s).any(press => press.may_be_rest)
 }

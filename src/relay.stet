@@ -148,7 +148,7 @@ pub fn Relay.press(edit self, press: Press) {
   // Otherwise a digit that's on offer is taken, unless it was meant for the shell or may be a piece
   // of a sequence, and no other key changes the choice.
   claim if not old @is_suspending
-      and not press.is_fragment
+      and not press.may_be_rest
       and press.key is some(key)
       and @profile.digit_for(key) is some(digit) {
     @stepper.chosen == digit or (@stepper.chosen == was_chosen and not press.is_live(@max_age))
@@ -162,8 +162,8 @@ pub fn Relay.press(edit self, press: Press) {
     (old self).was_silent(press.typed_after, press.arrived)
       or (press.key is some(key)
         and @profile.move_for(key) != move
-        and not press.is_cut_off
-        and not (old @stepper).is_torn)
+        and not press.may_be_front
+        and not (old @stepper).doubts_other_keys)
   }
 
   claim if old @hold is not none and press.key is not none { @stepper.last_key_at == press.arrived }
@@ -188,7 +188,7 @@ pub fn Relay.press(edit self, press: Press) {
   if @is_suspending { return }
 
   @answer_reset_prompt(press)
-  if not press.is_fragment and press.key is some(key) and @profile.digit_for(key) is some(digit) {
+  if not press.may_be_rest and press.key is some(key) and @profile.digit_for(key) is some(digit) {
     @stepper.choose(digit, press.is_live(@max_age))
   }
 

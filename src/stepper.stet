@@ -16,7 +16,8 @@ pub type Stepper {
   // When the last key arrived, however late it was. It wasn't typed after this.
   pub readonly last_key_at: Duration = 0s,
   // A sequence has been cut off since the spent key last came whole. Its rest reads as other keys.
-  pub readonly is_torn: Bool = false,
+  // See framing.stet.
+  pub readonly doubts_other_keys: Bool = false,
 }
 
 pub fn Stepper.new() -> Stepper { Stepper {} }
@@ -30,7 +31,7 @@ pub fn Stepper.choose(edit self, digit: Digit, is_live: Bool) {
 // Call it at each start, whether or not that's a step.
 pub fn Stepper.start(edit self, move: Move) {
   @spent = if @chosen == 0 { none } else { move }
-  @is_torn = false
+  @doubts_other_keys = false
 }
 
 // A spent key still keeps its step going, but can't start anything.
@@ -43,14 +44,14 @@ pub fn Stepper.press(edit self, press: Press, move: Move?, rhythm: Rhythm) {
   @notice_silence(press.typed_after, press.arrived, rhythm)
 
   // A key goes on repeating through a click or a paste, but not once another key has gone down.
-  if press.key is none and not press.is_cut_off { return }
+  if press.key is none and not press.may_be_front { return }
 
   @last_key_at = press.arrived
-  if press.is_cut_off {
-    @is_torn = true
+  if press.may_be_front {
+    @doubts_other_keys = true
   } else if move == @spent {
-    if press.is_alone { @is_torn = false }
-  } else if not @is_torn {
+    if press.is_alone { @doubts_other_keys = false }
+  } else if not @doubts_other_keys {
     @spent = none
   }
 }
