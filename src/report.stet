@@ -52,41 +52,64 @@ pub fn discards(relay: Relay) -> Text {
 
 pub fn summary(row: Row, profile: Profile) -> Text {
   name = profile.entry(row.travel.move).name
-  "{name}, by {millis(row.overrun())} or {distance(row, profile)} ({ending(row)})."
+  "{name}, by {millis(row.overrun())} or {distance_text(row, profile)} ({ending_text(row)})."
+}
+
+table Column | heading: Text | alignment: unicode.Align {
+  start      | "Start"       | :right
+  move       | "Move"        | :left
+  step       | "Step"        | :left
+  held       | "Held"        | :right
+  overrun    | "Overrun"     | :right
+  distance   | "Distance"    | :right
+  stop       | "Stop"        | :left
 }
 
 fn table_of(rows: [Row], profile: Profile) -> Text {
-  lines = cells(rows, profile)
-  if rows.all(row => row.travel.step is none) {
-    return unicode.format_table(lines, [:right, :left, :right, :right, :right])
-  }
-
-  unicode.format_table(with_steps(lines, rows, profile), [
-    :right,
-    :left,
-    :left,
-    :right,
-    :right,
-    :right,
-  ])
+  has_steps = rows.any(row => row.travel.step is not none)
+  columns = Column.all.filter(column => has_steps or column is not :step)
+  unicode.format_table(cells(columns, rows, profile), columns.map(column => column.alignment))
 }
 
-// Adds the column Step, after Move.
-fn with_steps(take lines: List<List<Text>>, rows: [Row], profile: Profile) -> List<List<Text>> {
-  proved require lines.size == rows.size + 1 and every line in lines { line.size == 6 }
-
-  // Each movement's step goes in its own row, and the other cells stay as they were.
+fn cells(columns: [Column], rows: [Row], profile: Profile) -> List<List<Text>> {
+  // Below the headings, each movement has a line, with its own cell in each column.
   claim result.size == rows.size + 1
   claim every at, row in rows {
-    result[at + 1] == (old lines)[at + 1][..2] + [step(row, profile)] + (old lines)[at + 1][2..]
+    result[at + 1].size == columns.size
+      and every place, column in columns { result[at + 1][place] == cell(column, row, profile) }
   }
 
-  lines[0].insert(2, "Step")
-  for at, row in rows { lines[at + 1].insert(2, step(row, profile)) }
+  var lines: List<List<Text>> = [columns.map(column => column.heading)]
+  for row in rows {
+    lines.push(columns.map(column => cell(column, row, profile)))
+  }
+
   lines
 }
 
-fn step(row: Row, profile: Profile) -> Text {
+fn cell(column: Column, row: Row, profile: Profile) -> Text {
+  // A movement is shown with its own name, step, overrun and ending.
+  claim if column is :move { result == profile.entry(row.travel.move).name }
+  claim if column is :step { result == step_text(row, profile) }
+  claim if column is :overrun {
+    result == if row.has_overrun() { millis(row.overrun()) } else { "-" }
+  }
+
+  claim if column is :stop { result == ending_text(row) }
+
+  match column {
+    :start => seconds(row.travel.started_at)
+    :move => profile.entry(row.travel.move).name
+    :step => step_text(row, profile)
+    :held => seconds(row.travel.held_until - row.travel.started_at)
+    :overrun | :distance if not row.has_overrun() => "-"
+    :overrun => millis(row.overrun())
+    :distance => distance_text(row, profile)
+    :stop => ending_text(row)
+  }
+}
+
+fn step_text(row: Row, profile: Profile) -> Text {
   claim if row.travel.step is not none and not row.is_full_step { result.ends_with(", cut short") }
 
   taken = row.travel.step else return "-"
@@ -94,42 +117,16 @@ fn step(row: Row, profile: Profile) -> Text {
   if row.is_full_step { length } else { "{length}, cut short" }
 }
 
-fn cells(rows: [Row], profile: Profile) -> List<List<Text>> {
-  // Below the headings, each movement has a row with its own name, overrun and ending.
-  claim result.size == rows.size + 1
-  claim every at, row in rows {
-    result[at + 1] is [_, name, _, overrun, _, stop]
-      and name == profile.entry(row.travel.move).name
-      and overrun == (if row.has_overrun() { millis(row.overrun()) } else { "-" })
-      and stop == ending(row)
-  }
-
-  var lines: List<List<Text>> = [["Start", "Move", "Held", "Overrun", "Distance", "Stop"]]
-  for row in rows {
-    travel = row.travel
-    lines.push([
-      seconds(travel.started_at),
-      profile.entry(travel.move).name,
-      seconds(travel.held_until - travel.started_at),
-      if row.has_overrun() { millis(row.overrun()) } else { "-" },
-      if row.has_overrun() { distance(row, profile) } else { "-" },
-      ending(row),
-    ])
-  }
-
-  lines
-}
-
 // A distance gets another decimal for each of these speeds that its move is slower than.
 const decades: List<F64> = [10.0, 1.0, 0.1, 0.01, 1e-3, 1e-4, 1e-5, 1e-6]
 
-fn distance(row: Row, profile: Profile) -> Text {
+fn distance_text(row: Row, profile: Profile) -> Text {
   move = profile.entry(row.travel.move)
   decimals = 1 + decades.count(speed => move.speed < speed)
   "{(move.speed * row.overrun().float_seconds()).to_fixed(decimals)} {move.unit}"
 }
 
-fn ending(row: Row) -> Text {
+fn ending_text(row: Row) -> Text {
   claim result.starts_with(if row.is_confirmed { "confirmed" } else { "NOT CONFIRMED" })
 
   // It's never plain "confirmed" if the console said that the arm went another way, ran on or was
