@@ -69,8 +69,11 @@ pub fn Row.has_overrun(self) -> Bool {
 
 pub type Incident =
   | locked(Fault)
-  | ordered(Order)
+  | motion_at_rest
   | wrong_way
+  | interrupted
+  | hung_up
+  | killed
   | disconnected
   | reset
   | suspended
@@ -188,14 +191,18 @@ pub fn Journal.record(edit self, order: Order, step: Step?, now: Duration) {
     if order is :interrupt { travel.was_interrupted = true }
   }
 
-  is_routine = match order {
-    :launch | :start(_) => true
-    :stop(reason) => reason is not :motion_at_rest
-    :hang_up => not @is_locked  // Every session ends with one.
-    :interrupt | :kill => false
-  }
+  if @incident_for(order) is some(incident) { @incidents.push((now, incident)) }
+}
 
-  if not is_routine { @incidents.push((now, :ordered(order))) }
+// None for a routine order.
+fn Journal.incident_for(self, order: Order) -> Incident? {
+  match order {
+    :stop(:motion_at_rest) => :motion_at_rest
+    :launch | :start(_) | :stop(_) => none
+    :interrupt => :interrupted
+    :hang_up => if @is_locked { :hung_up } else { none }  // Every session ends with one.
+    :kill => :killed
+  }
 }
 
 pub fn Journal.suspend(edit self, time: Duration) { @incidents.push((time, :suspended)) }

@@ -163,11 +163,10 @@ fn describe(incident: Incident) -> Text {
     :reset => "reset by the trainee"
     :suspended => "suspended"
     :resumed => "resumed"
-    :ordered(:stop(_)) | :wrong_way => "stopped a movement that nobody asked for"
-    :ordered(:interrupt) => "typed the interrupt key"
-    :ordered(:hang_up) => "hung up"
-    :ordered(:kill) => "killed the console"
-    :ordered(:launch | :start(_)) => panic("a routine order isn't an incident")
+    :motion_at_rest | :wrong_way => "stopped a movement that nobody asked for"
+    :interrupted => "typed the interrupt key"
+    :hung_up => "hung up"
+    :killed => "killed the console"
   }
 }
 
