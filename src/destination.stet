@@ -27,7 +27,8 @@ fn leads_to(path: Path, file: io.Stat) -> Bool {
 pub fn check(file: Path) {
   target = file_details.resolve_link(file)
   is_direct = is_written_directly(target.display())
-  match io.stat(file)?.kind {
+  kind = io.stat(file)?.kind
+  match kind {
     some(:folder) => fail io.error(file, :is_folder)
     some(:file) if is_direct => {
       if FileInfo.check_access(file, :write) is :failed(reason) { fail io.error(file, reason) }
@@ -37,7 +38,9 @@ pub fn check(file: Path) {
       rehearse_save(file)
     }
     none if is_direct => {
-      io.create_new(target, replacing: none).close()
+      // This replaces nothing. But stet can't trace a plain `none`, so it would guess that the path
+      // from `exec.which` may be edited, and give an over-limits warning.
+      io.create_new(target, replacing: if kind is none { none } else { target }).close()
       io.remove(target)
     }
     none => rehearse_save(file)
