@@ -9,6 +9,11 @@ import system { Setting }
 
 type Abandoned {}
 
+// Whether it's the profile, by any name or link.
+pub fn is_profile(file: Path, profile: Path?) -> Bool {
+  profile is some(input) and io.is_same_file(input, file)
+}
+
 // Whether it's a regular file that the console's command names, as its program or as an argument.
 pub fn is_in_command(file: Path, program: Setting, arguments: [Setting]) -> Bool {
   report = io.stat(file) else return false

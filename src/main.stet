@@ -38,14 +38,48 @@ fn report_error(exit_code: u8, message: Str) -> u8 {
   io.report(exit_code, "held: {system.unquoted_line(message)}")
 }
 
-// Reads the profile, after checking that the report won't replace it.
-fn load_profile(file: Path?, report_file: Path?) -> Profile {
-  input = file else return profile.standard()
-  if report_file is some(output) and io.is_same_file(input, output) {
-    fail profile.Invalid { reason: "the report would replace it" }
+// Why there can be no session.
+type Refusal { message: Text }
+
+// Checks the files that the command line names, and returns the profile. Of several mistakes, it's
+// the first in this order that's reported.
+fn check_files(options: Options) -> Profile {
+  profile_file = options.profile?.path()
+  report_file = options.report?.path() else return load_profile(profile_file)
+
+  is_profile = destination.is_profile(report_file, profile_file) catch e {
+    fail Refusal { message: "{e}" }
   }
 
-  profile.parse(io.read(input))
+  if is_profile {
+    fail Refusal { message: "can't use the profile: the report would replace it" }
+  }
+
+  words = load_profile(profile_file)
+  cannot_save = "can't save the report to {report_file.display()}"
+  {
+    if destination.is_in_command(
+      report_file,
+      options.program.setting(),
+      options.arguments.settings(),
+    ) {
+      fail Refusal { message: "{cannot_save}: the console's command names that file" }
+    }
+
+    destination.check(report_file)
+  } catch io.Error(e) {
+    fail Refusal { message: "{cannot_save}: {e.reason}" }
+  }
+
+  words
+}
+
+fn load_profile(file: Path?) -> Profile {
+  input = file else return profile.standard()
+  json = io.read(input) catch e { fail Refusal { message: "{e}" } }
+  profile.parse(json) catch e {
+    fail Refusal { message: "can't use the profile: {e.reason}" }
+  }
 }
 
 // Whether the relay is behind tmux or screen, as far as it can tell.
@@ -83,27 +117,8 @@ fn main() -> u8 {
     )
   }
 
+  words = check_files(options) catch refusal { return report_error(2, refusal.message) }
   report_file = options.report?.path()
-  words = load_profile(options.profile?.path(), report_file) catch e {
-    return match e {
-      io.Error(cause) => report_error(2, "{cause}")
-      profile.Invalid(invalid) => report_error(2, "can't use the profile: {invalid.reason}")
-    }
-  }
-
-  if report_file is some(file) {
-    refusal = "can't save the report to {file.display()}"
-    {
-      if destination.is_in_command(file, options.program.setting(), options.arguments.settings()) {
-        return report_error(2, "{refusal}: the console's command names that file")
-      }
-
-      destination.check(file)
-    } catch e {
-      return report_error(2, "{refusal}: {e.reason}")
-    }
-  }
-
   timeouts = Timeouts { startup: options.startup_timeout, reply: options.reply_timeout }
   command = exec.any_program(options.program.setting(), options.arguments.texts())
   var session = Session.new(
